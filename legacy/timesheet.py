@@ -1,0 +1,157 @@
+"""The company's older module: work schedules, and the flat monthly count of meal vouchers.
+
+Times are minutes from the midnight that starts a day, so a night shift ends after 1440.
+"""
+
+import csv
+import io
+import re
+from dataclasses import dataclass
+from datetime import date, timedelta
+from functools import cache
+
+MINUTES_PER_DAY = 24 * 60
+WEEKDAYS = ["mon", "tue", "wed", "thu", "fri", "sat", "sun"]
+COLUMNS = ["employee", "name", "from", "until", "holidays", *WEEKDAYS]
+
+
+class ScheduleError(Exception):
+    """A mistake in the file of schedules."""
+
+    def __init__(self, line, message):
+        super().__init__(f"line {line}: {message}")
+        self.line = line
+        self.message = message
+
+
+@dataclass(frozen=True)
+class Schedule:
+    """An employee's weekly hours from one date to another, both included."""
+
+    name: str
+    first: date
+    last: date
+    works_holidays: bool
+    week: tuple  # For each weekday, the hours of each week of its rotation.
+
+    def hours_on(self, day):
+        rotation = self.week[day.weekday()]
+        weeks_passed = ((day - self.first).days + self.first.weekday()) // 7
+        return rotation[weeks_passed % len(rotation)]
+
+
+def easter(year):
+    """Easter Sunday, by the anonymous Gregorian algorithm, whose letters these are."""
+    a = year % 19
+    b, c = divmod(year, 100)
+    d, e = divmod(b, 4)
+    g = (8 * b + 13) // 25
+    h = (19 * a + b - d - g + 15) % 30
+    i, k = divmod(c, 4)
+    l = (32 + 2 * e + 2 * i - h - k) % 7
+    m = (a + 11 * h + 22 * l) // 451
+    month, day = divmod(h + l - 7 * m + 114, 31)
+    return date(year, month, day + 1)
+
+
+@cache
+def public_holidays(year):
+    """The names of the public holidays of mainland France, by date."""
+    sunday = easter(year)
+    return {
+        sunday + timedelta(1): "Lundi de Pâques",
+        sunday + timedelta(39): "Ascension",
+        sunday + timedelta(50): "Lundi de Pentecôte",
+        date(year, 1, 1): "Jour de l'an",
+        date(year, 5, 1): "Fête du Travail",
+        date(year, 5, 8): "Victoire 1945",
+        date(year, 7, 14): "Fête nationale",
+        date(year, 8, 15): "Assomption",
+        date(year, 11, 1): "Toussaint",
+        date(year, 11, 11): "Armistice 1918",
+        date(year, 12, 25): "Noël",
+    }
+
+
+def parse_hours(text):
+    """Reads a day such as "09:00-12:30 13:30-17:00", "22:00-06:00" or "off" as (start, end) pairs."""
+    if text.strip() in ("", "off"):
+        return ()
+
+    hours = []
+    for word in text.split():
+        match = re.fullmatch(r"([01]\d|2[0-3]):([0-5]\d)-([01]\d|2[0-3]):([0-5]\d)", word, re.ASCII)
+        if not match:
+            raise ValueError(f"expected hours such as 09:00-12:30, but found {word!r}")
+        start = int(match[1]) * 60 + int(match[2])
+        length = (int(match[3]) * 60 + int(match[4]) - start) % MINUTES_PER_DAY
+        if length == 0:
+            raise ValueError(f"{word} starts and ends at the same time")
+        if hours and start < hours[-1][1]:
+            start += MINUTES_PER_DAY  # It resumes after midnight.
+        if hours and (start < hours[-1][1] or start + length > hours[0][0] + MINUTES_PER_DAY):
+            raise ValueError(f"the hours {text.strip()!r} overlap, or last more than a day")
+        hours.append((start, start + length))
+    return tuple(hours)
+
+
+def parse_date(text):
+    try:
+        return date.fromisoformat(text)
+    except ValueError:
+        raise ValueError(f"expected a date such as 2027-01-31, but found {text!r}") from None
+
+
+def parse_schedule(row):
+    if not row["employee"]:
+        raise ValueError("the employee is missing")
+    if row["holidays"] not in ("off", "worked"):
+        raise ValueError("holidays must be off or worked")
+    first = parse_date(row["from"])
+    last = parse_date(row["until"]) if row["until"] else date.max
+    if last < first:
+        raise ValueError("until is before from")
+    week = tuple(tuple(map(parse_hours, row[weekday].split("/"))) for weekday in WEEKDAYS)
+    return Schedule(row["name"], first, last, row["holidays"] == "worked", week)
+
+
+def read_schedules(text):
+    """Reads the text of schedules.csv, and returns each employee's schedules, oldest first."""
+    text = text.removeprefix("\ufeff")
+    separator = ";" if ";" in text.partition("\n")[0] else ","
+    reader = csv.reader(io.StringIO(text, newline=""), delimiter=separator, strict=True)
+    by_employee = {}
+    try:
+        header = [name.strip() for name in next(reader, [])]
+        if any(header.count(name) != 1 for name in COLUMNS):
+            raise ValueError("expected the columns " + ", ".join(COLUMNS))
+        for cells in reader:
+            if not any(cells):
+                continue
+            if len(cells) != len(header):
+                raise ValueError(f"expected {len(header)} cells, but found {len(cells)}")
+            row = dict(zip(header, map(str.strip, cells)))
+            new = parse_schedule(row)
+            schedules = by_employee.setdefault(row["employee"], [])
+            if any(new.first <= other.last and other.first <= new.last for other in schedules):
+                raise ValueError(f"{row['employee']} already has a schedule on some of these dates")
+            schedules.append(new)
+            schedules.sort(key=lambda schedule: schedule.first)
+    except (ValueError, csv.Error) as error:
+        raise ScheduleError(max(reader.line_num, 1), str(error)) from None
+    return by_employee
+
+
+def expand(schedules, first, last):
+    """Yields (day, hours, holiday) for every day from first to last, both included.
+
+    The holiday is the name of a public holiday that cancelled the day's hours, or else None.
+    """
+    for ordinal in range(first.toordinal(), last.toordinal() + 1):
+        day, hours, holiday = date.fromordinal(ordinal), (), None
+        for schedule in schedules:
+            if schedule.first <= day <= schedule.last:
+                hours = schedule.hours_on(day)
+                if hours and not schedule.works_holidays:
+                    holiday = public_holidays(day.year).get(day)
+        yield day, () if holiday else hours, holiday
