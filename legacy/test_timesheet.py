@@ -63,3 +63,22 @@ class Schedules(unittest.TestCase):
                 schedules_of(rows)
         with self.assertRaisesRegex(timesheet.ScheduleError, "line 1: expected the columns"):
             timesheet.read_schedules("")
+
+
+class MonthlyCount(unittest.TestCase):
+    def february(self, *absences):
+        absences = [timesheet.Absence(date(2027, 2, a), date(2027, 2, b), n) for a, b, n in absences]
+        return timesheet.monthly_count(schedules_of(OFFICE), absences, 2027, 2)
+
+    def test_only_scheduled_days_are_subtracted(self):
+        self.assertEqual(self.february(), 20)
+        self.assertEqual(self.february((5, 8, "day")), 18)
+
+    def test_fractions_add_up_before_they_are_rounded(self):
+        self.assertEqual(self.february((1, 1, "half")), 20)
+        self.assertEqual(self.february((1, 2, "half")), 19)
+        self.assertEqual(self.february((1, 4, 120)), 19)
+
+    def test_overlapping_absences_are_subtracted_twice(self):
+        # This is one of the faults for which the count is being replaced.
+        self.assertEqual(self.february((1, 28, "day"), (1, 5, "day")), -5)

@@ -3,11 +3,14 @@
 Times are minutes from the midnight that starts a day, so a night shift ends after 1440.
 """
 
+import calendar
 import csv
 import io
+import math
 import re
 from dataclasses import dataclass
 from datetime import date, timedelta
+from decimal import Decimal
 from functools import cache
 
 MINUTES_PER_DAY = 24 * 60
@@ -155,3 +158,40 @@ def expand(schedules, first, last):
                 if hours and not schedule.works_holidays:
                     holiday = public_holidays(day.year).get(day)
         yield day, () if holiday else hours, holiday
+
+
+@dataclass(frozen=True)
+class Absence:
+    """Time off on each day from first to last: "day", "half", or a number of minutes."""
+
+    first: date
+    last: date
+    length: str | int
+
+    def fraction_of(self, hours):
+        if self.length == "day":
+            return Decimal(1)
+        if self.length == "half":
+            return Decimal("0.5")
+        scheduled = sum(end - start for start, end in hours)
+        return round(Decimal(min(self.length, scheduled)) / scheduled, 2)
+
+
+def day_fractions(schedules, absences, year, month):
+    """What each day of the month counts for: one if it's scheduled, less each of its absences.
+
+    Absences are subtracted one by one, so a day on which two overlap can go below zero.
+    """
+    last = date(year, month, calendar.monthrange(year, month)[1])
+    fractions = []
+    for day, hours, _ in expand(schedules, last.replace(day=1), last):
+        fraction = Decimal(0)
+        if hours:
+            fraction += 1 - sum(a.fraction_of(hours) for a in absences if a.first <= day <= a.last)
+        fractions.append(fraction)
+    return fractions
+
+
+def monthly_count(schedules, absences, year, month):
+    """The month's vouchers: the sum of its days, rounded to the nearest, with a half going up."""
+    return math.floor(sum(day_fractions(schedules, absences, year, month)) + Decimal("0.5"))
