@@ -1,0 +1,88 @@
+// The minutes of one day that an employee really works.
+
+// Counted from the midnight that starts the day. A night shift runs into the next day, and an
+// absence or a meal break may have begun the day before, or end the day after that.
+pub type Minute = Int where -1440 <= it <= 3 * 1440
+
+// The minutes from `start` up to `end`, which isn't one of them.
+pub data Span { start: Minute, end: Minute }
+
+// Every shift lies within this.
+pub const whole_day = Span { start: 0, end: 3 * 1440 }
+
+// The spans may overlap, and be in any order.
+pub data Presence { scheduled: List<Span>, absent: List<Span> }
+
+pub spec fn covers(spans: [Span], minute: Int) -> Bool {
+  any span in spans { span.start <= minute < span.end }
+}
+
+pub spec fn is_worked(presence: Presence, minute: Int) -> Bool {
+  covers(presence.scheduled, minute) and not covers(presence.absent, minute)
+}
+
+// Looks at one minute at a time, so no minute can be counted or removed twice.
+pub spec fn minutes_in(presence: Presence, start: Int, end: Int) -> Int {
+  decreases end - start
+  claim result >= 0
+
+  if end <= start { return 0 }
+  minutes_in(presence, start, end - 1) + Int(is_worked(presence, end - 1))
+}
+
+pub fn Presence.minutes_worked(self, within_span: Span) -> Int {
+  claim result == minutes_in(self, within_span.start, within_span.end)
+
+  var total = 0, at = within_span.start
+  while at < within_span.end {
+    invariant within_span.start <= at <= max(within_span.start, within_span.end)
+    invariant total == minutes_in(self, within_span.start, at)
+
+    next = next_edge(@absent, at, next_edge(@scheduled, at, within_span.end))
+    proof uniform_stretch(self, within_span.start, at, next)
+    if is_covered(@scheduled, at) and not is_covered(@absent, at) { total += next - at }
+    at = next
+  }
+
+  total
+}
+
+fn is_covered(spans: [Span], minute: Minute) -> Bool {
+  claim result == covers(spans, minute)
+
+  spans.any(span => span.start <= minute < span.end)
+}
+
+spec fn has_no_edge_between(spans: [Span], low: Int, high: Int) -> Bool {
+  every span in spans {
+    not (low < span.start < high) and not (low < span.end < high)
+  }
+}
+
+// The first minute after `at` on which a span starts or ends, or `limit` if that comes sooner.
+fn next_edge(spans: [Span], at: Minute, limit: Minute) -> Minute {
+  require at < limit
+  claim at < result <= limit and has_no_edge_between(spans, at, result)
+
+  var next = limit
+  for index, span in spans {
+    invariant at < next <= limit and has_no_edge_between(spans[..index], at, next)
+
+    if at < span.start < next { next = span.start }
+    if at < span.end < next { next = span.end }
+  }
+
+  next
+}
+
+// Between two edges, either every minute is worked or none is.
+proof fn uniform_stretch(presence: Presence, start: Int, at: Int, next: Int) {
+  require start <= at <= next
+  require has_no_edge_between(presence.scheduled, at, next)
+  require has_no_edge_between(presence.absent, at, next)
+  decreases next - at
+  claim minutes_in(presence, start, next)
+    == minutes_in(presence, start, at) + if is_worked(presence, at) { next - at } else { 0 }
+
+  if at < next { uniform_stretch(presence, start, at, next - 1) }
+}
