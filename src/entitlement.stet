@@ -1,0 +1,96 @@
+// The company's rules for whether one day earns a voucher.
+import time
+import ./hours { ClockTime, Hours, day_offsets, minutes_per_day }
+import ./presence { Presence, Span, minutes_in, whole_day }
+
+// What a half day earns. That's any day with work that isn't on both sides of a meal break.
+pub type HalfDays = no_voucher | if_into_meal_break | voucher
+
+pub type Minutes = Int where 1 <= it <= minutes_per_day
+
+pub data Rules {
+  from: time.Date,
+  meal_breaks: List<Hours>,
+  minutes_each_side: Minutes,  // of work, before a meal break and again after it
+  midday: ClockTime,           // where a morning off ends, and an afternoon off begins
+  half_days: HalfDays,
+  half_day_minutes: Minutes,  // of work, without which a half day earns nothing
+}
+
+// Orders are saved with these names.
+pub table Outcome   | earns: Bool | reason: Str {
+  around_meal_break | true        | "worked before and after a meal break"
+  half_day_earned   | true        | "half day that earns a voucher"
+  half_day          | false       | "did not work enough before and after a meal break"
+  reimbursed        | false       | "meal already reimbursed"
+  absent            | false       | "absent"
+  holiday           | false       | "public holiday"
+  not_scheduled     | false       | "not scheduled to work"
+}
+
+pub data Facts { presence: Presence, is_holiday: Bool = false, is_reimbursed: Bool = false }
+
+spec fn has_work(presence: Presence, start: Int, end: Int, at_least: Int) -> Bool {
+  minutes_in(presence, start, end) >= at_least
+}
+
+// The rule as README.md gives it.
+pub spec fn deserves_voucher(rules: Rules, facts: Facts) -> Bool {
+  day = facts.presence
+  is_around = any meal in rules.meal_breaks {
+    any offset in day_offsets {
+      has_work(day, 0, meal.on_day(offset).start, rules.minutes_each_side)
+        and has_work(day, meal.on_day(offset).end, whole_day.end, rules.minutes_each_side)
+    }
+  }
+
+  is_into = any meal in rules.meal_breaks {
+    any offset in day_offsets {
+      has_work(day, meal.on_day(offset).start, meal.on_day(offset).end, 1)
+    }
+  }
+
+  is_good_half_day = has_work(day, 0, whole_day.end, rules.half_day_minutes)
+    and (rules.half_days == :voucher or (rules.half_days == :if_into_meal_break and is_into))
+
+  not facts.is_reimbursed and has_work(day, 0, whole_day.end, 1) and (is_around or is_good_half_day)
+}
+
+pub fn Rules.judge(self, facts: Facts) -> Outcome {
+  claim result.earns == deserves_voucher(self, facts)
+
+  // No meal is paid for twice, and no voucher is given for a day without work.
+  claim if facts.is_reimbursed { not result.earns }
+  claim if result.earns { minutes_in(facts.presence, 0, whole_day.end) > 0 }
+
+  presence = facts.presence
+  if presence.scheduled.is_empty() {
+    return if facts.is_holiday { :holiday } else { :not_scheduled }
+  }
+
+  if presence.minutes_worked(whole_day) == 0 { return :absent }
+  if facts.is_reimbursed { return :reimbursed }
+  if @is_around_meal_break(presence) { return :around_meal_break }
+  if @half_day_earns(presence) { :half_day_earned } else { :half_day }
+}
+
+fn Rules.is_around_meal_break(self, presence: Presence) -> Bool {
+  @any_meal_break(meal => {
+    presence.minutes_worked(Span { start: whole_day.start, end: meal.start }) >= @minutes_each_side
+      and presence.minutes_worked(Span { start: meal.end, end: whole_day.end })
+        >= @minutes_each_side
+  })
+}
+
+fn Rules.half_day_earns(self, presence: Presence) -> Bool {
+  presence.minutes_worked(whole_day) >= @half_day_minutes and match @half_days {
+    :no_voucher => false
+    :if_into_meal_break => @any_meal_break(meal => presence.minutes_worked(meal) > 0)
+    :voucher => true
+  }
+}
+
+// Meal breaks recur every day, so a night shift can meet the next day's.
+fn Rules.any_meal_break(self, passes: fn(Span) -> Bool) -> Bool {
+  @meal_breaks.any(meal => day_offsets.any(offset => passes(meal.on_day(offset))))
+}
