@@ -1,7 +1,7 @@
 // The company's rules for whether one day earns a voucher.
 import time
 import ./hours { ClockTime, Hours, day_offsets, minutes_per_day }
-import ./presence { Presence, Span, minutes_in, whole_day }
+import ./presence { Presence, Span, covers, minutes_in, more_absence_means_less_work, whole_day }
 
 // What a half day earns. That's any day with work that isn't on both sides of a meal break.
 pub type HalfDays = no_voucher | if_into_meal_break | voucher
@@ -93,4 +93,35 @@ fn Rules.half_day_earns(self, presence: Presence) -> Bool {
 // Meal breaks recur every day, so a night shift can meet the next day's.
 fn Rules.any_meal_break(self, passes: fn(Span) -> Bool) -> Bool {
   @meal_breaks.any(meal => day_offsets.any(offset => passes(meal.on_day(offset))))
+}
+
+// Whether `more` is the same day as `less`, with at least the same minutes of absence.
+spec fn has_more_absence(more: Facts, less: Facts) -> Bool {
+  more.presence.scheduled == less.presence.scheduled
+    and more.is_reimbursed == less.is_reimbursed
+    and every minute: Int {
+      if covers(less.presence.absent, minute) { covers(more.presence.absent, minute) }
+    }
+}
+
+pub proof fn absence_never_earns_a_voucher(rules: Rules, more: Facts, less: Facts) {
+  require has_more_absence(more, less)
+  claim if rules.judge(more).earns { rules.judge(less).earns }
+
+  prove every start: Int {
+    every end: Int {
+      minutes_in(more.presence, start, end) <= minutes_in(less.presence, start, end)
+    }
+  } by {
+    more_absence_means_less_work(more.presence, less.presence, start, end)
+  }
+}
+
+// So it makes no difference how absences are repeated, split, ordered or overlapped.
+pub proof fn only_the_absent_minutes_matter(rules: Rules, one: Facts, other: Facts) {
+  require has_more_absence(one, other), has_more_absence(other, one)
+  claim rules.judge(one).earns == rules.judge(other).earns
+
+  absence_never_earns_a_voucher(rules, one, other)
+  absence_never_earns_a_voucher(rules, other, one)
 }

@@ -86,3 +86,15 @@ proof fn uniform_stretch(presence: Presence, start: Int, at: Int, next: Int) {
 
   if at < next { uniform_stretch(presence, start, at, next - 1) }
 }
+
+pub proof fn more_absence_means_less_work(more: Presence, less: Presence, start: Int, end: Int) {
+  require more.scheduled == less.scheduled
+  require every minute: Int {
+    if covers(less.absent, minute) { covers(more.absent, minute) }
+  }
+
+  decreases end - start
+  claim minutes_in(more, start, end) <= minutes_in(less, start, end)
+
+  if start < end { more_absence_means_less_work(more, less, start, end - 1) }
+}
