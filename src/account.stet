@@ -1,0 +1,82 @@
+// One employee's vouchers, from order to order.
+import time
+import ./entitlement { Outcome }
+
+// The note is what the company's files say about the day, such as the reason for an absence.
+pub data Day { date: time.Date, outcome: Outcome, note: Text = "" }
+
+// What a day is worth as a change: it's either granted or taken back.
+pub fn Day.change(self) -> Int {
+  if @outcome.earns { 1 } else { -1 }
+}
+
+// One employee's part of one order.
+pub data Settlement {
+  changes: List<Day>,  // the days that are granted or taken back
+  carried_in: Size,    // still to be recovered before this order
+  vouchers: Size,      // to be ordered
+  carried_out: Size,   // still to be recovered after it
+}
+
+pub type Account {
+  pub readonly granted: Set<time.Date> = Set(),
+  pub readonly ordered: Size = 0,
+  pub readonly to_recover: Size = 0,
+}
+  // All that was ever ordered, less what's still owed, is one voucher for each day that's granted.
+  claim @ordered - @to_recover == @granted.size
+
+pub fn Account.new() -> Account { Account {} }
+
+pub fn is_in_order(days: [Day]) -> Bool {
+  every i in 1..days.size { days[i - 1].date < days[i].date }
+}
+
+// Brings the account into line with what's now known about these days.
+pub fn Account.settle(edit self, days: [Day]) -> Settlement {
+  require is_in_order(days)
+
+  // Each of these days now has a voucher if it earns one, and no other day is touched.
+  claim every day in days { @granted.has(day.date) == day.outcome.earns }
+  claim every date: time.Date {
+    days.any(day => day.date == date) or @granted.has(date) == (old @granted).has(date)
+  }
+
+  // The changes are exactly the days that differ, and they explain the number.
+  claim result.changes == days.filter(day => day.outcome.earns != (old @granted).has(day.date))
+  claim result.vouchers - result.carried_out
+    == result.changes.sum(day => day.change()) - result.carried_in
+
+  // Nothing is ordered while something is owed, and nothing is carried that could be recovered now.
+  claim result.vouchers == 0 or result.carried_out == 0
+  claim result.carried_in == old @to_recover and result.carried_out == @to_recover
+  claim @ordered == old @ordered + result.vouchers
+
+  var changes = List<Day>()
+  for at, day in days {
+    invariant every done in days[..at] { @granted.has(done.date) == done.outcome.earns }
+    invariant every date: time.Date {
+      days[..at].any(done => done.date == date) or @granted.has(date) == (old @granted).has(date)
+    }
+
+    invariant changes
+      == days[..at].filter(done => done.outcome.earns != (old @granted).has(done.date))
+    invariant @granted.size == (old @granted).size + changes.sum(done => done.change())
+
+    prove every done in days[..at] { done.date < day.date }
+    is_changed = if day.outcome.earns {
+      @granted.add(day.date)
+    } else {
+      @granted.swap_remove(day.date)
+    }
+
+    if is_changed { changes.push(day) }
+  }
+
+  carried_in = @to_recover
+  balance = @granted.size - @ordered
+  vouchers = max(balance, 0)
+  @ordered += vouchers
+  @to_recover = max(-balance, 0)
+  Settlement { changes, carried_in, vouchers, carried_out: @to_recover }
+}
