@@ -1,0 +1,28 @@
+"""The Python side of schedules.stet, which passes each call on to the older module."""
+from __future__ import annotations
+
+from datetime import date
+
+import timesheet
+from stet import BadSchedule, Employee, Plan, Span
+
+
+class Schedules:
+    def __init__(self, by_employee):
+        self.by_employee = by_employee
+
+    @staticmethod
+    def read(text: str) -> Schedules:
+        try:
+            return Schedules(timesheet.read_schedules(text))
+        except timesheet.ScheduleError as error:
+            raise BadSchedule(error.line, error.message) from None
+
+    def employees(self) -> list[Employee]:
+        return [Employee(id, schedules[-1].name) for id, schedules in self.by_employee.items()]
+
+    def expand(self, employee: str, first: date, last: date) -> list[Plan]:
+        return [
+            Plan([Span(start, end) for start, end in hours], holiday)
+            for _, hours, holiday in timesheet.expand(self.by_employee[employee], first, last)
+        ]

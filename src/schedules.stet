@@ -1,0 +1,22 @@
+// Work schedules, which the company's older Python module reads and expands. schedules.py answers
+// the port.
+import time
+import ./presence { Span }
+
+pub data Employee { id: Text, name: Text }
+
+// `holiday` names the public holiday that cancelled the day's hours.
+pub data Plan { hours: List<Span>, holiday: Text? }
+
+pub data BadSchedule { line: Int, message: Text }
+
+pub foreign type Schedules
+
+pub port Timesheet {
+  Schedules.read(text: Str) readonly -> Schedules fails BadSchedule
+  Schedules.employees(self) readonly -> List<Employee>
+
+  // Returns a plan for each day from `first` to `last`, both included.
+  Schedules.expand(self, employee: Str, first: time.Date, last: time.Date) readonly -> List<Plan>
+    guarded claim result.size == time.days_between(first, last) + 1
+}

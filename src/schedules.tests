@@ -1,0 +1,23 @@
+const header = "employee,name,from,until,holidays,mon,tue,wed,thu,fri,sat,sun\n"
+
+fn may(day: time.Day) -> time.Date { time.Date { year: 2027, month: 5, day } }
+
+test "Python expands a schedule, with its holidays and night shifts" {
+  schedules =
+    Schedules.read(header + "E1,Ana,2027-01-01,,off,,,09:00-17:00,09:00-17:00,22:00-06:00,,\n")
+  expect schedules.expand("E1", may(5), may(8)) == [
+    Plan { hours: [Span { start: 540, end: 1020 }], holiday: none },
+    Plan { hours: [], holiday: "Ascension" },
+    Plan { hours: [Span { start: 1320, end: 1800 }], holiday: none },
+    Plan { hours: [], holiday: none },
+  ]
+}
+
+test "an employee has the name on their latest schedule" {
+  rows = "E1,Zoé Roy,2027-06-01,,off,,,,,,,\nE1,Zoé Petit,2027-01-01,2027-05-31,off,,,,,,,\n"
+  expect Schedules.read(header + rows).employees() == [Employee { id: "E1", name: "Zoé Roy" }]
+}
+
+test "a mistake comes back with its line" {
+  expect Schedules.read(header + "E1,Ana,soon,,off,,,,,,,\n") fails BadSchedule { line: 2, .. }
+}
