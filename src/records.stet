@@ -1,0 +1,137 @@
+// The rows of absences.csv and meals.csv, and what they say about a day.
+import csv
+import time
+import ./entitlement { Facts }
+import ./hours { ClockTime, Hours, day_offsets }
+import ./presence { Presence, Span, whole_day }
+import ./schedules { Plan }
+
+pub type Part = day | morning | afternoon | hours(Hours)
+
+pub Part is Shown {
+  fn text(self) -> Text {
+    match self {
+      :day => "day"
+      :morning => "morning"
+      :afternoon => "afternoon"
+      :hours(span) => "{span}"
+    }
+  }
+}
+
+pub Part is FromText {
+  misfit = "must be day, morning, afternoon, or hours such as 09:00-11:00"
+
+  fn read(text: Str) -> Part? {
+    match text {
+      "day" => :day
+      "morning" => :morning
+      "afternoon" => :afternoon
+      else => :hours(try Hours.read(text))
+    }
+  }
+}
+
+// The same part of every day from one date to another, both included.
+pub data Absence { employee: Text, from: time.Date, until: time.Date, part: Part, reason: Text }
+  where from <= until, "until is before from"
+
+pub data Meal { employee: Text, date: time.Date, note: Text }
+
+Absence is csv.Csv
+Meal is csv.Csv
+
+// The time that this absence takes from the shift that starts on `date`.
+fn Absence.spans_on(self, date: time.Date, midday: ClockTime) -> List<Span> {
+  is_that_day = @from <= date <= @until
+  match @part {
+    :day => if is_that_day { [whole_day] } else { [] }
+    :morning => if is_that_day { [Span { ..whole_day, end: midday.minute }] } else { [] }
+    :afternoon => if is_that_day { [Span { ..whole_day, start: midday.minute }] } else { [] }
+    :hours(span) => day_offsets
+      .filter(offset => @from.day_number() <= date.day_number() + offset <= @until.day_number())
+      .map(offset => span.on_day(offset))
+  }
+}
+
+// One employee's rows.
+pub data Records { absences: List<Absence> = [], meals: List<Meal> = [] }
+
+pub fn Records.facts(self, date: time.Date, plan: Plan, midday: ClockTime) -> Facts {
+  claim result.is_reimbursed == any meal in @meals { meal.date == date }
+  claim result.presence.scheduled == plan.hours
+
+  absent = @absences.flat_map(absence => absence.spans_on(date, midday))
+  Facts {
+    presence: Presence { scheduled: plan.hours, absent },
+    is_holiday: plan.holiday is not none,
+    is_reimbursed: @meals.any(meal => meal.date == date),
+  }
+}
+
+// The reasons for the absences that took some of the day's scheduled time.
+pub fn Records.absence_note(self, date: time.Date, plan: Plan, midday: ClockTime) -> Text {
+  touching = @absences.filter(absence => {
+    scheduled = Presence { scheduled: plan.hours, absent: [] }
+    absence.spans_on(date, midday).any(span => scheduled.minutes_worked(span) > 0)
+  })
+
+  join_notes(touching.map(absence => {
+    if absence.part == :day {
+      copy absence.reason
+    } else {
+      "{absence.reason} {absence.part}".trim()
+    }
+  }))
+}
+
+pub fn Records.meal_note(self, date: time.Date) -> Text {
+  join_notes(@meals.filter(meal => meal.date == date).map(meal => meal.note))
+}
+
+fn join_notes(notes: [Text]) -> Text {
+  Set.of(notes.filter(note => not note.is_empty())).into_list().join(", ")
+}
+
+pub data UnknownEmployee { line: Int, id: Text }
+
+pub UnknownEmployee is Shown {
+  fn text(self) -> Text { "line {@line}: {@id} isn't an employee in schedules.csv" }
+}
+
+// These two add a file's rows to a map that already has every employee.
+pub fn add_absences(edit by_employee: Map<Text, Records>, text: Str) {
+  each_row<Absence>(text, (line, absence) => {
+    edit records = by_employee.get(absence.employee)
+      else fail UnknownEmployee { line, id: absence.employee }
+    records.absences.push(absence)
+  })
+}
+
+pub fn add_meals(edit by_employee: Map<Text, Records>, text: Str) {
+  each_row<Meal>(text, (line, meal) => {
+    edit records = by_employee.get(meal.employee)
+      else fail UnknownEmployee { line, id: meal.employee }
+    records.meals.push(meal)
+  })
+}
+
+pub data BadHeader { columns: List<Text> }
+
+pub BadHeader is Shown {
+  fn text(self) -> Text { "line 1: expected the columns {@columns.join(", ")}" }
+}
+
+fn each_row<T: csv.Csv + Owned, E>(text: Str, add: fn(Int, T) fails E) {
+  var reader = csv.named_reader(text, csv.guess_separator(text))
+  reader.rename_columns(name => name.trim())
+
+  // An export that failed may be empty, and mustn't be taken to mean that nobody was away.
+  columns = csv.column_names<T>()
+  if not columns.all(name => reader.names.has(name)) { fail BadHeader { columns } }
+
+  while reader.next() {
+    if reader.row.all(cell => cell.is_empty()) { continue }
+    add(reader.line, reader.decode<T>(csv.RecordOptions { trim_cells: true }))
+  }
+}

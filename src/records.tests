@@ -1,0 +1,65 @@
+const header = "employee,from,until,part,reason\n"
+const midday = ClockTime { minute: 780 }
+const office = Plan { hours: [Span { start: 540, end: 1020 }], holiday: none }
+const night = Plan { hours: [Span { start: 1320, end: 1800 }], holiday: none }
+
+fn january(day: time.Day) -> time.Date { time.Date { year: 2027, month: 1, day } }
+
+fn read(absences: Str, meals: Str = "employee,date,note\n") -> Records {
+  var by_employee = Map<Text, Records>()
+  by_employee["E1"] = Records {}
+  add_absences(edit by_employee, absences)
+  add_meals(edit by_employee, meals)
+  by_employee.get("E1") else panic("it was added above")
+}
+
+fn minutes_left(row: Str, day: time.Day, plan: Plan) -> Int {
+  read(header + row).facts(january(day), plan, midday).presence.minutes_worked(whole_day)
+}
+
+test "an absence covers its first and last dates, and no others" {
+  left = [4, 5, 6, 7].map(day => minutes_left("E1,2027-01-05,2027-01-06,day,", day, office))
+  expect left == [480, 0, 0, 480]
+}
+
+test "half days end and begin at midday" {
+  expect minutes_left("E1,2027-01-05,2027-01-05,morning,", 5, office) == 240
+  expect minutes_left("E1,2027-01-05,2027-01-05,afternoon,", 6, office) == 480
+  expect minutes_left("E1,2027-01-05,2027-01-05,afternoon,", 5, night) == 0
+}
+
+test "a day off takes the whole night that starts on it, and hours go by the clock" {
+  expect minutes_left("E1,2027-01-05,2027-01-05,day,", 5, night) == 0
+  expect minutes_left("E1,2027-01-06,2027-01-06,day,", 5, night) == 480
+  expect minutes_left("E1,2027-01-06,2027-01-06,02:00-06:00,", 5, night) == 240
+  expect minutes_left("E1,2027-01-04,2027-01-04,23:00-10:00,", 5, office) == 420
+}
+
+test "a note gives each reason once, and only if it took scheduled time" {
+  rows = """
+    E1,2027-01-05,2027-01-05,day,sick leave
+    E1,2027-01-01,2027-01-09,day,sick leave
+    E1,2027-01-05,2027-01-05,morning,RTT
+    E1,2027-01-05,2027-01-05,18:00-19:00,dentist
+    """
+  expect read(header + rows).absence_note(january(5), office, midday) == "sick leave, RTT morning"
+}
+
+test "a French spreadsheet's meals are read" {
+  records = read(header, "\u{feff}employee;date;note\r\nE1; 2027-01-05 ;client, Lyon\r\n;;\r\n")
+  expect records.facts(january(5), office, midday).is_reimbursed
+  expect not records.facts(january(6), office, midday).is_reimbursed
+  expect records.meal_note(january(5)) == "client, Lyon"
+}
+
+test "mistakes are refused" {
+  expect read(each("", "E1,2027-01-05,2027-01-06,day,\n")) fails BadHeader { .. }
+  expect read("E1,2027-01-05,2027-01-05,day,\n") fails csv.ParseError { line: 1, .. }
+  expect read(header + "E2,2027-01-05,2027-01-05,day,") fails UnknownEmployee { line: 2, .. }
+  expect read(header + "E1,2027-01-05,2027-01-04,day,") fails csv.RecordError { line: 2, .. }
+  expect read(header + "E1,2027-01-05,,day,") fails csv.RecordError { column: "until", .. }
+  expect read(header + "E1,2027-01-05,2027-01-05,noon,") fails csv.RecordError {
+    column: "part",
+    ..,
+  }
+}
