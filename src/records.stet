@@ -71,8 +71,8 @@ pub fn Records.facts(self, date: time.Date, plan: Plan, midday: ClockTime) -> Fa
 
 // The reasons for the absences that took some of the day's scheduled time.
 pub fn Records.absence_note(self, date: time.Date, plan: Plan, midday: ClockTime) -> Text {
+  scheduled = Presence { scheduled: plan.hours, absent: [] }
   touching = @absences.filter(absence => {
-    scheduled = Presence { scheduled: plan.hours, absent: [] }
     absence.spans_on(date, midday).any(span => scheduled.minutes_worked(span) > 0)
   })
 
