@@ -1,0 +1,114 @@
+// The orders so far, and the next one. An order is made by counting every day since the first month
+// afresh, and comparing that with what earlier orders granted. So it doesn't matter when an absence
+// was reported, or how often.
+import time
+import ./account { Account, Day, Settlement, is_in_order }
+import ./company { Company }
+
+pub data Order { month: time.YearMonth, lines: List<Line> }
+
+pub data Line {
+  employee: Text,
+  name: Text,
+  settlement: Settlement,
+  missed: List<Day>,  // the working days and holidays of the order's month that earn nothing
+}
+
+// The changes to months that had already been ordered.
+pub fn Line.corrections(self, month: time.YearMonth) -> List<Day> {
+  @settlement.changes.filter(day => day.date < month.first_day())
+}
+
+// The days of the order's own month that earn a voucher.
+pub fn Line.earned(self, month: time.YearMonth) -> List<Day> {
+  @settlement.changes.filter(day => day.date >= month.first_day())
+}
+
+fn Line.is_idle(self) -> Bool {
+  @settlement.changes.is_empty() and @settlement.carried_in == 0 and @missed.is_empty()
+}
+
+pub type Ledger {
+  pub readonly first_month: time.YearMonth,
+  pub readonly months_ordered: Size = 0,
+  accounts: Map<Text, Account> = Map(),
+  refusals: Map<(Text, time.Date), Day> = Map(),
+}
+
+pub fn Ledger.new(first_month: time.YearMonth) -> Ledger { Ledger { first_month } }
+
+pub fn Ledger.is_next(self, month: time.YearMonth) -> Bool {
+  @first_month.months_until(month) == @months_ordered
+}
+
+// What an order last said when it gave this day no voucher.
+pub fn Ledger.last_refusal(self, employee: Str, date: time.Date) -> Day {
+  @refusals.get((copy employee, date)) else Day { date, outcome: :not_scheduled }
+}
+
+pub data MissingEmployee { id: Text }
+
+// Works out the next order, without posting it.
+pub fn Ledger.draft(self, company: Company, month: time.YearMonth) -> Order {
+  require @is_next(month)
+
+  // A row that was deleted by mistake would otherwise drop a debt, or go unnoticed.
+  for id, account in @accounts {
+    if account.ordered > 0 and not company.records.has(id) { fail MissingEmployee { id } }
+  }
+
+  var lines = List<Line>()
+  for employee in company.employees {
+    days = company.days(employee.id, @first_month.first_day(), month.last_day())
+    var account = copy (@accounts.get(employee.id) else Account.new())
+    missed = days.filter(day => {
+      day.date >= month.first_day() and not day.outcome.earns and day.outcome != :not_scheduled
+    })
+
+    line = Line {
+      employee: employee.id,
+      name: employee.name,
+      settlement: account.settle(days),
+      missed,
+    }
+
+    if not line.is_idle() { lines.push(line) }
+  }
+
+  Order { month, lines }
+}
+
+pub type Mismatch = wrong_month | wrong_line(employee: Text)
+
+// Adds an order, if it follows from the ones before it. After a failure, drop the ledger.
+pub fn Ledger.post(edit self, order: Order) {
+  if not @is_next(order.month) { fail Mismatch.wrong_month }
+
+  var listed = Set<Text>()
+  for line in order.lines {
+    if not listed.add(line.employee) or not @post_line(line, order.month) {
+      fail Mismatch.wrong_line(line.employee)
+    }
+  }
+
+  for id, account in @accounts {
+    if account.to_recover > 0 and not listed.has(id) { fail Mismatch.wrong_line(id) }
+  }
+
+  @months_ordered += 1
+}
+
+// Settling a line's own changes has to give that same line. It doesn't if the line grants a day
+// that already has a voucher, takes back one that has none, or has a wrong number.
+fn Ledger.post_line(edit self, line: Line, month: time.YearMonth) -> Bool {
+  changes = line.settlement.changes
+  if not is_in_order(changes) { return false }
+  if not changes.all(day => @first_month <= day.date.year_month() <= month) { return false }
+  if not line.missed.all(day => day.date.year_month() == month) { return false }
+
+  for day in changes.filter(day => not day.outcome.earns) + line.missed {
+    @refusals[(copy line.employee, day.date)] = day
+  }
+
+  @accounts.get_or_insert(line.employee, Account.new()).settle(changes) == line.settlement
+}

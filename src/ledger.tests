@@ -1,0 +1,73 @@
+import ./samples { ana, luc, month }
+
+fn Ledger.order(edit self, company: Company) -> Order {
+  order = @draft(company, month(2 + @months_ordered))
+  @post(order)
+  order
+}
+
+// Each line's vouchers, and what it carries forward.
+fn Order.numbers(self) -> List<(Int, Int)> {
+  @lines.map(line => (Int(line.settlement.vouchers), Int(line.settlement.carried_out)))
+}
+
+const sick = "E1,2027-02-15,2027-03-31,day,sick leave\n"
+
+test "late absences and meals that overlap take each voucher back once" {
+  var ledger = Ledger.new(month(2))
+  expect ledger.order(samples.company(ana)).numbers() == [(20, 0)]
+
+  late = "E1,2027-02-08,2027-02-09,day,leave\nE1,2027-02-09,2027-02-10,afternoon,sick\n"
+  known = samples.company(ana, late, meals: "E1,2027-02-10,\nE1,2027-02-10,\n")
+  march = ledger.order(known)
+  expect march.lines[0].corrections(month(3)).map(day => day.date.day) == [8, 9, 10]
+  expect march.numbers() == [(22 - 3, 0)]
+  expect ledger.order(known).numbers() == [(22, 0)]
+}
+
+test "an excess is recovered from later orders" {
+  var ledger = Ledger.new(month(2))
+  _ = ledger.order(samples.company(ana))
+  expect ledger.order(samples.company(ana, sick)).numbers() == [(0, 10)]
+  expect ledger.order(samples.company(ana, sick)).numbers() == [(12, 0)]
+}
+
+test "someone who has left stays on the order while they owe, and can't be deleted" {
+  var ledger = Ledger.new(month(2))
+  _ = ledger.order(samples.company(ana + luc))
+  left = samples.company(
+    ana.replace(",,off", ",2027-02-28,off") + luc.replace(",,off", ",2027-02-15,off")
+  )
+  expect ledger.order(left).numbers() == [(0, 1)]
+  expect ledger.order(left).numbers() == [(0, 1)]
+  expect ledger.order(samples.company(ana)) fails MissingEmployee { id: "E2" }
+}
+
+test "a schedule that's entered late earns its days since the first month" {
+  var ledger = Ledger.new(month(2))
+  expect ledger.order(samples.company("")).numbers() == []
+  expect ledger.order(samples.company(luc)).numbers() == [(4 + 4, 0)]
+}
+
+type Damage = month | vouchers | carried | dropped_line | repeated_line | repeated_day | future_day
+
+test "an order that doesn't follow from the earlier ones is refused" {
+  var ledger = Ledger.new(month(2))
+  _ = ledger.order(samples.company(ana))
+  march = ledger.order(samples.company(ana, sick))
+  var april = ledger.draft(samples.company(ana, sick), month(4))
+  match each(Damage.all) {
+    :month => april.month = month(5)
+    :vouchers => april.lines[0].settlement.vouchers += 1
+    :carried => april.lines[0].settlement.carried_in -= 1
+    :dropped_line => april.lines.clear()
+    :repeated_line => april.lines.push(april.lines[0])
+    :repeated_day => {
+      april.lines[0].settlement.changes.insert(0, march.lines[0].settlement.changes[0])
+      april.lines[0].settlement.vouchers -= 1
+    }
+    :future_day => april.lines[0].settlement.changes[21].date = month(5).first_day()
+  }
+
+  expect ledger.post(april) fails Mismatch(_)
+}
