@@ -1,11 +1,13 @@
 // The orders so far, and the next one. An order is made by counting every day since the first month
 // afresh, and comparing that with what earlier orders granted. So it doesn't matter when an absence
 // was reported, or how often.
+import json { Json }
 import time
 import ./account { Account, Day, Settlement, is_in_order }
 import ./company { Company }
 
 pub data Order { month: time.YearMonth, lines: List<Line> }
+pub Order is Json { is_saved = true }
 
 pub data Line {
   employee: Text,

@@ -1,0 +1,1 @@
+employee,date,note

@@ -1,0 +1,13 @@
+{
+  "first_month": "2027-02",
+  "rules": [
+    {
+      "from": "2027-01-01",
+      "meal_breaks": ["12:30-13:30", "01:00-02:00"],
+      "minutes_each_side": 30,
+      "midday": "12:30",
+      "half_days": "if_into_meal_break",
+      "half_day_minutes": 180
+    }
+  ]
+}

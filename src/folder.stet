@@ -1,0 +1,99 @@
+// The company's folder: the files that people edit, and the orders that this command records.
+import io
+import json
+import time
+import ./company { Company }
+import ./ledger { Ledger, Order }
+import ./policy { Policy }
+import ./records
+import ./schedules { Schedules }
+
+// Why a command can't go on, in the user's words.
+pub data Problem { message: Text }
+
+fn problem_in(file: Str, message: Str) -> Problem { Problem { message: "{file}: {message}" } }
+
+pub fn read_policy(dir: Path) -> Policy {
+  text = io.read_text("{dir}/rules.json")
+  Policy.read(text) catch e { fail problem_in("rules.json", "{e}") }
+}
+
+pub fn read_company(dir: Path, policy: Policy) -> Company {
+  schedules_text = io.read_text("{dir}/schedules.csv")
+  schedules = Schedules.read(schedules_text) catch e {
+    fail problem_in("schedules.csv", "line {e.line}: {e.message}")
+  }
+
+  var company = Company.new(policy, schedules)
+  absences = io.read_text("{dir}/absences.csv")
+  records.add_absences(edit company.records, absences) catch e {
+    fail problem_in("absences.csv", "{e}")
+  }
+
+  meals = io.read_text("{dir}/meals.csv")
+  records.add_meals(edit company.records, meals) catch e { fail problem_in("meals.csv", "{e}") }
+  company
+}
+
+// The months that have been ordered, which have to run on from the first with no gap.
+fn recorded_months(dir: Path, first_month: time.YearMonth) -> List<time.YearMonth> {
+  names = io.list_names("{dir}/orders") catch io.Error { reason: :missing, .. } { return [] }
+  months = names.filter_map(name => time.YearMonth.parse(try name.strip_suffix(".json"))).sorted()
+  for index, month in months {
+    if first_month.months_until(month) != index {
+      fail problem_in(
+        "orders/{month}.json",
+        "the orders must run from first_month, {first_month}, with none missing",
+      )
+    }
+  }
+
+  months
+}
+
+// An order, with the ledger as it stands after it.
+pub data Found { order: Order, ledger: Ledger, is_recorded: Bool }
+
+// Reads the month's order if it has been recorded, and otherwise drafts it from today's files.
+pub fn find_order(dir: Path, month: time.YearMonth) -> Found {
+  policy = read_policy(dir)
+  var ledger = Ledger.new(policy.first_month)
+  for recorded in recorded_months(dir, policy.first_month) {
+    order = post_recorded(edit ledger, dir, recorded)
+    if recorded == month { return Found { order, ledger, is_recorded: true } }
+  }
+
+  if month < policy.first_month {
+    fail Problem { message: "{month} is before the first month, {policy.first_month}" }
+  }
+
+  if not ledger.is_next(month) {
+    next = policy.first_month.plus_months(ledger.months_ordered) else panic("it's before `month`")
+    fail Problem { message: "{next} has to be ordered before {month}" }
+  }
+
+  company = read_company(dir, policy)
+  order = ledger.draft(company, month) catch e {
+    fail problem_in(
+      "schedules.csv",
+      "{e.id} is in earlier orders, so keep their rows, and set until if they have left",
+    )
+  }
+
+  ledger.post(order) catch _ { panic("a draft follows from the orders before it") }
+  Found { order, ledger, is_recorded: false }
+}
+
+fn post_recorded(edit ledger: Ledger, dir: Path, month: time.YearMonth) -> Order {
+  name = "orders/{month}.json"
+  saved = io.read("{dir}/orders/{month}.json")
+  order = json.decode_saved<Order>(saved) catch e { fail problem_in(name, "{e}") }
+  ledger.post(order) catch mismatch {
+    fail problem_in(name, match mismatch {
+      :wrong_month => "it holds the order for {order.month}"
+      :wrong_line(id) => "the vouchers of {id} don't follow from the earlier orders"
+    })
+  }
+
+  order
+}

@@ -1,0 +1,56 @@
+// An order, as a table with a row for each employee.
+import time
+import unicode
+import ./ledger { Line, Order }
+
+// Earned + given back - taken back - carried in = order - carried out.
+const headings = ["Earned", "Given back", "Taken back", "Carried in", "Order", "Carried out"]
+
+fn numbers(line: Line, month: time.YearMonth) -> [Int; 6] {
+  corrections = line.corrections(month)
+  [
+    line.earned(month).size,
+    corrections.count(day => day.outcome.earns),
+    corrections.count(day => not day.outcome.earns),
+    line.settlement.carried_in,
+    line.settlement.vouchers,
+    line.settlement.carried_out,
+  ]
+}
+
+pub fn month_name(month: time.YearMonth) -> Text {
+  "{time.month_names[month.month - 1]} {month.year}"
+}
+
+// A row of a table of employees.
+pub data Row { employee: Text, name: Text, numbers: List<Int> }
+
+pub fn table_with_totals(number_headings: [Str], rows: [Row]) -> Text {
+  totals = List.filled_by(number_headings.size, column => rows.sum(row => row.numbers[column]))
+  var cells: List<List<Text>> = [["Employee", "Name"]]
+  for heading in number_headings { cells[0].push(heading) }
+  for row in rows { cells.push(row.cells()) }
+  cells.push(Row { employee: "Total", name: "", numbers: totals }.cells())
+
+  var alignments: List<unicode.Align> = [:left, :left]
+  alignments.grow_by(number_headings.size, :right)
+  unicode.format_table(cells, alignments)
+}
+
+fn Row.cells(self) -> List<Text> {
+  var cells: List<Text> = [@employee, @name]
+  for number in @numbers { cells.push("{number}") }
+  cells
+}
+
+fn rows(order: Order) -> List<Row> {
+  order.lines.map(line => Row {
+    employee: line.employee,
+    name: line.name,
+    numbers: copy numbers(line, order.month)[..],
+  })
+}
+
+pub fn as_table(order: Order) -> Text {
+  "Meal vouchers for {month_name(order.month)}\n\n{table_with_totals(headings, rows(order))}"
+}
