@@ -97,3 +97,26 @@ fn post_recorded(edit ledger: Ledger, dir: Path, month: time.YearMonth) -> Order
 
   order
 }
+
+// Records the month's order, unless that has been done. The result says which it was.
+pub fn place_order(dir: Path, month: time.YearMonth) -> Found {
+  claim before record(_, order) {
+    last find_order returned found and not found.is_recorded and found.order == order
+  }
+
+  _lock = io.lock("{dir}/")
+  found = find_order(dir, month)
+  if found.is_recorded {
+    // The run that saved it may have been killed before it was safely on the disk.
+    io.sync("{dir}/orders")
+  } else {
+    record(dir, found.order)
+  }
+
+  found
+}
+
+fn record(dir: Path, order: Order) {
+  io.make_folders("{dir}/orders")
+  io.save_new("{dir}/orders/{order.month}.json", json.encode(order) + "\n")
+}

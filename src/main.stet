@@ -11,13 +11,30 @@ import ./report
 // Counts meal vouchers day by day, and corrects earlier months in the next order.
 type Command =
   | show(dir: cli.File, month: time.YearMonth)  // print a month's order, or a draft of the next one
+  | order(dir: cli.File, month: time.YearMonth)  // record the next month's order, and print it
 
 Command is cli.Cli
 
+// Nothing is ever overwritten, renamed or removed.
+claim never uses files except [files.read, io.lock, io.sync, io.make_folders, io.save_new]
+
 fn show(dir: Path, month: time.YearMonth) {
+  claim never uses files except [files.read]
+
   found = folder.find_order(dir, month)
   io.write_stdout(report.as_table(found.order))
   if not found.is_recorded { say_it_is_a_draft(month) }
+}
+
+fn order(dir: Path, month: time.YearMonth) {
+  // Nobody sees an order that hasn't been recorded.
+  claim before io.write_stdout(_) { folder.place_order returned _ }
+
+  found = folder.place_order(dir, month)
+  io.write_stdout(report.as_table(found.order))
+  if found.is_recorded {
+    io.print_error("vouchers: {month} was already ordered, so this is a copy of that order")
+  }
 }
 
 fn say_it_is_a_draft(month: time.YearMonth) {
@@ -27,6 +44,7 @@ fn say_it_is_a_draft(month: time.YearMonth) {
 fn run(command: Command) {
   match command {
     :show(dir, month) => show(dir.path(), month)
+    :order(dir, month) => order(dir.path(), month)
   }
 }
 

@@ -1,5 +1,7 @@
 // These tests run the real main, and the real Python, on a simulated machine.
-import server/scenarios { CommandResult, run_command, write_file }
+import server/scenarios {
+  CommandResult, check_all_or_nothing, check_concurrent, read_file, run_command, write_file,
+}
 import ./samples { absences_header, ana, luc, meals_header, schedules_header }
 
 const schedules = schedules_header + ana + luc
@@ -66,4 +68,74 @@ test "a mistake in a file is refused, and says where it is" with scenarios {
     expect run_command("show nowhere 2027-02")
       == refused("\"nowhere/rules.json\": no such file or folder")
   })
+}
+
+const late_absences = absences_header + """
+  E1,2027-02-08,2027-02-09,day,paid leave
+  E1,2027-02-09,2027-02-09,afternoon,sick leave
+  E2,2027-02-15,2027-03-22,day,sick leave
+  """
+
+const march = """
+  Meal vouchers for March 2027
+
+  Employee  Name  Earned  Given back  Taken back  Carried in  Order  Carried out
+  E1        Ana       22           0           2           0     20            0
+  E2        Luc        0           0           2           0      0            2
+  Total               22           0           4           0     20            2
+
+  """
+
+test "a recorded order stays as it was, and the next one corrects it" with scenarios {
+  with_company(() => {
+    expect run_command("order co 2027-02") == CommandResult { stdout: february }
+    write_file("co/absences.csv", late_absences)
+    expect run_command("order co 2027-02") == CommandResult {
+      stdout: february,
+      stderr: "vouchers: 2027-02 was already ordered, so this is a copy of that order\n",
+    }
+
+    expect run_command("show co 2027-03").stdout == march
+    expect read_file("co/orders/2027-03.json") is none
+    expect run_command("order co 2027-03") == CommandResult { stdout: march }
+    expect run_command("show co 2027-02") == CommandResult { stdout: february }
+  })
+}
+
+test "orders that are damaged, or don't match the other files, are refused" with scenarios {
+  with_company(() => {
+    _ = run_command("order co 2027-02")
+    write_file("co/schedules.csv", schedules_header + ana)
+    expect run_command("order co 2027-03") == refused(
+      "schedules.csv: E2 is in earlier orders, so keep their rows, and set until if they have left"
+    )
+
+    saved = read_file("co/orders/2027-02.json") else panic("it was ordered")
+    write_file("co/orders/2027-02.json", saved.replace(`"vouchers":20`, `"vouchers":21`))
+    expect run_command("order co 2027-03")
+      == refused("orders/2027-02.json: the vouchers of E1 don't follow from the earlier orders")
+    write_file("co/orders/2027-02.json", saved[..100])
+    expect run_command("order co 2027-03").stderr.starts_with("vouchers: orders/2027-02.json: ")
+    write_file("co/orders/2027-04.json", saved)
+    expect run_command("order co 2027-03") == refused(
+      "orders/2027-04.json: the orders must run from first_month, 2027-02, with none missing"
+    )
+    expect read_file("co/orders/2027-03.json") is none
+  })
+}
+
+table Concurrent | arguments: Str {
+  order_february | "order co 2027-02"
+  order_march    | "order co 2027-03"
+  show_march     | "show co 2027-03"
+}
+
+test "two commands at once act as if one ran after the other" with scenarios {
+  with_company(
+    () => check_concurrent(each(Concurrent.all).arguments, each(Concurrent.all).arguments)
+  )
+}
+
+test "whatever fails, an order is recorded whole or not at all" with scenarios {
+  with_company(() => check_all_or_nothing("order co 2027-02", reads: ["show co 2027-03"]))
 }

@@ -11,3 +11,11 @@ cp -R "$(dirname "$0")/../example" company
 "$PROGRAM" show company 2027-02 > out
 expect_text out '^E1 +Amélie Roux +19 '
 expect_text out '^Total +45 '
+
+# An absence that's reported after February's order is taken from March's.
+"$PROGRAM" order company 2027-02 > february
+cmp out february
+echo 'E1,2027-02-08,2027-02-10,day,sick leave' >> company/absences.csv
+"$PROGRAM" order company 2027-03 > out
+expect_text out '^E1 +Amélie Roux +22 +0 +3 +0 +19 +0$'
+"$PROGRAM" show company 2027-02 | cmp - february
