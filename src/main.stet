@@ -6,32 +6,43 @@ import io
 import system
 import time
 import ./folder
+import ./ledger { Order }
 import ./report
 
 // Counts meal vouchers day by day, and corrects earlier months in the next order.
 type Command =
-  | show(dir: cli.File, month: time.YearMonth)  // print a month's order, or a draft of the next one
-  | order(dir: cli.File, month: time.YearMonth)  // record the next month's order, and print it
+  // print a month's order, or a draft of the next one
+  | show(dir: cli.File, month: time.YearMonth, Layout)
+  // record the next month's order, and print it
+  | order(dir: cli.File, month: time.YearMonth, Layout)
+
+data Layout {
+  csv: Bool,  // print CSV, for payroll or the issuer
+}
 
 Command is cli.Cli
 
 // Nothing is ever overwritten, renamed or removed.
 claim never uses files except [files.read, io.lock, io.sync, io.make_folders, io.save_new]
 
-fn show(dir: Path, month: time.YearMonth) {
+fn Layout.render(self, order: Order) -> Text {
+  if @csv { report.as_csv(order) } else { report.as_table(order) }
+}
+
+fn show(dir: Path, month: time.YearMonth, layout: Layout) {
   claim never uses files except [files.read]
 
   found = folder.find_order(dir, month)
-  io.write_stdout(report.as_table(found.order))
+  io.write_stdout(layout.render(found.order))
   if not found.is_recorded { say_it_is_a_draft(month) }
 }
 
-fn order(dir: Path, month: time.YearMonth) {
+fn place_order(dir: Path, month: time.YearMonth, layout: Layout) {
   // Nobody sees an order that hasn't been recorded.
   claim before io.write_stdout(_) { folder.place_order returned _ }
 
   found = folder.place_order(dir, month)
-  io.write_stdout(report.as_table(found.order))
+  io.write_stdout(layout.render(found.order))
   if found.is_recorded {
     io.print_error("vouchers: {month} was already ordered, so this is a copy of that order")
   }
@@ -43,8 +54,8 @@ fn say_it_is_a_draft(month: time.YearMonth) {
 
 fn run(command: Command) {
   match command {
-    :show(dir, month) => show(dir.path(), month)
-    :order(dir, month) => order(dir.path(), month)
+    :show(dir, month, layout) => show(dir.path(), month, layout)
+    :order(dir, month, layout) => place_order(dir.path(), month, layout)
   }
 }
 

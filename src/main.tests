@@ -139,3 +139,17 @@ test "two commands at once act as if one ran after the other" with scenarios {
 test "whatever fails, an order is recorded whole or not at all" with scenarios {
   with_company(() => check_all_or_nothing("order co 2027-02", reads: ["show co 2027-03"]))
 }
+
+test "an order can be printed as CSV" with scenarios {
+  with_company(() => {
+    write_file("co/schedules.csv", schedules.replace("Luc", `"Roy, Luc"`))
+    expected = """
+      month,employee,name,earned,given_back,taken_back,carried_in,order,carried_out
+      2027-02,E1,Ana,20,0,0,0,20,0
+      2027-02,E2,"Roy, Luc",4,0,0,0,4,0
+
+      """
+    expect run_command("order co 2027-02 --csv") == CommandResult { stdout: expected }
+    expect run_command("show co 2027-02 --csv") == CommandResult { stdout: expected }
+  })
+}

@@ -1,4 +1,5 @@
-// An order, as a table with a row for each employee.
+// An order, as a table or as CSV, with a row for each employee.
+import csv
 import time
 import unicode
 import ./ledger { Line, Order }
@@ -53,4 +54,13 @@ fn rows(order: Order) -> List<Row> {
 
 pub fn as_table(order: Order) -> Text {
   "Meal vouchers for {month_name(order.month)}\n\n{table_with_totals(headings, rows(order))}"
+}
+
+// There's no row of totals, which an import could take for an employee.
+pub fn as_csv(order: Order) -> Text {
+  var writer = csv.Writer.for_programs(',', line_ending: :lf)
+  columns = headings.map(heading => heading.lower_ascii().replace(" ", "_"))
+  writer.write_row(["month", "employee", "name"] + columns)
+  for row in rows(order) { writer.write_row(["{order.month}"] + row.cells()) }
+  writer.take_text()
 }
