@@ -5,6 +5,7 @@ import cli
 import io
 import system
 import time
+import ./calendar
 import ./folder
 import ./ledger { Order }
 import ./report
@@ -15,15 +16,24 @@ type Command =
   | show(dir: cli.File, month: time.YearMonth, Layout)
   // record the next month's order, and print it
   | order(dir: cli.File, month: time.YearMonth, Layout)
+  // show each employee why their number is what it is
+  | calendar(dir: cli.File, month: time.YearMonth, Selection)
+
+data Selection {
+  employee: Text?,  // show only this employee
+}
 
 data Layout {
   csv: Bool,  // print CSV, for payroll or the issuer
 }
 
 Command is cli.Cli
+Selection is cli.Cli { employee as "--employee ID" }
 
 // Nothing is ever overwritten, renamed or removed.
 claim never uses files except [files.read, io.lock, io.sync, io.make_folders, io.save_new]
+
+fn Selection.has(self, id: Str) -> Bool { @employee is none or @employee == id }
 
 fn Layout.render(self, order: Order) -> Text {
   if @csv { report.as_csv(order) } else { report.as_table(order) }
@@ -48,6 +58,19 @@ fn place_order(dir: Path, month: time.YearMonth, layout: Layout) {
   }
 }
 
+fn show_calendars(dir: Path, month: time.YearMonth, selection: Selection) {
+  claim never uses files except [files.read]
+
+  found = folder.find_order(dir, month)
+  lines = found.order.lines.filter(line => selection.has(line.employee))
+  if lines.is_empty() and selection.employee is some(id) {
+    fail folder.Problem { message: "{id} has no days and no corrections in the order for {month}" }
+  }
+
+  io.write_stdout(lines.map(line => calendar.explain(line, month, found.ledger)).join("\n"))
+  if not found.is_recorded { say_it_is_a_draft(month) }
+}
+
 fn say_it_is_a_draft(month: time.YearMonth) {
   io.print_error("vouchers: this is a draft, and {month} has not been ordered yet")
 }
@@ -56,6 +79,7 @@ fn run(command: Command) {
   match command {
     :show(dir, month, layout) => show(dir.path(), month, layout)
     :order(dir, month, layout) => place_order(dir.path(), month, layout)
+    :calendar(dir, month, selection) => show_calendars(dir.path(), month, selection)
   }
 }
 

@@ -153,3 +153,62 @@ test "an order can be printed as CSV" with scenarios {
     expect run_command("show co 2027-02 --csv") == CommandResult { stdout: expected }
   })
 }
+
+const april_calendar = """
+  == Luc (E2): 1 voucher for April 2027 ==
+        3 earned this month
+    +   1 given back for earlier months
+    -   1 taken back for earlier months
+    -   2 still to recover from earlier orders
+    =   1 in this order
+
+  Corrections to February 2027
+    Mo    Tu    We    Th    Fr    Sa    Su
+     1-    2     3     4     5     6     7
+     8     9    10    11    12    13    14
+    15    16    17    18    19    20    21
+    22    23    24    25    26    27    28
+    - Mon  1 Feb: meal already reimbursed (client lunch)
+
+  Corrections to March 2027
+    Mo    Tu    We    Th    Fr    Sa    Su
+     1     2     3     4     5     6     7
+     8     9    10    11    12    13    14
+    15    16    17    18    19    20    21
+    22+   23    24    25    26    27    28
+    29    30    31
+    + Mon 22 Mar: worked before and after a meal break; was absent (sick leave)
+
+  April 2027
+    Mo    Tu    We    Th    Fr    Sa    Su
+                       1     2     3     4
+     5+    6     7     8     9    10    11
+    12x   13    14    15    16    17    18
+    19+   20    21    22    23    24    25
+    26+   27    28    29    30
+    x Mon 12 Apr: did not work enough before and after a meal break (RTT morning)
+
+  + voucher   - voucher taken back   x no voucher
+
+  """
+
+test "a calendar gives each difference its reason, and is kept with the order" with scenarios {
+  with_company(() => {
+    _ = run_command("order co 2027-02")
+    write_file("co/absences.csv", late_absences)
+    _ = run_command("order co 2027-03")
+    back_early = late_absences.replace("03-22", "03-19")
+    write_file("co/absences.csv", back_early + "\nE2,2027-04-12,2027-04-12,morning,RTT")
+    write_file("co/meals.csv", meals_header + "E2,2027-02-01,client lunch")
+    expect run_command("calendar co 2027-04 --employee E2").stdout == april_calendar
+
+    _ = run_command("order co 2027-04")
+    write_file("co/absences.csv", absences_header)
+    _ = run_command("order co 2027-05")
+    everyone = run_command("calendar co 2027-04").stdout
+    expect everyone.starts_with("== Ana (E1): 22 vouchers") and everyone.ends_with(april_calendar)
+    expect run_command("calendar co 2027-03").stdout.contains("+   2 left to recover from later")
+    expect run_command("calendar co 2027-04 --employee E9")
+      == refused("E9 has no days and no corrections in the order for 2027-04")
+  })
+}

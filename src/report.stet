@@ -7,7 +7,7 @@ import ./ledger { Line, Order }
 // Earned + given back - taken back - carried in = order - carried out.
 const headings = ["Earned", "Given back", "Taken back", "Carried in", "Order", "Carried out"]
 
-fn numbers(line: Line, month: time.YearMonth) -> [Int; 6] {
+pub fn numbers(line: Line, month: time.YearMonth) -> [Int; 6] {
   corrections = line.corrections(month)
   [
     line.earned(month).size,
