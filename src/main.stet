@@ -6,6 +6,7 @@ import io
 import system
 import time
 import ./calendar
+import ./comparison
 import ./folder
 import ./ledger { Order }
 import ./report
@@ -18,6 +19,8 @@ type Command =
   | order(dir: cli.File, month: time.YearMonth, Layout)
   // show each employee why their number is what it is
   | calendar(dir: cli.File, month: time.YearMonth, Selection)
+  // set a month's count beside the old one, and show the days that differ
+  | compare(dir: cli.File, month: time.YearMonth, Selection)
 
 data Selection {
   employee: Text?,  // show only this employee
@@ -71,6 +74,23 @@ fn show_calendars(dir: Path, month: time.YearMonth, selection: Selection) {
   if not found.is_recorded { say_it_is_a_draft(month) }
 }
 
+fn compare(dir: Path, month: time.YearMonth, selection: Selection) {
+  claim never uses files except [files.read]
+
+  policy = folder.read_policy(dir)
+  if policy.rules_on(month.first_day()) is none {
+    fail folder.Problem { message: "rules.json: no rules apply at the start of {month}" }
+  }
+
+  company = folder.read_company(dir, policy)
+  employees = company.employees.filter(employee => selection.has(employee.id))
+  if employees.is_empty() and selection.employee is some(id) {
+    fail folder.Problem { message: "{id} isn't an employee in schedules.csv" }
+  }
+
+  io.write_stdout(comparison.compare(company, employees, month))
+}
+
 fn say_it_is_a_draft(month: time.YearMonth) {
   io.print_error("vouchers: this is a draft, and {month} has not been ordered yet")
 }
@@ -80,6 +100,7 @@ fn run(command: Command) {
     :show(dir, month, layout) => show(dir.path(), month, layout)
     :order(dir, month, layout) => place_order(dir.path(), month, layout)
     :calendar(dir, month, selection) => show_calendars(dir.path(), month, selection)
+    :compare(dir, month, selection) => compare(dir.path(), month, selection)
   }
 }
 

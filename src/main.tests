@@ -212,3 +212,45 @@ test "a calendar gives each difference its reason, and is kept with the order" w
       == refused("E9 has no days and no corrections in the order for 2027-04")
   })
 }
+
+const comparison_of_february = """
+  Old and new counts for February 2027, before any corrections
+
+  Employee  Name  Old  New  Difference
+  E1        Ana    17   16          -1
+  E2        Luc     4    4           0
+  Total            21   20          -1
+
+  == Ana (E1): old count 17 (its days add up to 16.71), new count 16 ==
+  February 2027
+    Mo    Tu    We    Th    Fr    Sa    Su
+     1*    2*    3*    4*    5     6     7
+     8     9    10    11    12    13    14
+    15    16    17    18    19    20    21
+    22    23    24    25    26    27    28
+    * Mon  1 Feb: old -0.5, new 0: absent (leave, sick morning)
+    * Tue  2 Feb: old 0.5, new 0: did not work enough before and after a meal break (RTT afternoon)
+    * Wed  3 Feb: old 0.71, new 1: worked before and after a meal break (dentist 09:00-11:00)
+    * Thu  4 Feb: old 1, new 0: meal already reimbursed
+
+  """
+
+test "the old count is set beside the new one, day by day" with scenarios {
+  with_company(() => {
+    absences = """
+      E1,0000-01-01,2027-02-01,day,leave
+      E1,2027-02-01,2027-02-01,morning,sick
+      E1,2027-02-02,2027-02-02,afternoon,RTT
+      E1,2027-02-03,2027-02-03,09:00-11:00,dentist
+      E1,2027-02-26,9999-12-31,day,leave
+      """
+    write_file("co/absences.csv", absences_header + absences)
+    write_file("co/meals.csv", meals_header + "E1,2027-02-04,")
+    expect run_command("compare co 2027-02") == CommandResult { stdout: comparison_of_february }
+    expect run_command("compare co 2027-01 --employee E2").stdout.ends_with("4    4           0\n")
+    expect run_command("compare co 2026-12")
+      == refused("rules.json: no rules apply at the start of 2026-12")
+    expect run_command("compare co 2027-02 --employee E9")
+      == refused("E9 isn't an employee in schedules.csv")
+  })
+}

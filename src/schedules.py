@@ -4,7 +4,7 @@ from __future__ import annotations
 from datetime import date
 
 import timesheet
-from stet import BadSchedule, Employee, Plan, Span
+from stet import BadSchedule, Employee, Length, OldCount, Plan, Span, TimeOff
 
 
 class Schedules:
@@ -26,3 +26,16 @@ class Schedules:
             Plan([Span(start, end) for start, end in hours], holiday)
             for _, hours, holiday in timesheet.expand(self.by_employee[employee], first, last)
         ]
+
+    def old_count(self, employee: str, time_off: list[TimeOff], year: int, month: int) -> OldCount:
+        absences = [timesheet.Absence(off.first, off.last, old_length(off.length)) for off in time_off]
+        arguments = self.by_employee[employee], absences, year, month
+        return OldCount(timesheet.monthly_count(*arguments), timesheet.day_fractions(*arguments))
+
+
+def old_length(length: Length) -> str | int:
+    match length:
+        case Length.minutes(minutes):
+            return minutes
+        case _:
+            return length.name

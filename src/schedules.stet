@@ -10,6 +10,14 @@ pub data Plan { hours: List<Span>, holiday: Text? }
 
 pub data BadSchedule { line: Int, message: Text }
 
+// An absence as the old count sees it, which is by its length alone.
+pub data TimeOff { first: time.Date, last: time.Date, length: Length }
+pub type Length = day | half | minutes(Int)
+
+// `days` has a fraction for each day of the month. These and the total may be negative.
+pub data OldCount { vouchers: Int, days: List<Fraction> }
+pub type Fraction = Decimal(2)
+
 pub foreign type Schedules
 
 pub port Timesheet {
@@ -19,4 +27,13 @@ pub port Timesheet {
   // Returns a plan for each day from `first` to `last`, both included.
   Schedules.expand(self, employee: Str, first: time.Date, last: time.Date) readonly -> List<Plan>
     guarded claim result.size == time.days_between(first, last) + 1
+
+  Schedules.old_count(
+    self,
+    employee: Str,
+    time_off: [TimeOff],
+    year: time.Year,
+    month: time.Month,
+  ) readonly -> OldCount
+    guarded claim result.days.size == time.days_in_month(year, month)
 }
