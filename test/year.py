@@ -1,0 +1,60 @@
+#!/usr/bin/env python3
+"""Orders a year for 500 people with the built program, reporting every absence a month late."""
+import csv
+import os
+import random
+import shutil
+import subprocess
+from collections import Counter
+from datetime import date, timedelta
+from pathlib import Path
+
+EMPLOYEES = [f"E{number}" for number in range(500)]
+MONTHS = [f"2027-{month:02}" for month in range(2, 13)] + ["2028-01"]
+DAYS = [date(2027, 2, 1) + timedelta(offset) for offset in range(365)]
+
+
+def run(*arguments):
+    return subprocess.check_output([os.environ["PROGRAM"], *arguments], text=True)
+
+
+def append(name, rows):
+    with open(name, "a", newline="") as file:
+        csv.writer(file).writerows(rows)
+
+
+shutil.copy(Path(__file__).parent.parent / "example/rules.json", ".")
+append("schedules.csv", ["employee name from until holidays mon tue wed thu fri sat sun".split()])
+append("schedules.csv", [[e, e, "2020-01-01", "", "worked", *["09:00-17:00"] * 5, "", ""] for e in EMPLOYEES])
+append("absences.csv", [["employee", "from", "until", "part", "reason"]])
+append("meals.csv", [["employee", "date", "note"]])
+
+random.seed(1)
+lost = {employee: set() for employee in EMPLOYEES}
+ordered, months_with_debt = Counter(), 0
+for month in MONTHS:
+    working_days = {day for day in DAYS if day.weekday() < 5 and f"{day:%Y-%m}" <= month}
+    rows = list(csv.DictReader(run("order", ".", month, "--csv").splitlines()))
+    assert len(rows) == len(EMPLOYEES)
+    for row in rows:
+        employee = row["employee"]
+        balance = len(working_days - lost[employee]) - ordered[employee]
+        assert (int(row["order"]), int(row["carried_out"])) == (max(balance, 0), max(-balance, 0)), row
+        ordered[employee] += int(row["order"])
+        months_with_debt += balance < 0
+
+    this_month = [day for day in DAYS if f"{day:%Y-%m}" == month]
+    absences, meals = [], []
+    for employee in EMPLOYEES:
+        for length in random.choices([1, 3, 45], weights=[20, 10, 1], k=2):
+            first = random.choice(this_month)
+            absences.append([employee, first, first + timedelta(length - 1), "day", "leave"])
+            lost[employee].update(first + timedelta(offset) for offset in range(length))
+        meals.append([employee, random.choice(this_month), "client"])
+        lost[employee].add(meals[-1][1])
+    append("absences.csv", absences)
+    append("meals.csv", meals)
+
+assert months_with_debt > 0
+assert run("calendar", ".", MONTHS[-1]).count(" in this order\n") == len(EMPLOYEES)
+assert "\nTotal " in run("compare", ".", MONTHS[-1])
