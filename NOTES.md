@@ -11,6 +11,11 @@ SPEC.md is a brief, so these were decided without the owner.
   brief says that it carries forward exactly. Nothing writes it off or records a payroll deduction.
 - **How far back do corrections go?** To the first month that this command ordered, with no cutoff.
   Months that the old module ordered are never corrected.
+- **What's a half day off for someone who works evenings or nights?** Here it splits at `midday` for
+  everyone, so a morning off takes nothing from such a shift and an afternoon off takes all of it.
+  Give the hours instead.
+- **Which public holidays apply?** The eleven of mainland France, including Whit Monday. A local
+  holiday has to be entered as an absence, and a worked one as a schedule row with `worked`.
 
 ## Rules that must always hold
 1. A day earns at most one voucher.
@@ -20,3 +25,21 @@ SPEC.md is a brief, so these were decided without the owner.
    was ever ordered, less what I still owe, is the number of days that I earned.
 5. Every correction names its day and its reason.
 6. A month is ordered once, and an order that's recorded never changes.
+
+## Other rules
+- A night shift belongs to the date on which it starts, and so do its voucher, its public holiday, a
+  day off and a reimbursed meal. An absence that's given in hours goes by the clock, so 02:00-06:00 on
+  Tuesday is taken from Monday night.
+- Every absence counts alike, whatever its reason. Remote work and training aren't absences, so they
+  don't belong in absences.csv.
+- Months are ordered one after another, and only the next can be drafted. Today's date plays no part.
+- An excess is recovered only from the same employee's later vouchers.
+- An employee who has ever been ordered a voucher has to stay in schedules.csv.
+- A row for an unknown employee, or a file that's missing or has no header, stops the command.
+- An order leaves out an employee who has no scheduled day, no correction and no excess.
+- An employee's name is the one on their latest schedule.
+- A recorded order keeps its reasons, so its calendar stays the same when the files change. Those
+  reasons may be private. They're in orders/, `calendar` and `compare`, and not in the printed order.
+- `compare` uses today's files and ignores the orders, so it works for any month that has rules. The
+  old count takes 1 off for a day, 0.5 for a half day and a share of the day for hours, for each
+  absence separately. It ignores meals, and rounds the month's sum, with a half going up.
