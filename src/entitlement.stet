@@ -113,6 +113,7 @@ pub proof fn absence_never_earns_a_voucher(rules: Rules, more: Facts, less: Fact
       minutes_in(more.presence, start, end) <= minutes_in(less.presence, start, end)
     }
   } by {
+    // No stretch of the day gains work, and every rule asks for at least some amount of it.
     more_absence_means_less_work(more.presence, less.presence, start, end)
   }
 }
@@ -122,6 +123,9 @@ pub proof fn only_the_absent_minutes_matter(rules: Rules, one: Facts, other: Fac
   require has_more_absence(one, other), has_more_absence(other, one)
   claim rules.judge(one).earns == rules.judge(other).earns
 
+  // If one earns a voucher, so does the other,
   absence_never_earns_a_voucher(rules, one, other)
+
+  // and the other way round.
   absence_never_earns_a_voucher(rules, other, one)
 }

@@ -65,9 +65,7 @@ fn next_edge(spans: [Span], at: Minute, limit: Minute) -> Minute {
   claim at < result <= limit and has_no_edge_between(spans, at, result)
 
   var next = limit
-  for index, span in spans {
-    invariant at < next <= limit and has_no_edge_between(spans[..index], at, next)
-
+  for span in spans {
     if at < span.start < next { next = span.start }
     if at < span.end < next { next = span.end }
   }
