@@ -34,30 +34,60 @@ spec fn has_work(presence: Presence, start: Int, end: Int, at_least: Int) -> Boo
   minutes_in(presence, start, end) >= at_least
 }
 
-// The rule as README.md gives it.
-pub spec fn deserves_voucher(rules: Rules, facts: Facts) -> Bool {
-  day = facts.presence
-  is_around = any meal in rules.meal_breaks {
+spec fn works_around_a_break(rules: Rules, day: Presence) -> Bool {
+  any meal in rules.meal_breaks {
     any offset in day_offsets {
       has_work(day, 0, meal.on_day(offset).start, rules.minutes_each_side)
         and has_work(day, meal.on_day(offset).end, whole_day.end, rules.minutes_each_side)
     }
   }
+}
 
+spec fn is_good_half_day(rules: Rules, day: Presence) -> Bool {
   is_into = any meal in rules.meal_breaks {
     any offset in day_offsets {
       has_work(day, meal.on_day(offset).start, meal.on_day(offset).end, 1)
     }
   }
 
-  is_good_half_day = has_work(day, 0, whole_day.end, rules.half_day_minutes)
+  has_work(day, 0, whole_day.end, rules.half_day_minutes)
     and (rules.half_days == :voucher or (rules.half_days == :if_into_meal_break and is_into))
+}
 
-  not facts.is_reimbursed and has_work(day, 0, whole_day.end, 1) and (is_around or is_good_half_day)
+// The rule as README.md gives it.
+pub spec fn deserves_voucher(rules: Rules, facts: Facts) -> Bool {
+  day = facts.presence
+  not facts.is_reimbursed
+    and has_work(day, 0, whole_day.end, 1)
+    and (works_around_a_break(rules, day) or is_good_half_day(rules, day))
+}
+
+// What has to be so, for an employee to be given each reason.
+pub spec fn is_true_reason(outcome: Outcome, rules: Rules, facts: Facts) -> Bool {
+  day = facts.presence
+  is_scheduled = not day.scheduled.is_empty()
+  has_worked = has_work(day, 0, whole_day.end, 1)
+  paid_for_own_meal = has_worked and not facts.is_reimbursed
+  is_half_day = paid_for_own_meal and not works_around_a_break(rules, day)
+  match outcome {
+    :around_meal_break => paid_for_own_meal and works_around_a_break(rules, day)
+    :half_day_earned => is_half_day and is_good_half_day(rules, day)
+    :half_day => is_half_day and not is_good_half_day(rules, day)
+    :reimbursed => has_worked and facts.is_reimbursed
+    :absent => is_scheduled and not has_worked
+    :holiday => not is_scheduled and facts.is_holiday
+    :not_scheduled => not is_scheduled and not facts.is_holiday
+  }
 }
 
 pub fn Rules.judge(self, facts: Facts) -> Outcome {
   claim result.earns == deserves_voucher(self, facts)
+
+  // The reason that's given is true, and no other is.
+  claim is_true_reason(result, self, facts)
+  claim every other: Outcome {
+    if is_true_reason(other, self, facts) { other == result }
+  }
 
   // No meal is paid for twice, and no voucher is given for a day without work.
   claim if facts.is_reimbursed { not result.earns }

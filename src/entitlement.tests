@@ -56,3 +56,9 @@ test "a day with no hours says why" {
   expect company(:voucher).judge(day("")) == :not_scheduled
   expect company(:voucher).judge(Facts { ..day(""), is_holiday: true }) == :holiday
 }
+
+test "a day without work isn't put down to a reimbursed meal" {
+  expect company().judge(Facts { ..day(""), is_reimbursed: true }) == :not_scheduled
+  away = day("09:00-17:00", absent: "09:00-17:00")
+  expect company().judge(Facts { ..away, is_reimbursed: true }) == :absent
+}

@@ -26,6 +26,9 @@ pub spec fn minutes_in(presence: Presence, start: Int, end: Int) -> Int {
   decreases end - start
   claim result >= 0
 
+  // There's no work just when absences cover all that was scheduled.
+  claim (result == 0) == every minute in start..end { not is_worked(presence, minute) }
+
   if end <= start { return 0 }
   minutes_in(presence, start, end - 1) + Int(is_worked(presence, end - 1))
 }
