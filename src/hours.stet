@@ -49,6 +49,9 @@ pub type DayOffset = Int where -1 <= it <= 1
 pub const day_offsets: [DayOffset; 3] = [-1, 0, 1]
 
 pub fn Hours.on_day(self, offset: DayOffset) -> Span {
+  claim result.start == offset * 24 * 60 + @start.minute
+  claim result.end == (offset + Int(@end.minute < @start.minute)) * 24 * 60 + @end.minute
+
   start = offset * minutes_per_day + @start.minute
   Span { start, end: start + @minutes() }
 }

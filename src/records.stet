@@ -1,9 +1,11 @@
 // The rows of absences.csv and meals.csv, and what they say about a day.
+part proofs/records
+
 import csv
 import time
-import ./entitlement { Facts }
+import ./entitlement { Facts, Rules }
 import ./hours { ClockTime, Hours, day_offsets }
-import ./presence { Presence, Span, whole_day }
+import ./presence { Presence, Span, covers, whole_day }
 import ./schedules { Plan }
 
 pub type Part = day | morning | afternoon | hours(Hours)
@@ -41,8 +43,24 @@ pub data Meal { employee: Text, date: time.Date, note: Text }
 Absence is csv.Csv
 Meal is csv.Csv
 
+// Whether a row says that the employee is away at this minute of the shift that starts on `date`.
+spec fn takes(absence: Absence, date: time.Date, midday: ClockTime, minute: Int) -> Bool {
+  is_that_shift = absence.from <= date <= absence.until and 0 <= minute < whole_day.end
+  match absence.part {
+    :day => is_that_shift
+    :morning => is_that_shift and minute < midday.minute
+    :afternoon => is_that_shift and minute >= midday.minute
+    :hours(span) => any offset in day_offsets {
+      time.epoch_day(absence.from) <= time.epoch_day(date) + offset <= time.epoch_day(absence.until)
+        and span.on_day(offset).start <= minute < span.on_day(offset).end
+    }
+  }
+}
+
 // The time that this absence takes from the shift that starts on `date`.
 fn Absence.spans_on(self, date: time.Date, midday: ClockTime) -> List<Span> {
+  claim every minute: Int { covers(result, minute) == takes(self, date, midday, minute) }
+
   is_that_day = @from <= date <= @until
   match @part {
     :day => if is_that_day { [whole_day] } else { [] }
@@ -57,9 +75,19 @@ fn Absence.spans_on(self, date: time.Date, midday: ClockTime) -> List<Span> {
 // One employee's rows.
 pub data Records { absences: List<Absence> = [], meals: List<Meal> = [] }
 
+spec fn is_away(records: Records, date: time.Date, midday: ClockTime, minute: Int) -> Bool {
+  any absence in records.absences { takes(absence, date, midday, minute) }
+}
+
 pub fn Records.facts(self, date: time.Date, plan: Plan, midday: ClockTime) -> Facts {
   claim result.is_reimbursed == any meal in @meals { meal.date == date }
   claim result.presence.scheduled == plan.hours
+  claim result.is_holiday == (plan.holiday is not none)
+
+  // A minute is absent just if some row takes it, and it doesn't matter how many do.
+  claim every minute: Int {
+    covers(result.presence.absent, minute) == is_away(self, date, midday, minute)
+  }
 
   absent = @absences.flat_map(absence => absence.spans_on(date, midday))
   Facts {

@@ -1,0 +1,60 @@
+// What the rows of absences.csv can and can't do to a day's voucher.
+part of records
+
+// Rows that take the same minutes give the same answer, however they're split or overlapped.
+pub proof fn overlapping_rows_are_harmless(
+  rules: Rules,
+  date: time.Date,
+  plan: Plan,
+  one: Records,
+  other: Records,
+) {
+  require one.meals == other.meals
+  require every minute: Int {
+    is_away(one, date, rules.midday, minute) == is_away(other, date, rules.midday, minute)
+  }
+
+  claim rules.judge(one.facts(date, plan, rules.midday)).earns
+    == rules.judge(other.facts(date, plan, rules.midday)).earns
+
+  entitlement.only_the_absent_minutes_matter(
+    rules,
+    one.facts(date, plan, rules.midday),
+    other.facts(date, plan, rules.midday),
+  )
+}
+
+// Adding rows never earns a voucher. Taken both ways, repeating or reordering them changes nothing.
+pub proof fn more_rows_never_earn_a_voucher(
+  rules: Rules,
+  date: time.Date,
+  plan: Plan,
+  more: Records,
+  less: Records,
+) {
+  require more.meals == less.meals, every row in less.absences { more.absences.has(row) }
+  claim if rules.judge(more.facts(date, plan, rules.midday)).earns {
+    rules.judge(less.facts(date, plan, rules.midday)).earns
+  }
+
+  entitlement.absence_never_earns_a_voucher(
+    rules,
+    more.facts(date, plan, rules.midday),
+    less.facts(date, plan, rules.midday),
+  )
+}
+
+// A `day` absence leaves each of its dates without a voucher, whatever the hours and the rules.
+pub proof fn a_day_off_earns_nothing(rules: Rules, date: time.Date, plan: Plan, records: Records) {
+  require any row in records.absences { row.part == :day and row.from <= date <= row.until }
+  claim not rules.judge(records.facts(date, plan, rules.midday)).earns
+}
+
+// A row takes nothing outside its own dates, except that hours may reach one shift further.
+pub proof fn a_row_leaves_other_dates_alone(row: Absence, date: time.Date, midday: ClockTime) {
+  spec reach = Int(row.part is :hours(_))
+
+  require time.days_between(date, row.from) > reach or time.days_between(row.until, date) > reach
+
+  claim row.spans_on(date, midday).is_empty()
+}
