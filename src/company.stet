@@ -1,7 +1,7 @@
 // All that's known today about who worked when, from which any day can be counted afresh.
 import time
-import ./account { Day }
-import ./entitlement { Rules }
+import ./account { Day, is_in_order }
+import ./entitlement { Rules, deserves_voucher, is_true_reason }
 import ./policy { Policy }
 import ./records { Records }
 import ./schedules { Employee, Plan, Schedules }
@@ -24,9 +24,41 @@ pub fn Company.records_of(self, id: Str) -> read Records {
   @records.get(id) else panic("every employee has records")
 }
 
+// The day has the voucher and the reason that it deserves, under the rules of its own date.
+pub spec fn is_fair(day: Day, policy: Policy, records: Records, plan: Plan) -> Bool {
+  rules = policy.rules_on(day.date) else return false
+  facts = records.facts(day.date, plan, rules.midday)
+  day.outcome.earns == deserves_voucher(rules, facts) and is_true_reason(day.outcome, rules, facts)
+}
+
+// There's a fair day for each plan, and their dates run on from `first`.
+spec fn Company.are_fair(self, days: [Day], id: Str, first: time.Date, plans: [Plan]) -> Bool {
+  records = @records.get(id) else return false
+  days.size == plans.size and every i, day in days {
+    time.days_between(first, day.date) == i and is_fair(day, @policy, records, plans[i])
+  }
+}
+
+// These are all the days from `first` to `last`. Each is fair by this employee's own rows, and by
+// the hours that Python gave when it was asked about this employee and these dates.
+pub spec fn Company.is_count(
+  self,
+  days: [Day],
+  id: Str,
+  first: time.Date,
+  last: time.Date,
+) -> Bool {
+  days.size == time.days_between(first, last) + 1
+    and any Schedules.expand(_, employee, from, until) returned plans {
+      employee == id and from == first and until == last and @are_fair(days, id, first, plans)
+    }
+}
+
 // Judges every day from `first` to `last`, both included. Some rules must apply from `first`.
 pub fn Company.days(self, id: Str, first: time.Date, last: time.Date) -> List<Day> {
   require first <= last
+  claim @is_count(result, id, first, last)
+  claim is_in_order(result)
 
   judge_days(@policy, @records_of(id), first.through(last), @schedules.expand(id, first, last))
 }
@@ -34,6 +66,7 @@ pub fn Company.days(self, id: Str, first: time.Date, last: time.Date) -> List<Da
 fn judge_days(policy: Policy, records: Records, dates: [time.Date], plans: [Plan]) -> List<Day> {
   require dates.size == plans.size
   claim result.size == dates.size and every i, day in result { day.date == dates[i] }
+  claim every i, day in result { is_fair(day, policy, records, plans[i]) }
   claim every day in result {
     if day.outcome.earns { not records.meals.any(meal => meal.date == day.date) }
   }
@@ -46,6 +79,7 @@ fn judge_days(policy: Policy, records: Records, dates: [time.Date], plans: [Plan
 
 fn judge_day(rules: Rules, records: Records, date: time.Date, plan: Plan) -> Day {
   claim result.date == date
+  claim result.outcome == rules.judge(records.facts(date, plan, rules.midday))
   claim if result.outcome.earns { not records.meals.any(meal => meal.date == date) }
 
   outcome = rules.judge(records.facts(date, plan, rules.midday))

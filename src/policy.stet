@@ -15,5 +15,15 @@ Policy is Json
 pub fn Policy.read(text: Str) -> Policy { json.decode_strict<Policy>(text) }
 
 pub fn Policy.rules_on(self, date: time.Date) -> read Rules? {
+  claim if date >= @first_month.first_day() { result is not none }
+  claim (result is none) == every rules in @rules { date < rules.from }
+
+  // They're the latest that have begun.
+  claim if result is some(found) {
+    @rules.has(found) and found.from <= date and every other in @rules {
+      other == found or other.from < found.from or date < other.from
+    }
+  }
+
   @rules.last_where(rules => rules.from <= date)
 }
