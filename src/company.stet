@@ -3,22 +3,33 @@ import time
 import ./account { Day, is_in_order }
 import ./entitlement { Rules, deserves_voucher, is_true_reason }
 import ./policy { Policy }
-import ./records { Records }
+import ./records { Records, are_filed_by_employee }
 import ./schedules { Employee, Plan, Schedules }
 
-pub data Company {
-  policy: Policy,
-  schedules: Schedules,
-  employees: List<Employee>,
-  records: Map<Text, Records>,
+pub type Company {
+  pub readonly policy: Policy,
+  pub readonly schedules: Schedules,
+  pub readonly employees: List<Employee>,
+  pub readonly records: Map<Text, Records>,
 }
+  // Nobody is listed twice, and there are records for just those who are listed.
+  claim @employees.all_distinct(employee => employee.id)
+  claim every id: Text {
+    @records.has(id) == @employees.any(employee => employee.id == id)
+  }
+  // Nobody's days are judged by someone else's absence or meal.
+  claim are_filed_by_employee(@records)
 
 // Makes a company that has no absences or meals yet.
 pub fn Company.new(take policy: Policy, take schedules: Schedules) -> Company {
   employees = schedules.employees().sorted_by(employee => employee.id[..])
   records = Map.of(employees, employee => (copy employee.id, Records {}))
+  if records.size != employees.size { panic("Python lists each employee once") }
   Company { policy, schedules, employees, records }
 }
+
+pub fn Company.add_absences(edit self, text: Str) { records.add_absences(edit @records, text) }
+pub fn Company.add_meals(edit self, text: Str) { records.add_meals(edit @records, text) }
 
 pub fn Company.records_of(self, id: Str) -> read Records {
   @records.get(id) else panic("every employee has records")

@@ -15,11 +15,8 @@ fn may(day: time.Day) -> time.Date { time.Date { year: 2027, month: 5, day } }
 
 test "each day is judged by the rules of its date, and says why" {
   var company = Company.new(Policy.read(two_rules), Schedules.read(office))
-  records.add_absences(
-    edit company.records,
-    "employee,from,until,part,reason\nE1,2027-05-03,2027-05-04,morning,RTT",
-  )
-  records.add_meals(edit company.records, "employee,date,note\nE1,2027-05-05,client lunch")
+  company.add_absences("employee,from,until,part,reason\nE1,2027-05-03,2027-05-04,morning,RTT")
+  company.add_meals("employee,date,note\nE1,2027-05-05,client lunch")
 
   expect company.days("E1", may(2), may(7)) == [
     Day { date: may(2), outcome: :not_scheduled },
@@ -29,4 +26,16 @@ test "each day is judged by the rules of its date, and says why" {
     Day { date: may(6), outcome: :holiday, note: "Ascension" },
     Day { date: may(7), outcome: :around_meal_break },
   ]
+}
+
+test "every row reaches its own employee" {
+  schedules = Schedules.read(office + "\nE2,Luc,2027-01-01,,off,09:00-17:00,,,,,,")
+  var company = Company.new(Policy.read(two_rules), schedules)
+  company.add_absences("employee,from,until,part,reason\nE2,2027-05-03,2027-05-03,day,RTT")
+  company.add_meals("employee,date,note\nE1,2027-05-04,a\nE2,2027-05-04,b\nE1,2027-05-03,c")
+
+  expect company.records_of("E1").absences.is_empty()
+  expect company.records_of("E2").absences.map(row => row.reason) == ["RTT"]
+  expect company.records_of("E1").meals.map(row => row.note) == ["a", "c"]
+  expect company.records_of("E2").meals.map(row => row.note) == ["b"]
 }

@@ -5,7 +5,6 @@ import time
 import ./company { Company }
 import ./ledger { Ledger, Order }
 import ./policy { Policy }
-import ./records
 import ./schedules { Schedules }
 
 // Why a command can't go on, in the user's words.
@@ -26,12 +25,10 @@ pub fn read_company(dir: Path, policy: Policy) -> Company {
 
   var company = Company.new(policy, schedules)
   absences = io.read_text("{dir}/absences.csv")
-  records.add_absences(edit company.records, absences) catch e {
-    fail problem_in("absences.csv", "{e}")
-  }
+  company.add_absences(absences) catch e { fail problem_in("absences.csv", "{e}") }
 
   meals = io.read_text("{dir}/meals.csv")
-  records.add_meals(edit company.records, meals) catch e { fail problem_in("meals.csv", "{e}") }
+  company.add_meals(meals) catch e { fail problem_in("meals.csv", "{e}") }
   company
 }
 

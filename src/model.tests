@@ -4,7 +4,6 @@ import time
 import ./company { Company }
 import ./ledger { Ledger }
 import ./policy { Policy }
-import ./records
 import ./samples { absences_header, meals_header, month, schedules_header }
 import ./schedules { Schedules }
 
@@ -98,9 +97,9 @@ fn World.company(self) -> Company {
   var made = Company.new(Policy.read(rules), schedules)
   absences =
     @absences.map(each => "E1,{date(each.first())},{date(each.last())},{each.away.text},\n")
-  records.add_absences(edit made.records, absences_header + absences.join(""))
+  made.add_absences(absences_header + absences.join(""))
   meals = @meals.map(meal => "E1,{date(meal.day)},\n")
-  records.add_meals(edit made.records, meals_header + meals.join(""))
+  made.add_meals(meals_header + meals.join(""))
   made
 }
 

@@ -127,8 +127,17 @@ pub UnknownEmployee is Shown {
   fn text(self) -> Text { "line {@line}: {@id} isn't an employee in schedules.csv" }
 }
 
+pub spec fn are_filed_by_employee(by_employee: Map<Text, Records>) -> Bool {
+  every id, records in by_employee {
+    records.absences.all(row => row.employee == id) and records.meals.all(row => row.employee == id)
+  }
+}
+
 // These two add a file's rows to a map that already has every employee.
 pub fn add_absences(edit by_employee: Map<Text, Records>, text: Str) {
+  claim every id: Text { by_employee.has(id) == (old by_employee).has(id) }
+  claim if are_filed_by_employee(old by_employee) { are_filed_by_employee(by_employee) }
+
   each_row<Absence>(text, (line, absence) => {
     edit records = by_employee.get(absence.employee)
       else fail UnknownEmployee { line, id: absence.employee }
@@ -137,6 +146,9 @@ pub fn add_absences(edit by_employee: Map<Text, Records>, text: Str) {
 }
 
 pub fn add_meals(edit by_employee: Map<Text, Records>, text: Str) {
+  claim every id: Text { by_employee.has(id) == (old by_employee).has(id) }
+  claim if are_filed_by_employee(old by_employee) { are_filed_by_employee(by_employee) }
+
   each_row<Meal>(text, (line, meal) => {
     edit records = by_employee.get(meal.employee)
       else fail UnknownEmployee { line, id: meal.employee }

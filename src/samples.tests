@@ -2,7 +2,6 @@
 import time
 import ./company { Company }
 import ./policy { Policy }
-import ./records
 import ./schedules { Schedules }
 
 pub const rules = `
@@ -23,7 +22,7 @@ pub fn month(number: time.Month) -> time.YearMonth { time.YearMonth { year: 2027
 
 pub fn company(schedules: Str, absences: Str = "", meals: Str = "") -> Company {
   var made = Company.new(Policy.read(rules), Schedules.read(schedules_header + schedules))
-  records.add_absences(edit made.records, absences_header + absences)
-  records.add_meals(edit made.records, meals_header + meals)
+  made.add_absences(absences_header + absences)
+  made.add_meals(meals_header + meals)
   made
 }
