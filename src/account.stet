@@ -32,6 +32,24 @@ pub fn is_in_order(days: [Day]) -> Bool {
   every i in 1..days.size { days[i - 1].date < days[i].date }
 }
 
+// The settlement is what these days call for, from this account.
+pub spec fn Settlement.is_due(self, account: Account, days: [Day]) -> Bool {
+  @changes == days.filter(day => day.outcome.earns != account.granted.has(day.date))
+    and @carried_in == account.to_recover
+    and @vouchers - @carried_out == @changes.sum(day => day.change()) - @carried_in
+    and (@vouchers == 0 or @carried_out == 0)
+}
+
+// The account has moved by this settlement, and by nothing else.
+pub spec fn Settlement.leads(self, from: Account, to: Account) -> Bool {
+  to.ordered == from.ordered + @vouchers
+    and to.to_recover == @carried_out
+    and @changes.all(day => to.granted.has(day.date) == day.outcome.earns)
+    and every date: time.Date {
+      @changes.any(day => day.date == date) or to.granted.has(date) == from.granted.has(date)
+    }
+}
+
 // Brings the account into line with what's now known about these days.
 pub fn Account.settle(edit self, days: [Day]) -> Settlement {
   require is_in_order(days)
@@ -51,6 +69,9 @@ pub fn Account.settle(edit self, days: [Day]) -> Settlement {
   claim result.vouchers == 0 or result.carried_out == 0
   claim result.carried_in == old @to_recover and result.carried_out == @to_recover
   claim @ordered == old @ordered + result.vouchers
+
+  // The same, in the words that the ledger's claims use.
+  claim result.is_due(old self, days), result.leads(old self, self)
 
   var changes = List<Day>()
   for at, day in days {

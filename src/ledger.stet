@@ -43,6 +43,8 @@ pub fn Ledger.is_next(self, month: time.YearMonth) -> Bool {
   @first_month.months_until(month) == @months_ordered
 }
 
+spec fn Ledger.account(self, id: Str) -> Account { @accounts.get(id) else Account.new() }
+
 // What an order last said when it gave this day no voucher.
 pub fn Ledger.last_refusal(self, employee: Str, date: time.Date) -> Day {
   @refusals.get((copy employee, date)) else Day { date, outcome: :not_scheduled }
@@ -82,12 +84,68 @@ pub fn Ledger.draft(self, company: Company, month: time.YearMonth) -> Order {
 
 pub type Mismatch = wrong_month | wrong_line(employee: Text)
 
+// The line's days are in order and in range, each is a real change, and its numbers add up.
+spec fn Line.follows(
+  self,
+  account: Account,
+  first_month: time.YearMonth,
+  month: time.YearMonth,
+) -> Bool {
+  changes = @settlement.changes
+  is_in_order(changes)
+    and changes.all(day => first_month <= day.date.year_month() <= month)
+    and @missed.all(day => day.date.year_month() == month)
+    and @settlement.is_due(account, changes)
+}
+
+spec fn Order.lists(self, id: Str) -> Bool { @lines.any(line => line.employee == id) }
+
+// It's for the next month, lists nobody twice, and leaves out nobody who owes.
+spec fn Order.follows(self, ledger: Ledger) -> Bool {
+  ledger.is_next(@month)
+    and @lines.all_distinct(line => line.employee)
+    and @lines.all(line => line.follows(ledger.account(line.employee), ledger.first_month, @month))
+    and every id, account in ledger.accounts { account.to_recover == 0 or @lists(id) }
+}
+
 // Adds an order, if it follows from the ones before it. After a failure, drop the ledger.
 pub fn Ledger.post(edit self, order: Order) {
+  claim succeeds == order.follows(old self)
+  claim @first_month == old @first_month
+  claim if succeeds { @months_ordered == old @months_ordered + 1 }
+
+  // Each line moves its own employee's account, and no other account moves.
+  claim if succeeds {
+    every line in order.lines {
+      line.settlement.leads((old self).account(line.employee), @account(line.employee))
+    }
+  }
+
+  claim every id: Text {
+    order.lists(id) or identical(@accounts.get(id), (old @accounts).get(id))
+  }
+
   if not @is_next(order.month) { fail Mismatch.wrong_month }
 
   var listed = Set<Text>()
-  for line in order.lines {
+  for at, line in order.lines {
+    invariant every id: Text {
+      listed.has(id) == order.lines[..at].any(done => done.employee == id)
+    }
+
+    invariant order.lines[..at].all_distinct(done => done.employee)
+    invariant every id: Text {
+      listed.has(id) or identical(@accounts.get(id), (old @accounts).get(id))
+    }
+
+    invariant every done in order.lines[..at] {
+      done.follows((old self).account(done.employee), @first_month, order.month)
+    }
+
+    invariant every done in order.lines[..at] {
+      done.settlement.leads((old self).account(done.employee), @account(done.employee))
+    }
+
     if not listed.add(line.employee) or not @post_line(line, order.month) {
       fail Mismatch.wrong_line(line.employee)
     }
@@ -103,6 +161,15 @@ pub fn Ledger.post(edit self, order: Order) {
 // Settling a line's own changes has to give that same line. It doesn't if the line grants a day
 // that already has a voucher, takes back one that has none, or has a wrong number.
 fn Ledger.post_line(edit self, line: Line, month: time.YearMonth) -> Bool {
+  claim result == line.follows((old self).account(line.employee), @first_month, month)
+  claim if result {
+    line.settlement.leads((old self).account(line.employee), @account(line.employee))
+  }
+
+  claim every id: Text {
+    id == line.employee or identical(@accounts.get(id), (old @accounts).get(id))
+  }
+
   changes = line.settlement.changes
   if not is_in_order(changes) { return false }
   if not changes.all(day => @first_month <= day.date.year_month() <= month) { return false }

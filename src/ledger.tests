@@ -49,7 +49,17 @@ test "a schedule that's entered late earns its days since the first month" {
   expect ledger.order(samples.company(luc)).numbers() == [(4 + 4, 0)]
 }
 
-type Damage = month | vouchers | carried | dropped_line | repeated_line | repeated_day | future_day
+type Damage =
+  | month
+  | vouchers
+  | carried
+  | dropped_line
+  | repeated_line
+  | repeated_day
+  | future_day
+  | early_day
+  | swapped_days
+  | stray_missed_day
 
 test "an order that doesn't follow from the earlier ones is refused" {
   var ledger = Ledger.new(month(2))
@@ -67,6 +77,9 @@ test "an order that doesn't follow from the earlier ones is refused" {
       april.lines[0].settlement.vouchers -= 1
     }
     :future_day => april.lines[0].settlement.changes[21].date = month(5).first_day()
+    :early_day => april.lines[0].settlement.changes[0].date = month(1).last_day()
+    :swapped_days => april.lines[0].settlement.changes.swap(0, 1)
+    :stray_missed_day => april.lines[0].missed.push(march.lines[0].missed[0])
   }
 
   expect ledger.post(april) fails Mismatch(_)
