@@ -70,6 +70,8 @@ pub fn Account.settle(edit self, days: [Day]) -> Settlement {
   claim result.carried_in == old @to_recover and result.carried_out == @to_recover
   claim @ordered == old @ordered + result.vouchers
 
+  claim is_in_order(result.changes)
+
   // The same, in the words that the ledger's claims use.
   claim result.is_due(old self, days), result.leads(old self, self)
 
@@ -82,6 +84,7 @@ pub fn Account.settle(edit self, days: [Day]) -> Settlement {
 
     invariant changes
       == days[..at].filter(done => done.outcome.earns != (old @granted).has(done.date))
+    invariant is_in_order(changes)
     invariant @granted.size == (old @granted).size + changes.sum(done => done.change())
 
     prove every done in days[..at] { done.date < day.date }

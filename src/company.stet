@@ -44,6 +44,7 @@ pub spec fn is_fair(day: Day, policy: Policy, records: Records, plan: Plan) -> B
 
 // There's a fair day for each plan, and their dates run on from `first`.
 spec fn Company.are_fair(self, days: [Day], id: Str, first: time.Date, plans: [Plan]) -> Bool {
+  opaque
   records = @records.get(id) else return false
   days.size == plans.size and every i, day in days {
     time.days_between(first, day.date) == i and is_fair(day, @policy, records, plans[i])
@@ -69,7 +70,7 @@ pub spec fn Company.is_count(
 pub fn Company.days(self, id: Str, first: time.Date, last: time.Date) -> List<Day> {
   require first <= last
   claim @is_count(result, id, first, last)
-  claim is_in_order(result)
+  claim is_in_order(result), result.all(day => first <= day.date <= last)
 
   judge_days(@policy, @records_of(id), first.through(last), @schedules.expand(id, first, last))
 }

@@ -5,6 +5,7 @@ import json { Json }
 import time
 import ./account { Account, Day, Settlement, is_in_order }
 import ./company { Company }
+import ./schedules { Employee }
 
 pub data Order { month: time.YearMonth, lines: List<Line> }
 pub Order is Json { is_saved = true }
@@ -52,9 +53,65 @@ pub fn Ledger.last_refusal(self, employee: Str, date: time.Date) -> Day {
 
 pub data MissingEmployee { id: Text }
 
+// The line is what these days call for, from this account.
+spec fn Line.is_due(self, account: Account, days: [Day], month: time.YearMonth) -> Bool {
+  opaque
+  @settlement.is_due(account, days)
+    and @missed == days.filter(day => {
+      day.date >= month.first_day() and not day.outcome.earns and day.outcome != :not_scheduled
+    })
+}
+
+// The employee has the line that their days call for, or else there's nothing to tell them.
+spec fn are_right_for(
+  lines: [Line],
+  employee: Employee,
+  account: Account,
+  days: [Day],
+  month: time.YearMonth,
+) -> Bool {
+  is_idle = account.to_recover == 0 and every day in days {
+    day.outcome.earns == account.granted.has(day.date)
+      and (day.date < month.first_day() or day.outcome.earns or day.outcome == :not_scheduled)
+  }
+
+  is_idle or any line in lines {
+    line.employee == employee.id
+      and line.name == employee.name
+      and line.is_due(account, days, month)
+  }
+}
+
 // Works out the next order, without posting it.
 pub fn Ledger.draft(self, company: Company, month: time.YearMonth) -> Order {
   require @is_next(month)
+  claim fails
+    == any id, account in @accounts { account.ordered > 0 and not company.records.has(id) }
+
+  // `post` will accept it, and its lines are all for employees who have something to be told.
+  claim if succeeds { result.month == month and result.follows(self) }
+  claim if succeeds {
+    result.lines.all(line => company.records.has(line.employee) and not line.is_idle())
+  }
+
+  // Each employee's line comes from their own days since the first month, and their own account.
+  claim if succeeds {
+    every employee in company.employees {
+      any days: List<Day> {
+        company.is_count(days, employee.id, @first_month.first_day(), month.last_day())
+          and are_right_for(result.lines, employee, @account(employee.id), days, month)
+      }
+    }
+  }
+
+  // Someone who still owes stays on the order, with all that they owe.
+  claim if succeeds {
+    every id, account in @accounts {
+      account.to_recover == 0 or any line in result.lines {
+        line.employee == id and line.settlement.carried_in == account.to_recover
+      }
+    }
+  }
 
   // A row that was deleted by mistake would otherwise drop a debt, or go unnoticed.
   for id, account in @accounts {
@@ -62,24 +119,46 @@ pub fn Ledger.draft(self, company: Company, month: time.YearMonth) -> Order {
   }
 
   var lines = List<Line>()
-  for employee in company.employees {
-    days = company.days(employee.id, @first_month.first_day(), month.last_day())
-    var account = copy (@accounts.get(employee.id) else Account.new())
-    missed = days.filter(day => {
-      day.date >= month.first_day() and not day.outcome.earns and day.outcome != :not_scheduled
-    })
-
-    line = Line {
-      employee: employee.id,
-      name: employee.name,
-      settlement: account.settle(days),
-      missed,
+  for at, employee in company.employees {
+    invariant lines.all_distinct(line => line.employee)
+    invariant every line in lines {
+      company.employees[..at].any(done => done.id == line.employee) and not line.is_idle()
     }
 
+    invariant every line in lines { line.follows(@account(line.employee), @first_month, month) }
+    invariant every done in company.employees[..at] {
+      @account(done.id).to_recover == 0 or lines.any(line => line.employee == done.id)
+    }
+
+    invariant every done in company.employees[..at] {
+      any counted: List<Day> {
+        company.is_count(counted, done.id, @first_month.first_day(), month.last_day())
+          and are_right_for(lines, done, @account(done.id), counted, month)
+      }
+    }
+
+    days = company.days(employee.id, @first_month.first_day(), month.last_day())
+    line = @draft_line(employee, days, month)
     if not line.is_idle() { lines.push(line) }
+    prove are_right_for(lines, employee, @account(employee.id), days, month)
   }
 
   Order { month, lines }
+}
+
+fn Ledger.draft_line(self, employee: Employee, days: [Day], month: time.YearMonth) -> Line {
+  claim result.employee == employee.id and result.name == employee.name
+  claim result.is_due(@account(employee.id), days, month)
+  claim if days.all(day => @first_month <= day.date.year_month() <= month) {
+    result.follows(@account(employee.id), @first_month, month)
+  }
+
+  var account = copy (@accounts.get(employee.id) else Account.new())
+  missed = days.filter(day => {
+    day.date >= month.first_day() and not day.outcome.earns and day.outcome != :not_scheduled
+  })
+
+  Line { employee: employee.id, name: employee.name, settlement: account.settle(days), missed }
 }
 
 pub type Mismatch = wrong_month | wrong_line(employee: Text)
