@@ -32,6 +32,18 @@ pub fn is_in_order(days: [Day]) -> Bool {
   every i in 1..days.size { days[i - 1].date < days[i].date }
 }
 
+// There's one day for each date from `first` to `last`, in order.
+pub spec fn are_all_dates(days: [Day], first: time.Date, last: time.Date) -> Bool {
+  (every i in 1..days.size { days[i - 1].date < days[i].date })
+    and every date: time.Date { days.any(day => day.date == date) == (first <= date <= last) }
+}
+
+// There's a voucher for each of these days that earns one, and for nothing else.
+pub spec fn Account.is_square_with(self, days: [Day]) -> Bool {
+  @ordered - @to_recover == days.count(day => day.outcome.earns)
+    and days.all(day => @granted.has(day.date) == day.outcome.earns)
+}
+
 // The settlement is what these days call for, from this account.
 pub spec fn Settlement.is_due(self, account: Account, days: [Day]) -> Bool {
   @changes == days.filter(day => day.outcome.earns != account.granted.has(day.date))

@@ -1,6 +1,6 @@
 // All that's known today about who worked when, from which any day can be counted afresh.
 import time
-import ./account { Day, is_in_order }
+import ./account { Day, are_all_dates, is_in_order }
 import ./entitlement { Rules, deserves_voucher, is_true_reason }
 import ./policy { Policy }
 import ./records { Records, are_filed_by_employee }
@@ -60,7 +60,7 @@ pub spec fn Company.is_count(
   first: time.Date,
   last: time.Date,
 ) -> Bool {
-  days.size == time.days_between(first, last) + 1
+  are_all_dates(days, first, last)
     and any Schedules.expand(_, employee, from, until) returned plans {
       employee == id and from == first and until == last and @are_fair(days, id, first, plans)
     }

@@ -70,14 +70,13 @@ pub fn find_order(dir: Path, month: time.YearMonth) -> Found {
   }
 
   company = read_company(dir, policy)
-  order = ledger.draft(company, month) catch e {
+  order = ledger.order_next(company, month) catch e {
     fail problem_in(
       "schedules.csv",
       "{e.id} is in earlier orders, so keep their rows, and set until if they have left",
     )
   }
 
-  ledger.post(order) catch _ { panic("a draft follows from the orders before it") }
   Found { order, ledger, is_recorded: false }
 }
 

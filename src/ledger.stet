@@ -1,9 +1,11 @@
 // The orders so far, and the next one. An order is made by counting every day since the first month
 // afresh, and comparing that with what earlier orders granted. So it doesn't matter when an absence
 // was reported, or how often.
+part proofs/ledger
+
 import json { Json }
 import time
-import ./account { Account, Day, Settlement, is_in_order }
+import ./account { Account, Day, Settlement, are_all_dates, is_in_order }
 import ./company { Company }
 import ./schedules { Employee }
 
@@ -37,6 +39,12 @@ pub type Ledger {
   accounts: Map<Text, Account> = Map(),
   refusals: Map<(Text, time.Date), Day> = Map(),
 }
+  // Every voucher is for a day that the next order will count again.
+  claim every _, account in @accounts {
+    every date in account.granted {
+      0 <= @first_month.months_until(date.year_month()) <= @months_ordered
+    }
+  }
 
 pub fn Ledger.new(first_month: time.YearMonth) -> Ledger { Ledger { first_month } }
 
@@ -75,10 +83,10 @@ spec fn are_right_for(
       and (day.date < month.first_day() or day.outcome.earns or day.outcome == :not_scheduled)
   }
 
-  is_idle or any line in lines {
-    line.employee == employee.id
-      and line.name == employee.name
-      and line.is_due(account, days, month)
+  (is_idle or lines.any(line => line.employee == employee.id)) and every line in lines {
+    if line.employee == employee.id {
+      line.name == employee.name and line.is_due(account, days, month)
+    }
   }
 }
 
@@ -187,22 +195,20 @@ spec fn Order.follows(self, ledger: Ledger) -> Bool {
     and every id, account in ledger.accounts { account.to_recover == 0 or @lists(id) }
 }
 
+// Each line moves its own employee's account, and no other account moves.
+spec fn Order.leads(self, from: Ledger, to: Ledger) -> Bool {
+  @lines.all(line => line.settlement.leads(from.account(line.employee), to.account(line.employee)))
+    and every id: Text {
+      @lists(id) or identical(to.accounts.get(id), from.accounts.get(id))
+    }
+}
+
 // Adds an order, if it follows from the ones before it. After a failure, drop the ledger.
 pub fn Ledger.post(edit self, order: Order) {
   claim succeeds == order.follows(old self)
   claim @first_month == old @first_month
   claim if succeeds { @months_ordered == old @months_ordered + 1 }
-
-  // Each line moves its own employee's account, and no other account moves.
-  claim if succeeds {
-    every line in order.lines {
-      line.settlement.leads((old self).account(line.employee), @account(line.employee))
-    }
-  }
-
-  claim every id: Text {
-    order.lists(id) or identical(@accounts.get(id), (old @accounts).get(id))
-  }
+  claim if succeeds { order.leads(old self, self) }
 
   if not @is_next(order.month) { fail Mismatch.wrong_month }
 
@@ -240,6 +246,7 @@ pub fn Ledger.post(edit self, order: Order) {
 // Settling a line's own changes has to give that same line. It doesn't if the line grants a day
 // that already has a voucher, takes back one that has none, or has a wrong number.
 fn Ledger.post_line(edit self, line: Line, month: time.YearMonth) -> Bool {
+  require @is_next(month)
   claim result == line.follows((old self).account(line.employee), @first_month, month)
   claim if result {
     line.settlement.leads((old self).account(line.employee), @account(line.employee))
@@ -259,4 +266,40 @@ fn Ledger.post_line(edit self, line: Line, month: time.YearMonth) -> Bool {
   }
 
   @accounts.get_or_insert(line.employee, Account.new()).settle(changes) == line.settlement
+}
+
+// Drafts the next order, and posts it.
+pub fn Ledger.order_next(edit self, company: Company, month: time.YearMonth) -> Order {
+  require @is_next(month)
+  claim Ledger.post never failed
+  claim if succeeds { result.leads(old self, self) }
+  claim if succeeds {
+    last Ledger.draft returned drafted and result == drafted and result.month == month
+  }
+
+  // All that I was ever ordered, less what I still owe, is the number of days that I earned.
+  claim if succeeds {
+    every employee in company.employees {
+      any days: List<Day> {
+        company.is_count(days, employee.id, @first_month.first_day(), month.last_day())
+          and @account(employee.id).is_square_with(days)
+      }
+    }
+  }
+
+  order = @draft(company, month)
+  spec before = self
+  @post(order) catch _ { panic("a draft follows from the orders before it") }
+  prove every employee in company.employees {
+    every days: List<Day> {
+      if company.is_count(days, employee.id, @first_month.first_day(), month.last_day())
+          and are_right_for(order.lines, employee, before.account(employee.id), days, month) {
+        @account(employee.id).is_square_with(days)
+      }
+    }
+  } by {
+    posting_squares_an_account(before, self, order, employee, days)
+  }
+
+  order
 }

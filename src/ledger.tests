@@ -1,9 +1,7 @@
 import ./samples { ana, luc, month }
 
 fn Ledger.order(edit self, company: Company) -> Order {
-  order = @draft(company, month(2 + @months_ordered))
-  @post(order)
-  order
+  @order_next(company, month(2 + @months_ordered))
 }
 
 // Each line's vouchers, and what it carries forward.
