@@ -53,6 +53,21 @@ pub data Found { order: Order, ledger: Ledger, is_recorded: Bool }
 
 // Reads the month's order if it has been recorded, and otherwise drafts it from today's files.
 pub fn find_order(dir: Path, month: time.YearMonth) -> Found {
+  claim if succeeds { result.order.month == month }
+
+  // A new order is the ledger's own, for the company that was read, and no order was passed over.
+  claim before Ledger.order_next(ledger, company, _) {
+    ledger.first_month == company.policy.first_month and Ledger.post never failed
+  }
+
+  claim if succeeds and not result.is_recorded {
+    last Ledger.order_next returned order and result.order == order
+  }
+
+  claim if succeeds and result.is_recorded {
+    last Ledger.post(_, order) returned _ and result.order == order
+  }
+
   policy = read_policy(dir)
   var ledger = Ledger.new(policy.first_month)
   for recorded in recorded_months(dir, policy.first_month) {
@@ -100,6 +115,15 @@ pub fn place_order(dir: Path, month: time.YearMonth) -> Found {
     last find_order returned found and not found.is_recorded and found.order == order
   }
 
+  // What's returned is what was found, and a new order has been saved.
+  claim if succeeds {
+    last find_order returned found
+      and found.order == result.order
+      and found.is_recorded == result.is_recorded
+  }
+
+  claim if succeeds and not result.is_recorded { io.save_new returned _ }
+
   _lock = io.lock("{dir}/")
   found = find_order(dir, month)
   if found.is_recorded {
@@ -113,6 +137,14 @@ pub fn place_order(dir: Path, month: time.YearMonth) -> Found {
 }
 
 fn record(dir: Path, order: Order) {
+  claim before io.save_new(_, saved) { saved == as_saved(order) }
+
   io.make_folders("{dir}/orders")
-  io.save_new("{dir}/orders/{order.month}.json", json.encode(order) + "\n")
+  io.save_new("{dir}/orders/{order.month}.json", as_saved(order))
+}
+
+fn as_saved(order: Order) -> Text {
+  claim json.decode_saved<Order>(result) == order
+
+  json.encode(order) + "\n"
 }
