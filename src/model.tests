@@ -1,8 +1,11 @@
-// Orders four months while the files change, and compares each order with a slow model of
-// README.md's rules. The model paints hours on a timeline, and calls none of the program's code.
+// Orders four months for three people while the files change, and compares each order with a slow
+// model of README.md's rules. The model paints hours on a timeline, and calls none of the program's
+// code. It's compared first with the ledger alone, and then with the whole command.
 import time
+import server/scenarios { CommandResult, run_command, write_file }
 import ./company { Company }
 import ./ledger { Ledger }
+import ./main
 import ./policy { Policy }
 import ./samples { absences_header, meals_header, month, schedules_header }
 import ./schedules { Schedules }
@@ -296,4 +299,123 @@ test "orders agree with a plain model" (
       expect settlements.sum(each => Int(each.carried_out)) == expected.carried_out
     }
   }
+}
+
+// What the command should print for one employee: a row of CSV, and the calendar's reasons.
+data Printout { row: Text = "", reasons: List<Text> = [] }
+
+fn Verdict.text(self) -> Text {
+  if @note == "" { copy @reason } else { "{@reason} ({@note})" }
+}
+
+fn reason_line(sign: Str, day: Int, reason: Str) -> Text {
+  weekday = ["Mon", "Tue", "Wed", "Thu", "Fri", "Sat", "Sun"][day % 7]
+  month_name = ["Feb", "Mar", "Apr", "May"][date(day).month - 2]
+  "  {sign} {weekday} {"{date(day).day}".pad_start(2)} {month_name}: {reason}"
+}
+
+// `refused` has the reason that they were last given for each day that had no voucher.
+fn Statement.printout(self, who: Person, index: Int, edit refused: Map<Int, Text>) -> Printout {
+  var reasons = List<Text>(), earned = 0, given_back = 0, taken_back = 0
+  for day, verdict in @verdicts {
+    is_earlier = day < month_starts[index]
+    if is_earlier and not @changed.has(day) { continue }
+    if verdict.earns and is_earlier {
+      given_back += 1
+      was = refused.get(day) else Verdict {}.text()
+      reasons.push(reason_line("+", day, "{verdict.text()}; was {was}"))
+    } else if verdict.earns {
+      earned += 1
+      is_ordinary = verdict.text() == "worked before and after a meal break"
+      if not is_ordinary { reasons.push(reason_line("+", day, verdict.text())) }
+    } else if is_earlier or verdict != Verdict {} {
+      taken_back += Int(is_earlier)
+      refused[day] = verdict.text()
+      reasons.push(reason_line(if is_earlier { "-" } else { "x" }, day, verdict.text()))
+    }
+  }
+
+  if earned == 0 and reasons.is_empty() and @carried_in == 0 { return Printout {} }
+  numbers = "{earned},{given_back},{taken_back},{@carried_in},{@vouchers},{@carried_out}"
+  Printout { row: "{month(2 + index)},{who.id},{who.name},{numbers}\n", reasons }
+}
+
+fn World.write_files(self) {
+  write_file("co/rules.json", @rules_json())
+  write_file("co/schedules.csv", @schedules_csv())
+  write_file("co/absences.csv", @absences_csv())
+  write_file("co/meals.csv", @meals_csv())
+}
+
+fn reasons_shown(who: Person, index: Int) -> List<Text> {
+  shown = run_command("calendar co {month(2 + index)} --employee {who.id}").stdout
+  shown.lines()
+    .filter(line => line.starts_with("  ") and line.contains(": "))
+    .map(line => copy line)
+}
+
+// Each order is a run of its own, so it knows the earlier ones only from their files.
+fn check_command(take world: World, edits: [List<Edit>]) {
+  var books = List.filled(3, Books {}), refused = List.filled(3, Map<Int, Text>())
+  var printed = List<(CommandResult, CommandResult)>()
+  for index, changes in edits {
+    for change in changes { world.apply(change) }
+    world.write_files()
+    order = run_command("order co {month(2 + index)} --csv")
+    var rows = "month,employee,name,earned,given_back,taken_back,carried_in,order,carried_out\n"
+    for who in Person.all {
+      statement = books[Int(who)].recount(world, who, month_starts[index + 1])
+      expected = statement.printout(who, index, edit refused[Int(who)])
+      rows.add(expected.row)
+      expect reasons_shown(who, index) == expected.reasons
+    }
+
+    expect order == CommandResult { stdout: rows }
+    printed.push((order, run_command("calendar co {month(2 + index)}")))
+  }
+
+  // Nothing that came later has changed an order or its calendars.
+  for index, (order, calendars) in printed {
+    expect run_command("show co {month(2 + index)} --csv") == order
+    expect run_command("calendar co {month(2 + index)}") == calendars
+  }
+}
+
+test "the command's saved orders and calendars agree with the model" (
+  rules: Rules,
+  schedules: [Schedule; 3],
+  edits: [List<Edit>; 4],
+) with scenarios {
+  scenarios.run(
+    main.main,
+    autostart: false,
+    () => check_command(World.new(rules, schedules), edits),
+  )
+}
+
+test "they agree through debts, a leaver who returns, and rules that change the past"
+    with scenarios {
+  rules = Rules { lunch: 12, midday: 13, each_side: 2, half_days: :no_voucher, half_day: 3 }
+  office = Schedule { week: [:office; 7], second_week: none, works_holidays: false }
+  nights = Schedule { week: [:night; 7], second_week: :early, works_holidays: true }
+  sick = Absence { from: :second, until: :easter, away: :day }
+  edits: [List<Edit>; 4] = [
+    [
+      :meal(:zoe, :first),
+      :absence(:luc, Absence { from: :second, until: :second, away: :small_hours }),
+    ],
+    [
+      :absence(:zoe, sick),
+      :absence(:zoe, Absence { ..sick, away: :morning }),
+      :leave(:ana, :second),
+    ],
+    [:withdraw_meal(:zoe), :new_rules(:month_end, Rules { ..rules, half_days: :voucher })],
+    [:new_schedule(:ana, :easter, office), :withdraw_absence(:zoe), :withdraw_absence(:luc)],
+  ]
+
+  scenarios.run(
+    main.main,
+    autostart: false,
+    () => check_command(World.new(rules, [office, office, nights]), edits),
+  )
 }
