@@ -26,6 +26,10 @@ class Schedules(unittest.TestCase):
         holidays = [name for _, _, name in timesheet.expand(schedules_of(OFFICE), *may) if name]
         self.assertEqual(holidays, ["Ascension", "Lundi de Pentecôte"])
 
+    def test_a_year_has_these_eleven_holidays(self):
+        days = " ".join(f"{day:%m-%d}" for day in sorted(timesheet.public_holidays(2026)))
+        self.assertEqual(days, "01-01 04-06 05-01 05-08 05-14 05-25 07-14 08-15 11-01 11-11 12-25")
+
     def test_holidays_may_be_worked(self):
         ascension = date(2027, 5, 6)
         self.assertEqual(days_worked(OFFICE.replace("off", "worked"), ascension, ascension), [6])

@@ -124,6 +124,32 @@ test "orders that are damaged, or don't match the other files, are refused" with
   })
 }
 
+test "a file that's missing stops the order, and isn't taken to be empty" with scenarios {
+  with_company(() => {
+    missing = each("rules.json", "schedules.csv", "absences.csv", "meals.csv")
+    scenarios.main_host().edit_disk(disk => _ = disk.files.swap_remove("co/{missing}"))
+    expect run_command("order co 2027-02") == refused("\"co/{missing}\": no such file or folder")
+    expect read_file("co/orders/2027-02.json") is none
+  })
+}
+
+test "orders that can't be listed aren't taken to be none" with scenarios {
+  with_company(() => {
+    write_file("co/orders", "")
+    expect run_command("show co 2027-02") == refused("\"co/orders\": it isn't a folder")
+  })
+}
+
+test "a copy of one month's order doesn't pass for the next" with scenarios {
+  with_company(() => {
+    _ = run_command("order co 2027-02")
+    saved = read_file("co/orders/2027-02.json") else panic("it was ordered")
+    write_file("co/orders/2027-03.json", saved)
+    expect run_command("order co 2027-03")
+      == refused("orders/2027-03.json: it holds the order for 2027-02")
+  })
+}
+
 table Concurrent | arguments: Str {
   order_february | "order co 2027-02"
   order_march    | "order co 2027-03"

@@ -52,6 +52,20 @@ test "a French spreadsheet's meals are read" {
   expect records.meal_note(january(5)) == "client, Lyon"
 }
 
+test "the rows after a blank one still count, each on its own date" {
+  records = read(header, "employee,date,note\nE1,2027-01-05,Lyon\n,,\n\nE1,2027-01-06,Lille\n")
+  expect records.meal_note(january(5)) == "Lyon"
+  expect records.meal_note(january(6)) == "Lille"
+}
+
+test "a stray quote or a lost line ending can't hide a reimbursed meal" {
+  first = each("E1,2027-01-05,\"Lyon\n", "E1,2027-01-05,Lyon", "E1,2027-01-05,Lyon\r")
+  expect read(header, "employee,date,note\n{first}E1,2027-01-06,Lille\n") fails csv.ParseError {
+    line: 2,
+    ..,
+  }
+}
+
 test "mistakes are refused" {
   expect read(each("", "E1,2027-01-05,2027-01-06,day,\n")) fails BadHeader { .. }
   expect read("E1,2027-01-05,2027-01-05,day,\n") fails csv.ParseError { line: 1, .. }
