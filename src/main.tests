@@ -280,3 +280,22 @@ test "the old count is set beside the new one, day by day" with scenarios {
       == refused("E9 isn't an employee in schedules.csv")
   })
 }
+
+test "the comparison keeps someone who earns nothing, and leaves out someone with no hours"
+    with scenarios {
+  with_company(() => {
+    mornings = luc.replace("17:00", "12:00")
+    write_file("co/schedules.csv", schedules_header + ana.replace("2027-01", "2027-03") + mornings)
+    write_file("co/absences.csv", absences_header + "E2,2027-03-01,2027-03-01,day,leave")
+    printed = run_command("compare co 2027-02").stdout
+    expect printed.contains("E2        Luc     4    0          -4\n") and not printed.contains("E1")
+  })
+}
+
+test "a reason can't forge a line of the calendar" with scenarios {
+  with_company(() => {
+    write_file("co/meals.csv", meals_header + "E2,2027-02-01,\"lunch\n  x Mon  8 Feb: absent\"")
+    printed = run_command("calendar co 2027-02 --employee E2").stdout
+    expect printed.lines().count(line => line.starts_with("  x ")) == 1
+  })
+}

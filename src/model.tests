@@ -301,8 +301,8 @@ test "orders agree with a plain model" (
   }
 }
 
-// What the command should print for one employee: a row of CSV, and the calendar's reasons.
-data Printout { row: Text = "", reasons: List<Text> = [] }
+// What the command should print for one employee: a row of CSV, and the calendar's sum and reasons.
+data Printout { row: Text = "", sum: List<Int> = [], reasons: List<Text> = [] }
 
 fn Verdict.text(self) -> Text {
   if @note == "" { copy @reason } else { "{@reason} ({@note})" }
@@ -337,7 +337,9 @@ fn Statement.printout(self, who: Person, index: Int, edit refused: Map<Int, Text
 
   if earned == 0 and reasons.is_empty() and @carried_in == 0 { return Printout {} }
   numbers = "{earned},{given_back},{taken_back},{@carried_in},{@vouchers},{@carried_out}"
-  Printout { row: "{month(2 + index)},{who.id},{who.name},{numbers}\n", reasons }
+  terms: List<Int> = [given_back, -taken_back, -@carried_in, @carried_out]
+  sum = [earned] + terms.filter(term => term != 0) + [@vouchers]
+  Printout { row: "{month(2 + index)},{who.id},{who.name},{numbers}\n", sum, reasons }
 }
 
 fn World.write_files(self) {
@@ -347,11 +349,17 @@ fn World.write_files(self) {
   write_file("co/meals.csv", @meals_csv())
 }
 
-fn reasons_shown(who: Person, index: Int) -> List<Text> {
-  shown = run_command("calendar co {month(2 + index)} --employee {who.id}").stdout
-  shown.lines()
+fn reasons_in(calendar: Str) -> List<Text> {
+  calendar.lines()
     .filter(line => line.starts_with("  ") and line.contains(": "))
     .map(line => copy line)
+}
+
+// The numbers below the heading, with their signs.
+fn sum_in(calendar: Str) -> List<Int> {
+  calendar.cut_text("\n\n").0.lines().filter_map(line => {
+    line.first_bytes(7).replace(" ", "").trim_prefix("=").to_int()
+  })
 }
 
 // Each order is a run of its own, so it knows the earlier ones only from their files.
@@ -367,7 +375,9 @@ fn check_command(take world: World, edits: [List<Edit>]) {
       statement = books[Int(who)].recount(world, who, month_starts[index + 1])
       expected = statement.printout(who, index, edit refused[Int(who)])
       rows.add(expected.row)
-      expect reasons_shown(who, index) == expected.reasons
+      shown = run_command("calendar co {month(2 + index)} --employee {who.id}").stdout
+      expect reasons_in(shown) == expected.reasons
+      expect sum_in(shown) == expected.sum
     }
 
     expect order == CommandResult { stdout: rows }
