@@ -74,6 +74,7 @@ pub fn Account.settle(edit self, days: [Day]) -> Settlement {
 
   // The changes are exactly the days that differ, and they explain the number.
   claim result.changes == days.filter(day => day.outcome.earns != (old @granted).has(day.date))
+  claim is_in_order(result.changes)
   claim result.vouchers - result.carried_out
     == result.changes.sum(day => day.change()) - result.carried_in
 
@@ -81,8 +82,6 @@ pub fn Account.settle(edit self, days: [Day]) -> Settlement {
   claim result.vouchers == 0 or result.carried_out == 0
   claim result.carried_in == old @to_recover and result.carried_out == @to_recover
   claim @ordered == old @ordered + result.vouchers
-
-  claim is_in_order(result.changes)
 
   // The same, in the words that the ledger's claims use.
   claim result.is_due(old self, days), result.leads(old self, self)

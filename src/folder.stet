@@ -55,11 +55,12 @@ pub data Found { order: Order, ledger: Ledger, is_recorded: Bool }
 pub fn find_order(dir: Path, month: time.YearMonth) -> Found {
   claim if succeeds { result.order.month == month }
 
-  // A new order is the ledger's own, for the company that was read, and no order was passed over.
+  // A draft counts from the policy's first month, and never follows an order that was refused.
   claim before Ledger.order_next(ledger, company, _) {
     ledger.first_month == company.policy.first_month and Ledger.post never failed
   }
 
+  // The order is the one that the ledger drafted, or else the last that it accepted.
   claim if succeeds and not result.is_recorded {
     last Ledger.order_next returned order and result.order == order
   }

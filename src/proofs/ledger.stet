@@ -15,10 +15,8 @@ proof fn posting_squares_an_account(
 
   was = before.account(employee.id)
   now = after.account(employee.id)
-  prove every date in was.granted {
-    before.first_month.first_day() <= date <= order.month.last_day()
-  }
 
+  // The recount covers every day that had a voucher, so none is left over from before.
   prove every date in was.granted { days.any(day => day.date == date) }
   if order.lines.first_where(line => line.employee == employee.id) is some(line) {
     settling_squares_an_account(line.settlement, was, now, days)
