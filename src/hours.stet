@@ -48,6 +48,14 @@ pub fn Hours.minutes(self) -> Int { (@end.minute - @start.minute).floor_mod(minu
 pub type DayOffset = Int where -1 <= it <= 1
 pub const day_offsets: [DayOffset; 3] = [-1, 0, 1]
 
+// A shift ends by the second midnight, and hours that begin on any other day can't reach it.
+pub proof fn no_other_day_touches_a_shift(hours: Hours, offset: Int) {
+  spec start = offset * 24 * 60 + hours.start.minute
+  claim if start < 48 * 60 and start + hours.minutes() > 0 {
+    day_offsets.any(each => each == offset)
+  }
+}
+
 pub fn Hours.on_day(self, offset: DayOffset) -> Span {
   claim result.start == offset * 24 * 60 + @start.minute
   claim result.end == (offset + Int(@end.minute < @start.minute)) * 24 * 60 + @end.minute

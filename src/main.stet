@@ -52,7 +52,9 @@ fn show(dir: Path, month: time.YearMonth, layout: Layout) {
 
 fn place_order(dir: Path, month: time.YearMonth, layout: Layout) {
   // Nobody sees an order that hasn't been recorded.
-  claim before io.write_stdout(_) { folder.place_order returned _ }
+  claim before io.write_stdout(printed) {
+    last folder.place_order returned placed and printed == layout.render(placed.order)
+  }
 
   found = folder.place_order(dir, month)
   io.write_stdout(layout.render(found.order))

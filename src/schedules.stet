@@ -8,6 +8,12 @@ pub data Employee { id: Text, name: Text }
 // `holiday` names the public holiday that cancelled the day's hours.
 pub data Plan { hours: List<Span>, holiday: Text? }
 
+// The rules look at just two days of the clock, and take any hours to mean that work was due.
+fn Plan.is_possible(self) -> Bool {
+  @hours.all(span => 0 <= span.start < span.end <= 48 * 60)
+    and (@holiday is none or @hours.is_empty())
+}
+
 pub data BadSchedule { line: Int, message: Text }
 
 // An absence as the old count sees it, which is by its length alone.
@@ -27,6 +33,7 @@ pub port Timesheet {
   // Returns a plan for each day from `first` to `last`, both included.
   Schedules.expand(self, employee: Str, first: time.Date, last: time.Date) readonly -> List<Plan>
     guarded claim result.size == time.days_between(first, last) + 1
+    guarded claim result.all(plan => plan.is_possible())
 
   Schedules.old_count(
     self,

@@ -21,3 +21,9 @@ test "an employee has the name on their latest schedule" {
 test "a mistake comes back with its line" {
   expect Schedules.read(header + "E1,Ana,soon,,off,,,,,,,\n") fails BadSchedule { line: 2, .. }
 }
+
+test "the latest and longest shifts end before the second midnight" {
+  hours = each("23:59-23:58", "23:59-00:00 00:01-23:58")
+  schedules = Schedules.read(header + "E1,Ana,2027-01-01,,off,{hours},,,,,,\n")
+  expect schedules.expand("E1", may(3), may(3))[0].hours.last()?.end == 2878
+}
