@@ -73,26 +73,46 @@ An order is the month's days, plus those given back, less those taken back and a
 If that's below zero, nothing is ordered and the rest is carried out to the next order.
 
 ## What's proved, and what's only tested
-**Proved**
-- Given a day's hours, absences and meal breaks as minutes, it earns a voucher exactly as the three
-  lines above say. Turning the files' dates and clock times into those minutes is only tested.
-- A day for which the employee has a reimbursed meal earns nothing.
-- Only which minutes are absent matters, and not how the absences overlap or repeat. More absence
-  never earns a voucher.
-- Settling an employee's days leaves one voucher for each day that earns it and none for the others,
-  and lists exactly the days that changed. Those days and the excess carried in add up to the order
-  and the excess carried out.
-- An order is never negative. All that an employee was ordered, less what's still to be recovered,
-  equals their days with a voucher. Passing each employee's days to their account is only tested.
-- The command never overwrites, renames or removes a file. `order` prints only after the order has
-  been recorded or found, and the other commands only read.
+The proofs start from the rules and rows as they were read, and from the hours that Python gives.
 
-**Checked on every run:** each order that's read or drafted has to follow from those before it, with
-no month missing in between. Python has to give one answer for each day. Deleting the latest order's
-file isn't noticed, and lets that month be ordered again.
+**Proved of a day**
+- It earns a voucher exactly as the three lines above say, by that employee's own hours, absences and
+  meals, and by the latest rules that had begun on its date.
+- It earns nothing if the employee has a reimbursed meal or a `day` absence on that date.
+- Only which minutes the rows of absences.csv take matters, and not how the rows overlap or repeat.
+  Adding a row never earns a voucher. A row takes nothing from other dates, except that hours may
+  reach the shift of the day before or after.
+- Its reason, such as "absent" or "public holiday", is the true one. The note in brackets after it,
+  and the earlier reason after "was", are only tested.
 
-**Only tested:** the Python module, reading the files, choosing the rules for a date, the reasons, and
-all that's printed. Whole orders are compared with a plain model on generated histories. Ordering is
-tested against kills, power cuts, disk faults and a second run at the same time.
+**Proved of an order**
+- A new order counts each date since the first month once for each employee, so no day earns two
+  vouchers. Their line lists exactly the days that gained or lost one, and the month's working days
+  and holidays that earn none.
+- An order is never negative. The changed days and the excess carried in add up to the order, less the
+  excess carried out. Whoever still owes is on the order, with all that they owe.
+- After a new order, all that an employee was ever ordered, less what they still owe, is the number of
+  days that they earned. A line changes nobody else's account.
+- Once the files and earlier orders are read, the next order is refused only if someone who was ordered
+  a voucher is missing from schedules.csv.
+- A saved order is accepted only if it's for the next month, lists nobody twice, leaves out nobody who
+  owes, and has real changes that add up to its numbers.
+- The text that's saved for an order reads back as that order. `order` prints only after the order has
+  been recorded or found, and prints that same order. Laying it out is only tested.
+- The command never overwrites, renames or removes a file, and only `order` writes one.
+
+**Checked on every run:** no month is missing between the saved orders. Python has to list each
+employee once and give one answer for each day, with hours that end by the second midnight, and none
+on a holiday that's off.
+
+**Not noticed:** deleting the latest order's file lets that month be ordered again. An edit to a saved
+order passes if the orders still add up, as when the latest loses a line that carried nothing in.
+
+**Only tested:** the Python module, reading the files without losing a row, the names of the orders'
+files, `compare`, and the tables and calendars that are printed. Nothing proves that the command can't
+crash. It's compared with a plain model on generated histories of three employees over four months,
+with changing schedules and rules, holidays and leavers. There each order is saved and read back, and
+each calendar's sum and reasons are compared too. Ordering is tested against kills, power cuts, disk
+faults and a second run at the same time.
 
 An order for 1,000 employees with five years to recount took about 12 seconds and under 400 MB.
