@@ -70,6 +70,20 @@ test "a mistake in a file is refused, and says where it is" with scenarios {
   })
 }
 
+test "two ditto marks don't hide a reimbursed meal" with scenarios {
+  with_company(() => {
+    meals = """
+      E1,2027-02-08,client lunch
+      E1,2027-02-09,"
+      E1,2027-02-10,"
+      """
+    write_file("co/meals.csv", meals_header + meals)
+    expect run_command("order co 2027-02") == refused(
+      "meals.csv: line 3: a quoted cell seems to hold other rows, so keep it on one line"
+    )
+  })
+}
+
 const late_absences = absences_header + """
   E1,2027-02-08,2027-02-09,day,paid leave
   E1,2027-02-09,2027-02-09,afternoon,sick leave
