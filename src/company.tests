@@ -1,3 +1,5 @@
+import ./samples
+
 const two_rules = `
   {"first_month": "2027-05", "rules": [
   {"from": "2027-05-01", "meal_breaks": ["12:30-13:30"], "minutes_each_side": 30,
@@ -38,4 +40,52 @@ test "every row reaches its own employee" {
   expect company.records_of("E2").absences.map(row => row.reason) == ["RTT"]
   expect company.records_of("E1").meals.map(row => row.note) == ["a", "c"]
   expect company.records_of("E2").meals.map(row => row.note) == ["b"]
+}
+
+// What a person may type as a name, a reason or a note.
+table Typed      | cell: Str         | is_stray: Bool {
+  nothing        | ""                | false
+  plain          | "Lyon"            | false
+  with_separator | `"Lyon, Lille"`   | false
+  with_quotes    | `"the ""Lion"""`  | false
+  on_two_lines   | "\"Lyon\nLille\"" | false
+  ditto          | `"`               | true
+  never_closed   | `"Lyon`           | true
+  never_opened   | `Lyon"`           | true
+}
+
+type Sheet = schedules | absences | meals
+
+// Writes a file with a row for each cell, and counts those that are read, or none if it's refused.
+fn rows_read(sheet: Sheet, cells: [Typed], separator: Str, line_ending: Str) -> Int? {
+  var text: Text = match sheet {
+    :schedules => samples.schedules_header
+    :absences => samples.absences_header
+    :meals => samples.meals_header
+  }
+
+  for index, typed in cells {
+    text.add(match sheet {
+      :schedules => "E{index},{typed.cell},2027-01-01,,off,09:00-17:00,,,,,,\n"
+      :absences => "E1,2027-05-03,2027-05-03,day,{typed.cell}\n"
+      :meals => "E1,2027-05-03,{typed.cell}\n"
+    })
+  }
+
+  count_rows(sheet, text.replace(",", separator).replace("\n", line_ending)) catch _ { none }
+}
+
+fn count_rows(sheet: Sheet, text: Str) -> Int {
+  if sheet == :schedules { return Schedules.read(text).employees().size }
+
+  var company = samples.company(samples.ana)
+  if sheet == :absences { company.add_absences(text) } else { company.add_meals(text) }
+  company.records_of("E1").absences.size + company.records_of("E1").meals.size
+}
+
+test "every row is read, unless the file has a stray quote and is refused" (cells: [Typed; 3]) {
+  match rows_read(each(Sheet.all), cells, each(",", ";"), each("\n", "\r\n")) {
+    some(count) => expect count == cells.size
+    none => expect cells.any(typed => typed.is_stray)
+  }
 }
