@@ -118,6 +118,12 @@ def parse_schedule(row):
     return Schedule(row["name"], first, last, row["holidays"] == "worked", week)
 
 
+def check_quotes(cells, separator):
+    """Two stray quotes are valid CSV, and make one cell of all the rows between them."""
+    if any(separator in cell and ("\n" in cell or "\r" in cell) for cell in cells):
+        raise ValueError("a quoted cell seems to hold other rows, so keep it on one line")
+
+
 def read_schedules(text):
     """Reads the text of schedules.csv, and returns each employee's schedules, oldest first."""
     text = text.removeprefix("\ufeff")
@@ -126,11 +132,13 @@ def read_schedules(text):
     by_employee = {}
     try:
         header = [name.strip() for name in next(reader, [])]
+        check_quotes(header, separator)
         if any(header.count(name) != 1 for name in COLUMNS):
             raise ValueError("expected the columns " + ", ".join(COLUMNS))
         for cells in reader:
             if not any(cells):
                 continue
+            check_quotes(cells, separator)
             if len(cells) != len(header):
                 raise ValueError(f"expected {len(header)} cells, but found {len(cells)}")
             row = dict(zip(header, map(str.strip, cells)))

@@ -162,8 +162,23 @@ pub BadHeader is Shown {
   fn text(self) -> Text { "line 1: expected the columns {@columns.join(", ")}" }
 }
 
+pub data SwallowedRows { line: Int }
+
+pub SwallowedRows is Shown {
+  fn text(self) -> Text {
+    "line {@line}: a quoted cell seems to hold other rows, so keep it on one line"
+  }
+}
+
+// Two stray quotes are valid CSV, and make one cell of all the rows between them.
+fn check_quotes(cells: [Text], separator: csv.Separator, line: Int) {
+  if cells.any(cell => cell.has('\n') and cell.has(separator)) { fail SwallowedRows { line } }
+}
+
 fn each_row<T: csv.Csv + Owned, E>(text: Str, add: fn(Int, T) fails E) {
-  var reader = csv.named_reader(text, csv.guess_separator(text))
+  separator = csv.guess_separator(text)
+  var reader = csv.named_reader(text, separator)
+  check_quotes(reader.names, separator, 1)
   reader.rename_columns(name => name.trim())
 
   // An export that failed may be empty, and mustn't be taken to mean that nobody was away.
@@ -172,6 +187,7 @@ fn each_row<T: csv.Csv + Owned, E>(text: Str, add: fn(Int, T) fails E) {
 
   while reader.next() {
     if reader.row.all(cell => cell.is_empty()) { continue }
+    check_quotes(reader.row, separator, reader.line)
     add(reader.line, reader.decode<T>(csv.RecordOptions { trim_cells: true }))
   }
 }

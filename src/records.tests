@@ -66,6 +66,11 @@ test "a stray quote or a lost line ending can't hide a reimbursed meal" {
   }
 }
 
+test "a stray quote in the header can't hide the first row" {
+  meals = "employee,date,note,\"town\nE1,2027-01-05,client,Lyon\"\n"
+  expect read(header, meals) fails SwallowedRows { line: 1 }
+}
+
 test "mistakes are refused" {
   expect read(each("", "E1,2027-01-05,2027-01-06,day,\n")) fails BadHeader { .. }
   expect read("E1,2027-01-05,2027-01-05,day,\n") fails csv.ParseError { line: 1, .. }
