@@ -1,4 +1,5 @@
 // These tests run the real main, and the real Python, on a simulated machine.
+import json
 import server/scenarios {
   CommandResult, check_all_or_nothing, check_concurrent, read_file, run_command, write_file,
 }
@@ -22,6 +23,10 @@ fn with_company(scene: fn()) {
 
 fn refused(message: Str) -> CommandResult {
   CommandResult { exit_code: 1, stderr: "vouchers: {message}\n" }
+}
+
+fn remove_file(path: Str) {
+  scenarios.main_host().edit_disk(disk => _ = disk.files.swap_remove(path))
 }
 
 const february = """
@@ -141,7 +146,7 @@ test "orders that are damaged, or don't match the other files, are refused" with
 test "a file that's missing stops the order, and isn't taken to be empty" with scenarios {
   with_company(() => {
     missing = each("rules.json", "schedules.csv", "absences.csv", "meals.csv")
-    scenarios.main_host().edit_disk(disk => _ = disk.files.swap_remove("co/{missing}"))
+    remove_file("co/{missing}")
     expect run_command("order co 2027-02") == refused("\"co/{missing}\": no such file or folder")
     expect read_file("co/orders/2027-02.json") is none
   })
@@ -161,6 +166,30 @@ test "a copy of one month's order doesn't pass for the next" with scenarios {
     write_file("co/orders/2027-03.json", saved)
     expect run_command("order co 2027-03")
       == refused("orders/2027-03.json: it holds the order for 2027-02")
+  })
+}
+
+fn edit_order(path: Str, change: fn(edit Order)) {
+  var order = json.decode_saved<Order>(read_file(path) else panic("it was ordered"))
+  change(edit order)
+  write_file(path, json.encode(order) + "\n")
+}
+
+test "a line that's lost from an old order isn't ordered again" with scenarios {
+  with_company(() => {
+    _ = run_command("order co 2027-02")
+    _ = run_command("order co 2027-03")
+    edit_order("co/orders/2027-02.json", (edit order) => _ = order.lines.remove(0))
+    expect run_command("order co 2027-04").exit_code == 1
+  })
+}
+
+test "a month isn't ordered again when its file is lost" with scenarios {
+  with_company(() => {
+    _ = run_command("order co 2027-02")
+    write_file("co/absences.csv", late_absences)
+    remove_file("co/orders/2027-02.json")
+    expect run_command("order co 2027-02").exit_code == 1
   })
 }
 
