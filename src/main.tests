@@ -169,9 +169,22 @@ test "a copy of one month's order doesn't pass for the next" with scenarios {
   })
 }
 
-fn edit_order(path: Str, change: fn(edit Order)) {
+// After each of these, what's left of the order may still add up.
+type Accident = lost_line | lost_day | swapped_employees | lost_reasons | lost_file
+
+fn Accident.strike(self, path: Str) {
   var order = json.decode_saved<Order>(read_file(path) else panic("it was ordered"))
-  change(edit order)
+  match self {
+    :lost_line => _ = order.lines.remove(0)
+    :lost_day => {
+      _ = order.lines[0].settlement.changes.pop()
+      order.lines[0].settlement.vouchers -= 1
+    }
+    :swapped_employees => swap(edit order.lines[0].employee, edit order.lines[1].employee)
+    :lost_reasons => for edit line in order.lines { line.missed.clear() }
+    :lost_file => return remove_file(path)
+  }
+
   write_file(path, json.encode(order) + "\n")
 }
 
@@ -179,7 +192,7 @@ test "a line that's lost from an old order isn't ordered again" with scenarios {
   with_company(() => {
     _ = run_command("order co 2027-02")
     _ = run_command("order co 2027-03")
-    edit_order("co/orders/2027-02.json", (edit order) => _ = order.lines.remove(0))
+    Accident.lost_line.strike("co/orders/2027-02.json")
     expect run_command("order co 2027-04").exit_code == 1
   })
 }
@@ -190,6 +203,29 @@ test "a month isn't ordered again when its file is lost" with scenarios {
     write_file("co/absences.csv", late_absences)
     remove_file("co/orders/2027-02.json")
     expect run_command("order co 2027-02").exit_code == 1
+  })
+}
+
+test "after an accident in orders/, a command prints what it would have, or names the file"
+    with scenarios {
+  with_company(() => {
+    _ = run_command("order co 2027-02")
+    write_file("co/absences.csv", each(absences_header, late_absences))
+    _ = run_command("order co 2027-03")
+    write_file("co/meals.csv", meals_header + "E1,2027-03-02,client lunch")
+    month = each("2027-04", "2027-03", "2027-02")
+    (command, preview) = each(("order", "show"), ("calendar", "calendar"))
+    expected = run_command("{preview} co {month}").stdout
+
+    damaged = each("2027-02", "2027-03")
+    each(Accident.all).strike("co/orders/{damaged}.json")
+    answer = run_command("{command} co {month}")
+    if answer.exit_code == 0 {
+      expect answer.stdout == expected
+    } else {
+      expect answer.exit_code == 1 and answer.stdout == ""
+      expect answer.stderr.starts_with("vouchers: orders/{damaged}.json: ")
+    }
   })
 }
 
