@@ -41,7 +41,8 @@ SPEC.md is a brief, so these were decided without the owner.
 - An order leaves out an employee who has no scheduled day, no correction and no excess.
 - An employee's name is the one on their latest schedule.
 - A recorded order keeps its reasons, so its calendar stays the same when the files change. Those
-  reasons may be private. They're in orders/, `calendar` and `compare`, and not in the printed order.
+  reasons may be private. They're in orders/, order-copies/, `calendar` and `compare`, and not in the
+  printed order.
 - `compare` uses today's files and ignores the orders, so it works for any month that has rules. The
   old count takes 1 off for a day, 0.5 for a half day and a share of the day for hours, for each
   absence separately. It ignores meals, and rounds the month's sum, with a half going up.

@@ -47,8 +47,8 @@ command line. The calendar above begins like this:
 
 ## The company's folder
 example/ has all four files. The CSV files are UTF-8, with commas or semicolons. Dates are written as
-2027-02-08, and a range includes both ends. **Keep old rows, and keep orders/.** Every order recounts
-all the days since the first month, so deleting an absence gives its vouchers back.
+2027-02-08, and a range includes both ends. **Keep old rows.** Every order recounts all the days since
+the first month, so deleting an absence gives its vouchers back.
 
 - **rules.json** has `first_month`, the first month that this command orders, and a list of `rules`,
   each in force `from` its date. To change a rule, add an entry. Editing an old one corrects the past.
@@ -59,6 +59,10 @@ all the days since the first month, so deleting an absence gives its vouchers ba
 - **absences.csv** has `employee`, `from`, `until`, `part` and `reason`. The part is `day`, `morning`,
   `afternoon` or hours such as `09:00-11:00`, and applies to each date. Half days split at `midday`.
 - **meals.csv** has `employee`, `date` and `note`, for each meal that was reimbursed.
+
+`order` saves each month twice, in **orders/** and **order-copies/**. Keep both. An order that's missing
+from orders/, or differs from its copy, is refused until it's put back. A missing copy is made by the
+next `order`. If `order` fails, the month may still have been recorded, so run it again to get the order.
 
 ## What a day earns
 The time worked is the scheduled hours that no absence covers. The first line that fits decides.
@@ -96,7 +100,7 @@ The proofs start from the rules and rows as they were read, and from the hours t
 - Once the files and earlier orders are read, the next order is refused only if someone who was ordered
   a voucher is missing from schedules.csv.
 - A saved order is accepted only if it's for the next month, lists nobody twice, leaves out nobody who
-  owes, and has real changes that add up to its numbers.
+  owes, and has real changes that add up to its numbers. Reading it fails if its copy holds another.
 - The text that's saved for an order reads back as that order. `order` prints only after the order has
   been recorded or found, and prints that same order. Laying it out is only tested.
 - The command never overwrites, renames or removes a file, and only `order` writes one.
@@ -105,11 +109,12 @@ The proofs start from the rules and rows as they were read, and from the hours t
 employee once and give one answer for each day, with hours that end by the second midnight, and none
 on a holiday that's off.
 
-**Not noticed:** deleting the latest order's file lets that month be ordered again. An edit to a saved
-order passes if the orders still add up, as when the latest loses a line that carried nothing in.
+**Not noticed:** if the latest order and its copy are both lost, as when the whole folder is restored
+from an older backup, that month can be ordered again. An edit to any order passes if the orders still
+add up and its copy is missing or has the same edit.
 
 **Only tested:** the Python module, reading the files without losing a row, the names of the orders'
-files, `compare`, and the tables and calendars that are printed. Nothing proves that the command can't
+files, making and finding their copies, `compare`, and the tables and calendars that are printed. Nothing proves that the command can't
 crash. It's compared with a plain model on generated histories of three employees over four months,
 with changing schedules and rules, holidays and leavers. There each order is saved and read back, and
 each calendar's sum and reasons are compared too. Ordering is tested against kills, power cuts, disk

@@ -1,4 +1,8 @@
 // The company's folder: the files that people edit, and the orders that this command records.
+//
+// Each order is saved in orders/, and then again in order-copies/, so that it's noticed if one is
+// lost or edited. An order may lack its copy, as after a kill between the two, until the next
+// `order`.
 import io
 import json
 import time
@@ -32,10 +36,20 @@ pub fn read_company(dir: Path, policy: Policy) -> Company {
   company
 }
 
+fn months_in(folder: Path) -> List<time.YearMonth> {
+  names = io.list_names(folder) catch io.Error { reason: :missing, .. } { return [] }
+  names.filter_map(name => time.YearMonth.parse(try name.strip_suffix(".json"))).sorted()
+}
+
 // The months that have been ordered, which have to run on from the first with no gap.
 fn recorded_months(dir: Path, first_month: time.YearMonth) -> List<time.YearMonth> {
-  names = io.list_names("{dir}/orders") catch io.Error { reason: :missing, .. } { return [] }
-  months = names.filter_map(name => time.YearMonth.parse(try name.strip_suffix(".json"))).sorted()
+  // The copies come first, so that an order which another run is saving doesn't seem lost.
+  copied = months_in("{dir}/order-copies")
+  months = months_in("{dir}/orders")
+  if copied.first_where(month => not months.has(month)) is some(lost) {
+    fail problem_in("orders/{lost}.json", "it's missing, so put it back from order-copies")
+  }
+
   for index, month in months {
     if first_month.months_until(month) != index {
       fail problem_in(
@@ -97,6 +111,12 @@ pub fn find_order(dir: Path, month: time.YearMonth) -> Found {
 }
 
 fn post_recorded(edit ledger: Ledger, dir: Path, month: time.YearMonth) -> Order {
+  // The order is the one that its copy holds, if it has a copy.
+  claim if succeeds {
+    last read_copy(_, month) returned kept
+      and if kept is some(bytes) { json.decode_saved<Order>(bytes) == result }
+  }
+
   name = "orders/{month}.json"
   saved = io.read("{dir}/orders/{month}.json")
   order = json.decode_saved<Order>(saved) catch e { fail problem_in(name, "{e}") }
@@ -107,7 +127,18 @@ fn post_recorded(edit ledger: Ledger, dir: Path, month: time.YearMonth) -> Order
     })
   }
 
+  if read_copy(dir, month) is some(kept) and kept != saved {
+    fail problem_in(
+      name,
+      "it differs from its copy in order-copies, so undo the edit to one of them",
+    )
+  }
+
   order
+}
+
+fn read_copy(dir: Path, month: time.YearMonth) -> List<u8>? {
+  io.read("{dir}/order-copies/{month}.json") catch io.Error { reason: :missing, .. } { none }
 }
 
 // Records the month's order, unless that has been done. The result says which it was.
@@ -123,7 +154,7 @@ pub fn place_order(dir: Path, month: time.YearMonth) -> Found {
       and found.is_recorded == result.is_recorded
   }
 
-  claim if succeeds and not result.is_recorded { io.save_new returned _ }
+  claim if succeeds and not result.is_recorded { record returned _ }
 
   _lock = io.lock("{dir}/")
   found = find_order(dir, month)
@@ -134,14 +165,29 @@ pub fn place_order(dir: Path, month: time.YearMonth) -> Found {
     record(dir, found.order)
   }
 
+  copy_orders(dir, month)
   found
 }
 
 fn record(dir: Path, order: Order) {
   claim before io.save_new(_, saved) { saved == as_saved(order) }
+  claim if succeeds { io.save_new returned _ }
 
   io.make_folders("{dir}/orders")
   io.save_new("{dir}/orders/{order.month}.json", as_saved(order))
+}
+
+// Copies each order up to `last` that has no copy yet. Later ones haven't been checked by this run.
+fn copy_orders(dir: Path, last: time.YearMonth) {
+  copies: Path = "{dir}/order-copies"
+  io.make_folders(copies)
+  copied = months_in(copies)
+  for month in months_in("{dir}/orders") {
+    if month > last or copied.has(month) { continue }
+    io.save_new("{copies}/{month}.json", io.read("{dir}/orders/{month}.json"))
+  }
+
+  io.sync(copies)  // An earlier run may have been killed before its copy was safely on the disk.
 }
 
 fn as_saved(order: Order) -> Text {

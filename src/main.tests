@@ -193,7 +193,9 @@ test "a line that's lost from an old order isn't ordered again" with scenarios {
     _ = run_command("order co 2027-02")
     _ = run_command("order co 2027-03")
     Accident.lost_line.strike("co/orders/2027-02.json")
-    expect run_command("order co 2027-04").exit_code == 1
+    expect run_command("order co 2027-04") == refused(
+      "orders/2027-02.json: it differs from its copy in order-copies, so undo the edit to one of them"
+    )
   })
 }
 
@@ -202,7 +204,12 @@ test "a month isn't ordered again when its file is lost" with scenarios {
     _ = run_command("order co 2027-02")
     write_file("co/absences.csv", late_absences)
     remove_file("co/orders/2027-02.json")
-    expect run_command("order co 2027-02").exit_code == 1
+    expect run_command("order co 2027-02")
+      == refused("orders/2027-02.json: it's missing, so put it back from order-copies")
+
+    kept = read_file("co/order-copies/2027-02.json") else panic("it was ordered")
+    write_file("co/orders/2027-02.json", kept)
+    expect run_command("order co 2027-03") == CommandResult { stdout: march }
   })
 }
 
@@ -226,6 +233,16 @@ test "after an accident in orders/, a command prints what it would have, or name
       expect answer.exit_code == 1 and answer.stdout == ""
       expect answer.stderr.starts_with("vouchers: orders/{damaged}.json: ")
     }
+  })
+}
+
+test "an order that has no copy is still read, and the next order copies it" with scenarios {
+  with_company(() => {
+    _ = run_command("order co 2027-02")
+    remove_file("co/order-copies/2027-02.json")
+    expect run_command("show co 2027-02") == CommandResult { stdout: february }
+    expect run_command("order co {each("2027-02", "2027-03")}").exit_code == 0
+    expect read_file("co/order-copies/2027-02.json") == read_file("co/orders/2027-02.json")
   })
 }
 
