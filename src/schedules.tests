@@ -22,6 +22,10 @@ test "a mistake comes back with its line" {
   expect Schedules.read(header + "E1,Ana,soon,,off,,,,,,,\n") fails BadSchedule { line: 2, .. }
 }
 
+test "a week isn't taken for its Monday" {
+  expect Schedules.read(header + "E1,Ana,2027-01-01,2027-W06,off,,,,,,,\n") fails BadSchedule { .. }
+}
+
 test "the latest and longest shifts end before the second midnight" {
   hours = each("23:59-23:58", "23:59-00:00 00:01-23:58")
   schedules = Schedules.read(header + "E1,Ana,2027-01-01,,off,{hours},,,,,,\n")
