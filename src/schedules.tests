@@ -26,6 +26,16 @@ test "a week isn't taken for its Monday" {
   expect Schedules.read(header + "E1,Ana,2027-01-01,2027-W06,off,,,,,,,\n") fails BadSchedule { .. }
 }
 
+test "schedules.csv takes just the dates that the other files do" {
+  dash = each("-", "", "/")
+  month = each("02", "2", "13", "W06")
+  day = each("", "{dash}08", "{dash}1", "{dash}30")
+  date = "2027{dash}{month}{day}{each("", "12", "T12:00")}"
+  range = each("{date},", "2027-01-01,{date}")
+  employees = Schedules.read(header + "E1,Ana,{range},off,,,,,,,\n").employees() catch _ { [] }
+  expect employees.is_empty() == (time.Date.read(date) is none)
+}
+
 test "the latest and longest shifts end before the second midnight" {
   hours = each("23:59-23:58", "23:59-00:00 00:01-23:58")
   schedules = Schedules.read(header + "E1,Ana,2027-01-01,,off,{hours},,,,,,\n")
