@@ -8,6 +8,7 @@ import csv
 import io
 import math
 import re
+from contextlib import suppress
 from dataclasses import dataclass
 from datetime import date, timedelta
 from decimal import Decimal
@@ -99,10 +100,11 @@ def parse_hours(text):
 
 
 def parse_date(text):
-    try:
-        return date.fromisoformat(text)
-    except ValueError:
-        raise ValueError(f"expected a date such as 2027-01-31, but found {text!r}") from None
+    # By itself, fromisoformat takes other forms too, and reads the week 2027-W06 as its Monday.
+    if re.fullmatch(r"\d{4}-\d\d-\d\d", text, re.ASCII):
+        with suppress(ValueError):
+            return date.fromisoformat(text)
+    raise ValueError(f"expected a date such as 2027-01-31, but found {text!r}")
 
 
 def parse_schedule(row):
