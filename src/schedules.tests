@@ -36,6 +36,11 @@ test "schedules.csv takes just the dates that the other files do" {
   expect employees.is_empty() == (time.Date.read(date) is none)
 }
 
+test "a semicolon in an extra column's heading isn't taken for the separator" {
+  text = header.replace("\n", ",team; site\n") + "E1,Ana,2027-01-01,,off,,,,,,,,Lyon\n"
+  expect Schedules.read(text).employees() == [Employee { id: "E1", name: "Ana" }]
+}
+
 test "the latest and longest shifts end before the second midnight" {
   hours = each("23:59-23:58", "23:59-00:00 00:01-23:58")
   schedules = Schedules.read(header + "E1,Ana,2027-01-01,,off,{hours},,,,,,\n")
