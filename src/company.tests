@@ -56,22 +56,26 @@ table Typed      | cell: Str         | is_stray: Bool {
 
 type Sheet = schedules | absences | meals
 
-// Writes a file with a row for each cell, and counts those that are read, or none if it's refused.
-fn rows_read(sheet: Sheet, cells: [Typed], separator: Str, line_ending: Str) -> Int? {
-  var text: Text = match sheet {
+fn Sheet.header(self) -> Text {
+  match self {
     :schedules => samples.schedules_header
     :absences => samples.absences_header
     :meals => samples.meals_header
   }
+}
 
-  for index, typed in cells {
-    text.add(match sheet {
-      :schedules => "E{index},{typed.cell},2027-01-01,,off,09:00-17:00,,,,,,\n"
-      :absences => "E1,2027-05-03,2027-05-03,day,{typed.cell}\n"
-      :meals => "E1,2027-05-03,{typed.cell}\n"
-    })
+fn Sheet.row(self, number: Int, cell: Str) -> Text {
+  match self {
+    :schedules => "E{number},{cell},2027-01-01,,off,09:00-17:00,,,,,,\n"
+    :absences => "E1,2027-05-03,2027-05-03,day,{cell}\n"
+    :meals => "E1,2027-05-03,{cell}\n"
   }
+}
 
+// Writes a file with a row for each cell, and counts those that are read, or none if it's refused.
+fn rows_read(sheet: Sheet, cells: [Typed], separator: Str, line_ending: Str) -> Int? {
+  var text = sheet.header()
+  for index, typed in cells { text.add(sheet.row(index, typed.cell)) }
   count_rows(sheet, text.replace(",", separator).replace("\n", line_ending)) catch _ { none }
 }
 
@@ -88,4 +92,13 @@ test "every row is read, unless the file has a stray quote and is refused" (cell
     some(count) => expect count == cells.size
     none => expect cells.any(typed => typed.is_stray)
   }
+}
+
+test "a file is read with either separator, whatever is in an extra column" {
+  sheet = each(Sheet.all)
+  separator = each(",", ";")
+  other = each(",", ";", "|", "\t").replace(separator, " ")
+  extra = "a{other}".repeat(each(1, 20))
+  text = (sheet.header() + sheet.row(1, "Lyon")).replace(",", separator)
+  expect count_rows(sheet, text.replace("\n", "{separator}{extra}\n")) == 1
 }
