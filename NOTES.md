@@ -36,6 +36,7 @@ SPEC.md is a brief, so these were decided without the owner.
 - An excess is recovered only from the same employee's later vouchers.
 - An employee who has ever been ordered a voucher has to stay in schedules.csv.
 - A row for an unknown employee, or a file that's missing or has no header, stops the command.
+- Columns may be in any order, and extra ones are ignored.
 - A quoted cell may hold the separator or a line break. One with both stops the command, since that's
   how rows look when they lie between two stray quotes.
 - An order leaves out an employee who has no scheduled day, no correction and no excess.

@@ -120,6 +120,15 @@ def parse_schedule(row):
     return Schedule(row["name"], first, last, row["holidays"] == "worked", week)
 
 
+def find_separator(text):
+    """A semicolon if that gives the header its column of employees, or else a comma."""
+    with suppress(csv.Error):
+        header = next(csv.reader(io.StringIO(text, newline=""), delimiter=";"), [])
+        if "employee" in map(str.strip, header):
+            return ";"
+    return ","
+
+
 def check_quotes(cells, separator):
     """Two stray quotes are valid CSV, and make one cell of all the rows between them."""
     if any(separator in cell and ("\n" in cell or "\r" in cell) for cell in cells):
@@ -129,7 +138,7 @@ def check_quotes(cells, separator):
 def read_schedules(text):
     """Reads the text of schedules.csv, and returns each employee's schedules, oldest first."""
     text = text.removeprefix("\ufeff")
-    separator = ";" if ";" in text.partition("\n")[0] else ","
+    separator = find_separator(text)
     reader = csv.reader(io.StringIO(text, newline=""), delimiter=separator, strict=True)
     by_employee = {}
     try:

@@ -175,8 +175,21 @@ fn check_quotes(cells: [Text], separator: csv.Separator, line: Int) {
   if cells.any(cell => cell.has('\n') and cell.has(separator)) { fail SwallowedRows { line } }
 }
 
+const separators: [csv.Separator; 4] = [',', ';', '\t', '|']
+
+// The separator is the one that gives the header its column of employees.
+fn find_separator(text: Str) -> csv.Separator {
+  for separator in separators {
+    var reader = csv.reader(text, separator)
+    has_header = reader.next() catch _ { false }
+    if has_header and reader.row.any(name => name.trim() == "employee") { return separator }
+  }
+
+  ','  // The header is wrong, and reading it will say how.
+}
+
 fn each_row<T: csv.Csv + Owned, E>(text: Str, add: fn(Int, T) fails E) {
-  separator = csv.guess_separator(text)
+  separator = find_separator(text)
   var reader = csv.named_reader(text, separator)
   check_quotes(reader.names, separator, 1)
   reader.rename_columns(name => name.trim())
