@@ -97,8 +97,8 @@ The proofs start from the rules and rows as they were read, and from the hours t
   excess carried out. Whoever still owes is on the order, with all that they owe.
 - After a new order, all that an employee was ever ordered, less what they still owe, is the number of
   days that they earned. A line changes nobody else's account.
-- Once the files and earlier orders are read, the next order is refused only if someone who was ordered
-  a voucher is missing from schedules.csv.
+- Working out the next order fails only if someone who was ordered a voucher is missing from
+  schedules.csv. That the command refuses no good folder for some other reason is only tested.
 - A saved order is accepted only if it's for the next month, lists nobody twice, leaves out nobody who
   owes, and has real changes that add up to its numbers. Reading it fails if its copy holds another.
 - The text that's saved for an order reads back as that order. `order` prints only after the order has

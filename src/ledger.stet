@@ -272,6 +272,7 @@ fn Ledger.post_line(edit self, line: Line, month: time.YearMonth) -> Bool {
 pub fn Ledger.order_next(edit self, company: Company, month: time.YearMonth) -> Order {
   require @is_next(month)
   claim Ledger.post never failed
+  claim if fails { Ledger.draft failed }
   claim if succeeds { result.leads(old self, self) }
   claim if succeeds {
     last Ledger.draft returned drafted and result == drafted and result.month == month

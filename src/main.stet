@@ -98,6 +98,12 @@ fn say_it_is_a_draft(month: time.YearMonth) {
 }
 
 fn run(command: Command) {
+  // Only `order` saves a file, and it doesn't succeed without an order for the month that it names.
+  claim before io.save_new(_, _) { command is :order(_, _, _) }
+  claim if succeeds and command is :order(_, month, _) {
+    last folder.place_order returned placed and placed.order.month == month
+  }
+
   match command {
     :show(dir, month, layout) => show(dir.path(), month, layout)
     :order(dir, month, layout) => place_order(dir.path(), month, layout)

@@ -1,7 +1,7 @@
 // Work schedules, which the company's older Python module reads and expands. schedules.py answers
 // the port.
 import time
-import ./presence { Span }
+import ./presence { Span, whole_day }
 
 pub data Employee { id: Text, name: Text }
 
@@ -10,6 +10,11 @@ pub data Plan { hours: List<Span>, holiday: Text? }
 
 // The rules look at just two days of the clock, and take any hours to mean that work was due.
 fn Plan.is_possible(self) -> Bool {
+  // The rules and their claims count only the work within `whole_day`, so no shift may leave it.
+  claim if result {
+    @hours.all(span => whole_day.start <= span.start and span.end <= whole_day.end)
+  }
+
   @hours.all(span => 0 <= span.start < span.end <= 48 * 60)
     and (@holiday is none or @hours.is_empty())
 }
