@@ -14,6 +14,22 @@ SPEC.md is a brief, so these were decided without the owner.
 - **What's a half day off for someone who works evenings or nights?** Here it splits at `midday` for
   everyone, so a morning off takes nothing from such a shift and an afternoon off takes all of it.
   Give the hours instead.
+- **Which date does a night worker's meal have?** Here it's the date on which the shift starts. A meal
+  at 01:00 on Thursday that's entered by its receipt leaves Wednesday night's voucher, with no warning.
+  To go by the receipt, meals.csv would need the time.
+- **Should a morning off and an afternoon off cost the same?** example/rules.json puts `midday` at the
+  start of the meal break. On a day of `09:00-17:00`, a morning off then keeps the voucher and an
+  afternoon off loses it. With `midday` inside the break both keep it, and with `no_voucher` neither does.
+- **Should hours that are out of order be refused?** `13:30-17:00 09:00-12:30` is read as one shift that
+  resumes the next morning, which may lose its voucher. Refusing it needs a longest pause in a shift.
+- **Can one date's shift overlap the next's?** Here Monday's `22:00-06:00` and Tuesday's `00:00-06:00`
+  each earn a voucher, for the same meal break. The alternative is to refuse such schedules.
+- **Can an order that was placed by mistake be undone?** No command does it, and nothing stops ordering
+  far ahead. Deleting the latest month from both orders/ and order-copies/ undoes it, which is safe
+  only if it was never sent.
+- **Who may read the folder, and what opens the CSV?** Saved orders get the system's usual permissions,
+  though they hold reasons for absence. `--csv` prints names unchanged, for a program to import, so a
+  spreadsheet would run one that begins with `=`. They could be private, and escaped.
 - **Which public holidays apply?** The eleven of mainland France, including Whit Monday. A local
   holiday has to be entered as an absence, and a worked one as a schedule row with `worked`.
 

@@ -58,7 +58,8 @@ the first month, so deleting an absence gives its vouchers back.
   week of `from`. An employee may have several rows, whose dates don't overlap.
 - **absences.csv** has `employee`, `from`, `until`, `part` and `reason`. The part is `day`, `morning`,
   `afternoon` or hours such as `09:00-11:00`, and applies to each date. Half days split at `midday`.
-- **meals.csv** has `employee`, `date` and `note`, for each meal that was reimbursed.
+- **meals.csv** has `employee`, `date` and `note`, for each meal that was reimbursed. For a night shift,
+  give the date on which it starts, even if the meal was after midnight.
 
 `order` saves each month twice, in **orders/** and **order-copies/**. Keep both. An order that's missing
 from orders/, or differs from its copy, is refused until it's put back. A missing copy is made by the
