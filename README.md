@@ -115,10 +115,10 @@ from an older backup, that month can be ordered again. An edit to any order pass
 add up and its copy is missing or has the same edit.
 
 **Only tested:** the Python module, reading the files without losing a row, the names of the orders'
-files, making and finding their copies, `compare`, and the tables and calendars that are printed. Nothing proves that the command can't
-crash. It's compared with a plain model on generated histories of three employees over four months,
-with changing schedules and rules, holidays and leavers. There each order is saved and read back, and
-each calendar's sum and reasons are compared too. Ordering is tested against kills, power cuts, disk
-faults and a second run at the same time.
+files, making and finding their copies, `compare`, and the tables and calendars that are printed.
+Nothing proves that the command can't crash. It's compared with a plain model on generated histories
+of three employees over four months, with changing schedules and rules, holidays and leavers. There
+each order is saved and read back, and each calendar's sum and reasons are compared too. Ordering is
+tested against kills, power cuts, disk faults and a second run at the same time.
 
 An order for 1,000 employees with five years to recount took about 12 seconds and under 400 MB.

@@ -43,6 +43,10 @@ fn months_in(folder: Path) -> List<time.YearMonth> {
 
 // The months that have been ordered, which have to run on from the first with no gap.
 fn recorded_months(dir: Path, first_month: time.YearMonth) -> List<time.YearMonth> {
+  claim if succeeds {
+    every index, month in result { first_month.months_until(month) == index }
+  }
+
   // The copies come first, so that an order which another run is saving doesn't seem lost.
   copied = months_in("{dir}/order-copies")
   months = months_in("{dir}/orders")
@@ -85,7 +89,9 @@ pub fn find_order(dir: Path, month: time.YearMonth) -> Found {
 
   policy = read_policy(dir)
   var ledger = Ledger.new(policy.first_month)
-  for recorded in recorded_months(dir, policy.first_month) {
+  for index, recorded in recorded_months(dir, policy.first_month) {
+    invariant ledger.first_month == policy.first_month and ledger.months_ordered == index
+
     order = post_recorded(edit ledger, dir, recorded)
     if recorded == month { return Found { order, ledger, is_recorded: true } }
   }
@@ -111,6 +117,12 @@ pub fn find_order(dir: Path, month: time.YearMonth) -> Found {
 }
 
 fn post_recorded(edit ledger: Ledger, dir: Path, month: time.YearMonth) -> Order {
+  // The ledger moves on by one month, which is the order's.
+  claim ledger.first_month == old ledger.first_month
+  claim if succeeds {
+    (old ledger).is_next(result.month) and ledger.months_ordered == old ledger.months_ordered + 1
+  }
+
   // The order is the one that its copy holds, if it has a copy.
   claim if succeeds {
     last read_copy(_, month) returned kept
