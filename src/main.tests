@@ -395,3 +395,49 @@ test "a reason can't forge a line of the calendar" with scenarios {
     expect printed.lines().count(line => line.starts_with("  x ")) == 1
   })
 }
+
+// The example's rules, which have a meal break at night too.
+const round_the_clock = `
+  {"first_month": "2027-02", "rules": [
+    {"from": "2027-01-01", "meal_breaks": ["12:30-13:30", "01:00-02:00"], "minutes_each_side": 30,
+     "midday": "12:30", "half_days": "if_into_meal_break", "half_day_minutes": 180}]}
+  `
+
+fn with_shifts(rows: Str, scene: fn()) {
+  with_company(() => {
+    write_file("co/rules.json", round_the_clock)
+    write_file("co/schedules.csv", schedules_header + rows)
+    scene()
+  })
+}
+
+// The rows of the order, without their header.
+fn order_rows(command: Str) -> List<Text> {
+  answer = run_command("{command} --csv")
+  expect answer.exit_code == 0
+  answer.stdout.lines()[1..].map(line => copy line)
+}
+
+test "hours that are typed out of order are refused" with scenarios {
+  with_shifts("E7,Inès Faure,2027-01-01,,off,11:00-12:00 08:00-10:00,,,,,,\n", () => {
+    expect run_command("show co 2027-02 --csv") == refused(
+      "schedules.csv: line 2: the hours '11:00-12:00 08:00-10:00' seem out of order, or overlap: "
+        + "they would resume on the next date, after a pause of more than 6 hours"
+    )
+  })
+}
+
+test "a night may pause for six hours, a day for longer, and two shifts may touch" with scenarios {
+  rows = """
+    A1,Six Hours,2027-01-01,,off,20:00-23:00 05:00-07:00,,,,,,
+    A2,Split Day,2027-01-01,,off,05:00-08:00 19:00-21:00,,,,,,
+    A3,Touching,2027-01-01,,off,22:00-06:00,06:00-14:00,,,,,
+    """
+  with_shifts(rows, () => {
+    expect order_rows("show co 2027-02") == [
+      "2027-02,A1,Six Hours,4,0,0,0,4,0",
+      "2027-02,A2,Split Day,4,0,0,0,4,0",
+      "2027-02,A3,Touching,8,0,0,0,8,0",
+    ]
+  })
+}
