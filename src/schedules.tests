@@ -46,3 +46,40 @@ test "the latest and longest shifts end before the second midnight" {
   schedules = Schedules.read(header + "E1,Ana,2027-01-01,,off,{hours},,,,,,\n")
   expect schedules.expand("E1", may(3), may(3))[0].hours.last()?.end == 2878
 }
+
+fn clock(minute: Int) -> Text {
+  "{(minute / 60 % 24).zero_pad(2)}:{(minute % 60).zero_pad(2)}"
+}
+
+// Types these periods as a Monday's hours, and returns what's read, or none if they're refused.
+fn read_back(periods: [Span]) -> List<Span>? {
+  hours = periods.map(span => "{clock(span.start)}-{clock(span.end)}").join(" ")
+  schedules = Schedules.read(header + "E1,Ana,2027-01-01,,off,{hours},,,,,,\n") catch e {
+    expect e.line == 2 and e.message.contains("seem out of order")
+    return none
+  }
+
+  schedules.expand("E1", may(3), may(3))[0].hours
+}
+
+test "a shift is read as it's worked, unless it resumes on the next date after over six hours" {
+  var start = each(0, 300, 1019, 1020, 1200, 1410)
+  var periods: List<Span> = [Span { start, end: start + 60 }], is_plausible = true
+  for pause in [each(0, 360, 361, 840), each(0, 60, 360, 361)] {
+    start += 60 + pause
+    periods.push(Span { start, end: start + 60 })
+    if start >= 24 * 60 and pause > 6 * 60 { is_plausible = false }
+  }
+
+  expect read_back(periods) == if is_plausible { some(periods) } else { none }
+}
+
+type DayHour = Int where 5 <= it < 22
+
+test "daytime hours in any order are refused, or read as the hours that were meant" (
+  hours: List<DayHour>,
+) {
+  typed = Set.of(hours).keys().map(hour => Span { start: hour * 60, end: hour * 60 + 60 })
+  meant = typed.sorted_by(span => span.start)
+  expect read_back(typed) == if typed == meant { some(meant) } else { none }
+}
