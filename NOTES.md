@@ -20,8 +20,6 @@ SPEC.md is a brief, so these were decided without the owner.
 - **Should a morning off and an afternoon off cost the same?** example/rules.json puts `midday` at the
   start of the meal break. On a day of `09:00-17:00`, a morning off then keeps the voucher and an
   afternoon off loses it. With `midday` inside the break both keep it, and with `no_voucher` neither does.
-- **Should hours that are out of order be refused?** `13:30-17:00 09:00-12:30` is read as one shift that
-  resumes the next morning, which may lose its voucher. Refusing it needs a longest pause in a shift.
 - **Can one date's shift overlap the next's?** Here Monday's `22:00-06:00` and Tuesday's `00:00-06:00`
   each earn a voucher, for the same meal break. The alternative is to refuse such schedules.
 - **Can an order that was placed by mistake be undone?** No command does it, and nothing stops ordering
@@ -46,6 +44,8 @@ SPEC.md is a brief, so these were decided without the owner.
 - A night shift belongs to the date on which it starts, and so do its voucher, its public holiday, a
   day off and a reimbursed meal. An absence that's given in hours goes by the clock, so 02:00-06:00 on
   Tuesday is taken from Monday night.
+- The six hours limit every pause that ends on the date after the shift's, even one that began after
+  midnight, as in `22:00-06:00 14:00-16:00`. They apply to every row, whichever dates are counted.
 - Every absence counts alike, whatever its reason. Remote work and training aren't absences, so they
   don't belong in absences.csv.
 - Months are ordered one after another, and only the next can be drafted. Today's date plays no part.

@@ -55,7 +55,9 @@ the first month, so deleting an absence gives its vouchers back.
 - **schedules.csv** has `employee`, `name`, `from`, `until` (empty if there's no end), `holidays`
   (`off` or `worked`), and the hours for `mon` to `sun`, in the order that they're worked, such as
   `09:00-12:30 13:30-17:00` or `22:00-06:00`. `08:00-13:00/off` alternates by week, starting in the
-  week of `from`. An employee may have several rows, whose dates don't overlap.
+  week of `from`. An employee may have several rows, whose dates don't overlap. A period may start on
+  the next date after a pause of at most six hours, as in `20:00-23:00 05:00-07:00`. After a longer one,
+  the hours seem out of order and are refused. A pause that ends on the shift's own date has no limit.
 - **absences.csv** has `employee`, `from`, `until`, `part` and `reason`. The part is `day`, `morning`,
   `afternoon` or hours such as `09:00-11:00`, and applies to each date. Half days split at `midday`.
 - **meals.csv** has `employee`, `date` and `note`, for each meal that was reimbursed. For a night shift,

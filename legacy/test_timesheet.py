@@ -57,6 +57,7 @@ class Schedules(unittest.TestCase):
             (OFFICE.replace("09:00", "9h"), "line 2: expected hours"),
             (OFFICE.replace("17:00", "09:00"), "starts and ends at the same time"),
             (OFFICE.replace("17:00", "13:00 12:00-17:00"), "overlap"),
+            (OFFICE.replace("17:00", "23:00 01:00-10:00"), "last more than a day"),
             (OFFICE.replace("01-01", "02-30"), "expected a date"),
             (OFFICE.replace(",,off", ",2026-12-31,off"), "until is before from"),
             (OFFICE.replace("off", "no"), "holidays must be"),

@@ -15,6 +15,7 @@ from decimal import Decimal
 from functools import cache
 
 MINUTES_PER_DAY = 24 * 60
+MAX_NIGHT_PAUSE_HOURS = 6  # Before a period that starts on the next date.
 WEEKDAYS = ["mon", "tue", "wed", "thu", "fri", "sat", "sun"]
 COLUMNS = ["employee", "name", "from", "until", "holidays", *WEEKDAYS]
 
@@ -93,6 +94,11 @@ def parse_hours(text):
             raise ValueError(f"{word} starts and ends at the same time")
         if hours and start < hours[-1][1]:
             start += MINUTES_PER_DAY  # It resumes after midnight.
+        if start >= MINUTES_PER_DAY and start - hours[-1][1] > MAX_NIGHT_PAUSE_HOURS * 60:
+            raise ValueError(
+                f"the hours {text.strip()!r} seem out of order, or overlap: they would resume "
+                f"on the next date, after a pause of more than {MAX_NIGHT_PAUSE_HOURS} hours"
+            )
         if hours and (start < hours[-1][1] or start + length > hours[0][0] + MINUTES_PER_DAY):
             raise ValueError(f"the hours {text.strip()!r} overlap, or last more than a day")
         hours.append((start, start + length))
