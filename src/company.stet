@@ -3,6 +3,7 @@ import time
 import ./account { Day, are_all_dates, is_in_order }
 import ./entitlement { Rules, deserves_voucher, is_true_reason }
 import ./policy { Policy }
+import ./presence { covers }
 import ./records { Records, are_filed_by_employee }
 import ./schedules { Employee, Plan, Schedules }
 
@@ -51,8 +52,18 @@ spec fn Company.are_fair(self, days: [Day], id: Str, first: time.Date, plans: [P
   }
 }
 
+// No minute is among the hours of two of these plans, which are for one date after another.
+spec fn share_no_minute(plans: [Plan]) -> Bool {
+  every i, earlier in plans, j, later in plans, minute: Int {
+    if i < j and covers(later.hours, minute) {
+      not covers(earlier.hours, (j - i) * 24 * 60 + minute)
+    }
+  }
+}
+
 // These are all the days from `first` to `last`. Each is fair by this employee's own rows, and by
-// the hours that Python gave when it was asked about this employee and these dates.
+// the hours that Python gave when it was asked about this employee and these dates. No minute of
+// those hours counts towards two of the days.
 pub spec fn Company.is_count(
   self,
   days: [Day],
@@ -62,7 +73,11 @@ pub spec fn Company.is_count(
 ) -> Bool {
   are_all_dates(days, first, last)
     and any Schedules.expand(_, employee, from, until) returned plans {
-      employee == id and from == first and until == last and @are_fair(days, id, first, plans)
+      employee == id
+        and from == first
+        and until == last
+        and @are_fair(days, id, first, plans)
+        and share_no_minute(plans)
     }
 }
 
