@@ -20,8 +20,6 @@ SPEC.md is a brief, so these were decided without the owner.
 - **Should a morning off and an afternoon off cost the same?** example/rules.json puts `midday` at the
   start of the meal break. On a day of `09:00-17:00`, a morning off then keeps the voucher and an
   afternoon off loses it. With `midday` inside the break both keep it, and with `no_voucher` neither does.
-- **Can one date's shift overlap the next's?** Here Monday's `22:00-06:00` and Tuesday's `00:00-06:00`
-  each earn a voucher, for the same meal break. The alternative is to refuse such schedules.
 - **Can an order that was placed by mistake be undone?** No command does it, and nothing stops ordering
   far ahead. Deleting the latest month from both orders/ and order-copies/ undoes it, which is safe
   only if it was never sent.
@@ -39,6 +37,7 @@ SPEC.md is a brief, so these were decided without the owner.
    was ever ordered, less what I still owe, is the number of days that I earned.
 5. Every correction names its day and its reason.
 6. A month is ordered once, and an order that's recorded never changes.
+7. No minute of my work counts towards two dates' vouchers in the same count.
 
 ## Other rules
 - A night shift belongs to the date on which it starts, and so do its voucher, its public holiday, a
@@ -46,6 +45,9 @@ SPEC.md is a brief, so these were decided without the owner.
   Tuesday is taken from Monday night.
 - The six hours limit every pause that ends on the date after the shift's, even one that began after
   midnight, as in `22:00-06:00 14:00-16:00`. They apply to every row, whichever dates are counted.
+- Shifts overlap by their scheduled hours, from first start to last end, whatever the pauses and
+  absences. A holiday that's off has no shift. A new order counts everyone since the first month, and
+  `compare` only its month and the employees that it's asked about.
 - Every absence counts alike, whatever its reason. Remote work and training aren't absences, so they
   don't belong in absences.csv.
 - Months are ordered one after another, and only the next can be drafted. Today's date plays no part.

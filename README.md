@@ -58,6 +58,8 @@ the first month, so deleting an absence gives its vouchers back.
   week of `from`. An employee may have several rows, whose dates don't overlap. A period may start on
   the next date after a pause of at most six hours, as in `20:00-23:00 05:00-07:00`. After a longer one,
   the hours seem out of order and are refused. A pause that ends on the shift's own date has no limit.
+  A shift may start at the minute that the one of the day before ends. If it starts earlier, any
+  command that counts both dates is refused. Recorded orders still print.
 - **absences.csv** has `employee`, `from`, `until`, `part` and `reason`. The part is `day`, `morning`,
   `afternoon` or hours such as `09:00-11:00`, and applies to each date. Half days split at `midday`.
 - **meals.csv** has `employee`, `date` and `note`, for each meal that was reimbursed. For a night shift,
@@ -96,12 +98,15 @@ The proofs start from the rules and rows as they were read, and from the hours t
 - A new order counts each date since the first month once for each employee, so no day earns two
   vouchers. Their line lists exactly the days that gained or lost one, and the month's working days
   and holidays that earn none.
+- No minute of an employee's hours counts towards two of the dates in that count.
 - An order is never negative. The changed days and the excess carried in add up to the order, less the
   excess carried out. Whoever still owes is on the order, with all that they owe.
 - After a new order, all that an employee was ever ordered, less what they still owe, is the number of
   days that they earned. A line changes nobody else's account.
 - Working out the next order fails only if someone who was ordered a voucher is missing from
-  schedules.csv. That the command refuses no good folder for some other reason is only tested.
+  schedules.csv, or if someone's shifts overlap on two neighbouring dates of the count. That an overlap
+  which lies wholly within a pause is refused, and that the command refuses no good folder for some
+  other reason, are only tested.
 - A saved order is accepted only if it's for the next month, lists nobody twice, leaves out nobody who
   owes, and has real changes that add up to its numbers. Reading it fails if its copy holds another.
 - The text that's saved for an order reads back as that order. `order` prints only after the order has

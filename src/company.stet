@@ -54,6 +54,7 @@ spec fn Company.are_fair(self, days: [Day], id: Str, first: time.Date, plans: [P
 
 // No minute is among the hours of two of these plans, which are for one date after another.
 spec fn share_no_minute(plans: [Plan]) -> Bool {
+  opaque
   every i, earlier in plans, j, later in plans, minute: Int {
     if i < j and covers(later.hours, minute) {
       not covers(earlier.hours, (j - i) * 24 * 60 + minute)
@@ -81,13 +82,55 @@ pub spec fn Company.is_count(
     }
 }
 
+pub data OverlappingShifts { id: Text, earlier: time.Date, later: time.Date }
+
+// Python gave the employee hours on these neighbouring dates, both of which are being counted, and
+// some of the later date's start before some of the earlier date's end.
+pub spec fn OverlappingShifts.is_real(self, first: time.Date, last: time.Date) -> Bool {
+  at = time.days_between(first, @later)
+  time.days_between(@earlier, @later) == 1
+    and any Schedules.expand(_, employee, from, until) returned plans {
+      employee == @id
+        and from == first
+        and until == last
+        and 1 <= at < plans.size
+        and any night in plans[at - 1].hours, next in plans[at].hours {
+          24 * 60 + next.start < night.end
+        }
+    }
+}
+
 // Judges every day from `first` to `last`, both included. Some rules must apply from `first`.
 pub fn Company.days(self, id: Str, first: time.Date, last: time.Date) -> List<Day> {
   require first <= last
-  claim @is_count(result, id, first, last)
-  claim is_in_order(result), result.all(day => first <= day.date <= last)
+  claim if succeeds { @is_count(result, id, first, last) }
+  claim if succeeds {
+    is_in_order(result) and result.all(day => first <= day.date <= last)
+  }
 
-  judge_days(@policy, @records_of(id), first.through(last), @schedules.expand(id, first, last))
+  claim if fails OverlappingShifts(overlap) { overlap.id == id and overlap.is_real(first, last) }
+
+  dates = first.through(last)
+  plans = @schedules.expand(id, first, last)
+  if find_overlap(plans) is some(at) {
+    fail OverlappingShifts { id, earlier: dates[at - 1], later: dates[at] }
+  }
+
+  judge_days(@policy, @records_of(id), dates, plans)
+}
+
+// The position of the first shift that starts before the one of the day before has ended.
+fn find_overlap(plans: [Plan]) -> Int? {
+  claim if result is some(at) { 1 <= at < plans.size and plans[at - 1].runs_into(plans[at]) }
+
+  // A shift ends by the second midnight, so it can only reach the next one.
+  claim if result is none and plans.all(plan => plan.is_possible()) { share_no_minute(plans) }
+
+  for at in 1..plans.size {
+    if plans[at - 1].runs_into(plans[at]) { return at }
+  }
+
+  none
 }
 
 fn judge_days(policy: Policy, records: Records, dates: [time.Date], plans: [Plan]) -> List<Day> {

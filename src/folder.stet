@@ -7,7 +7,7 @@ import io
 import json
 import time
 import ./company { Company }
-import ./ledger { Ledger, Order }
+import ./ledger { Ledger, MissingEmployee, Order }
 import ./policy { Policy }
 import ./schedules { Schedules }
 
@@ -106,7 +106,7 @@ pub fn find_order(dir: Path, month: time.YearMonth) -> Found {
   }
 
   company = read_company(dir, policy)
-  order = ledger.order_next(company, month) catch e {
+  order = ledger.order_next(company, month) catch MissingEmployee(e) {
     fail problem_in(
       "schedules.csv",
       "{e.id} is in earlier orders, so keep their rows, and set until if they have left",

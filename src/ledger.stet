@@ -6,7 +6,7 @@ part proofs/ledger
 import json { Json }
 import time
 import ./account { Account, Day, Settlement, are_all_dates, is_in_order }
-import ./company { Company }
+import ./company { Company, OverlappingShifts }
 import ./schedules { Employee }
 
 pub data Order { month: time.YearMonth, lines: List<Line> }
@@ -93,8 +93,13 @@ spec fn are_right_for(
 // Works out the next order, without posting it.
 pub fn Ledger.draft(self, company: Company, month: time.YearMonth) -> Order {
   require @is_next(month)
-  claim fails
+  claim (fails MissingEmployee(_))
     == any id, account in @accounts { account.ordered > 0 and not company.records.has(id) }
+
+  // The only other refusal is of two shifts that do overlap.
+  claim if fails and not fails MissingEmployee(_) {
+    fails OverlappingShifts(overlap) and overlap.is_real(@first_month.first_day(), month.last_day())
+  }
 
   // `post` will accept it, and its lines are all for employees who have something to be told.
   claim if succeeds { result.month == month and result.follows(self) }

@@ -6,6 +6,7 @@ import io
 import system
 import time
 import ./calendar
+import ./company { OverlappingShifts }
 import ./comparison
 import ./folder
 import ./ledger { Order }
@@ -117,6 +118,8 @@ fn main() -> u8 {
   run(command) catch e {
     message = match e {
       folder.Problem(problem) => copy problem.message
+      OverlappingShifts { id, earlier, later } =>
+        "schedules.csv: the shifts of {id} on {earlier} and {later} overlap"
       io.Error(error) => "{error}"
     }
 

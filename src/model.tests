@@ -3,7 +3,7 @@
 // code. It's compared first with the ledger alone, and then with the whole command.
 import time
 import server/scenarios { CommandResult, run_command, write_file }
-import ./company { Company }
+import ./company { Company, OverlappingShifts }
 import ./ledger { Ledger }
 import ./main
 import ./policy { Policy }
@@ -20,6 +20,8 @@ table Shift   | text: Str                 | start: Int | end: Int | pause: Int? 
   night       | "22:00-06:00"             | 22         | 30       | none
   split       | "09:00-12:00 13:00-15:00" | 9          | 15       | 12
   split_night | "21:00-01:00 02:00-05:00" | 21         | 29       | 25
+  dawn        | "06:00-14:00"             | 6          | 14       | none
+  before_dawn | "05:00-13:00"             | 5          | 13       | none
 }
 
 // A start or an end of none is at midday.
@@ -136,18 +138,48 @@ fn Absence.takes(self, day: Int, hour: Int, midday: Int) -> Bool {
 // What an employee is told about a day.
 data Verdict { earns: Bool = false, reason: Text = "not scheduled to work", note: Text = "" }
 
+// The day's shift, and the holiday if one has cancelled it.
+fn Employee.shift(self, day: Int) -> (Shift, Str?) {
+  since = latest(@schedules.keys(), day)
+  schedule = @schedules[since] else return (:off, none)
+  is_second_week = (day.floor_div(7) - since.floor_div(7)) % 2 == 1
+  usual = schedule.week[day.floor_mod(7)]
+  shift = if is_second_week { schedule.second_week else usual } else { usual }
+  is_cancelled = shift != :off and not schedule.works_holidays and holiday(day) is not none
+  if is_cancelled { (:off, holiday(day)) } else { (shift, none) }
+}
+
+// The first shift in these days that starts before the one of the day before has ended.
+fn World.first_overlap(self, days: Int) -> (Person, Int)? {
+  for who in Person.all {
+    for day in 1..days {
+      (earlier, _) = @employees[Int(who)].shift(day - 1)
+      (later, _) = @employees[Int(who)].shift(day)
+      if later != :off and 24 + later.start < earlier.end { return (who, day) }
+    }
+  }
+
+  none
+}
+
+// After a refusal, the company mends that day's schedule, so that the history can go on.
+fn World.mend_overlap(edit self, who: Person, day: Int) {
+  edit schedules = @employees[Int(who)].schedules
+  since = latest(schedules.keys(), day)
+  edit schedule = schedules[since] else panic("the day has a shift")
+  for edit shift in schedule.week {
+    if shift == :before_dawn { shift = :dawn }
+  }
+
+  if schedule.second_week == :before_dawn { schedule.second_week = :dawn }
+}
+
 fn World.verdict(self, who: Person, day: Int) -> Verdict {
   employee = @employees[Int(who)]
   rules = @rules[latest(@rules.keys(), day)]
-  since = latest(employee.schedules.keys(), day)
-  schedule = employee.schedules[since] else return Verdict {}
-  is_second_week = (day.floor_div(7) - since.floor_div(7)) % 2 == 1
-  usual = schedule.week[day % 7]
-  shift = if is_second_week { schedule.second_week else usual } else { usual }
+  (shift, cancelled_by) = employee.shift(day)
+  if cancelled_by is some(name) { return Verdict { reason: "public holiday", note: name } }
   if shift == :off { return Verdict {} }
-  if not schedule.works_holidays and holiday(day) is some(name) {
-    return Verdict { reason: "public holiday", note: name }
-  }
 
   hours = List
     .filled_by(shift.end - shift.start, n => shift.start + n)
@@ -282,6 +314,13 @@ test "orders agree with a plain model" (
   var ledger = Ledger.new(month(2))
   for index, changes in edits {
     for change in changes { world.apply(change) }
+    while world.first_overlap(month_starts[index + 1]) is some((who, day)) {
+      overlap = OverlappingShifts { id: who.id, earlier: date(day - 1), later: date(day) }
+      expect ledger.order_next(world.company(), month(2 + index)) fails OverlappingShifts(found)
+        and found == overlap
+      world.mend_overlap(who, day)
+    }
+
     order = ledger.order_next(world.company(), month(2 + index))
     for who in Person.all {
       expected = books[Int(who)].recount(world, who, month_starts[index + 1])
@@ -368,6 +407,14 @@ fn check_command(take world: World, edits: [List<Edit>]) {
   var printed = List<(CommandResult, CommandResult)>()
   for index, changes in edits {
     for change in changes { world.apply(change) }
+    while world.first_overlap(month_starts[index + 1]) is some((who, day)) {
+      world.write_files()
+      message = "the shifts of {who.id} on {date(day - 1)} and {date(day)} overlap"
+      expect run_command("order co {month(2 + index)}")
+        == CommandResult { exit_code: 1, stderr: "vouchers: schedules.csv: {message}\n" }
+      world.mend_overlap(who, day)
+    }
+
     world.write_files()
     order = run_command("order co {month(2 + index)} --csv")
     var rows = "month,employee,name,earned,given_back,taken_back,carried_in,order,carried_out\n"

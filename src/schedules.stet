@@ -1,6 +1,7 @@
 // Work schedules, which the company's older Python module reads and expands. schedules.py answers
 // the port.
 import time
+import ./hours { minutes_per_day }
 import ./presence { Span, whole_day }
 
 pub data Employee { id: Text, name: Text }
@@ -9,7 +10,7 @@ pub data Employee { id: Text, name: Text }
 pub data Plan { hours: List<Span>, holiday: Text? }
 
 // The rules look at just two days of the clock, and take any hours to mean that work was due.
-fn Plan.is_possible(self) -> Bool {
+pub fn Plan.is_possible(self) -> Bool {
   // The rules and their claims count only the work within `whole_day`, so no shift may leave it.
   claim if result {
     @hours.all(span => whole_day.start <= span.start and span.end <= whole_day.end)
@@ -17,6 +18,13 @@ fn Plan.is_possible(self) -> Bool {
 
   @hours.all(span => 0 <= span.start < span.end <= 48 * 60)
     and (@holiday is none or @hours.is_empty())
+}
+
+fn Plan.ends_after(self, minute: Int) -> Bool { @hours.any(span => minute < span.end) }
+
+// Whether the next date's shift starts before this one has ended, even during a pause.
+pub fn Plan.runs_into(self, next: Plan) -> Bool {
+  next.hours.any(span => @ends_after(minutes_per_day + span.start))
 }
 
 pub data BadSchedule { line: Int, message: Text }
