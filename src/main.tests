@@ -491,3 +491,72 @@ test "an overlap stops only the commands that count both of its dates" with scen
     expect run_command("calendar co 2027-02") == calendars
   })
 }
+
+const zoe = "E3,Zoé Martin,2025-03-03,,worked,22:00-06:00,22:00-06:00,22:00-06:00,,,,\n"
+const receipts_header = "employee,date,time,note\n"
+
+const night_calendar = """
+  == Zoé Martin (E3): 8 vouchers for February 2027 ==
+        8 earned this month
+    =   8 in this order
+
+  February 2027
+    Mo    Tu    We    Th    Fr    Sa    Su
+     1+    2+    3x    4     5     6     7
+     8x    9+   10+   11    12    13    14
+    15+   16+   17x   18    19    20    21
+    22+   23x   24+   25    26    27    28
+    x Wed  3 Feb: meal already reimbursed (depot)
+    x Mon  8 Feb: meal already reimbursed (site)
+    x Wed 17 Feb: meal already reimbursed (breakfast)
+    x Tue 23 Feb: meal already reimbursed (client)
+
+  + voucher   - voucher taken back   x no voucher
+
+  """
+
+test "a meal after midnight cancels the voucher of the night that it was eaten in" with scenarios {
+  with_shifts(zoe, () => {
+    meals = """
+      E3,2027-02-04,01:15,depot
+      E3,2027-02-09,05:59,site
+      E3,2027-02-17,06:00,breakfast
+      E3,2027-02-23,,client
+      """
+    write_file("co/meals.csv", receipts_header + meals)
+    expect run_command("calendar co 2027-02").stdout == night_calendar
+  })
+}
+
+test "a night's meal reaches back across the start of a month, and of the first" with scenarios {
+  with_shifts("N1,Luc Petit,2026-01-05,,worked,22:00-06:00,,,,,,21:00-01:00 02:00-05:00\n", () => {
+    meals = receipts_header + "N1,2027-02-01,01:30,depot\n"
+    write_file("co/meals.csv", meals)
+    expect order_rows("order co 2027-02") == ["2027-02,N1,Luc Petit,8,0,0,0,8,0"]
+    write_file("co/meals.csv", meals + "N1,2027-03-01,01:30,depot\nN1,2027-02-28,,depot again\n")
+    expect order_rows("order co 2027-03") == ["2027-03,N1,Luc Petit,9,0,1,0,8,0"]
+
+    expect reasons_compared("2027-01")
+      == ["  * Sun 31 Jan: old 1, new 0: meal already reimbursed (depot)"]
+    expect reasons_compared("2027-02")
+      == ["  * Sun 28 Feb: old 1, new 0: meal already reimbursed (depot, depot again)"]
+    expect reasons_compared("2027-03") == []
+  })
+}
+
+fn reasons_compared(month: Str) -> List<Text> {
+  answer = run_command("compare co {month}")
+  expect answer.exit_code == 0
+  answer.stdout.lines().filter(line => line.starts_with("  * ")).map(line => copy line)
+}
+
+test "a meal's time has to be on the clock" with scenarios {
+  with_shifts(zoe, () => {
+    typed = each("25:00", "24:00", "01:60", "1:15", "01h15", "01:15:00", "+1:15", "night")
+    write_file("co/meals.csv", receipts_header + "E3,2027-02-04,{typed},depot\n")
+    answer = run_command("show co 2027-02 --csv")
+    expect answer.exit_code == 1 and answer.stdout == ""
+    expect answer.stderr.starts_with("vouchers: meals.csv: line 2")
+      and answer.stderr.contains("13:00")
+  })
+}
