@@ -102,3 +102,42 @@ test "a file is read with either separator, whatever is in an extra column" {
   text = (sheet.header() + sheet.row(1, "Lyon")).replace(",", separator)
   expect count_rows(sheet, text.replace("\n", "{separator}{extra}\n")) == 1
 }
+
+// Each lasts from the hour `start` to the hour `end`, pauses and all, and earns a voucher from 4
+// May.
+table Shift   | text: Str                 | start: Int | end: Int {
+  off         | "off"                     | 0          | 0
+  small_hours | "00:00-06:00"             | 0          | 6
+  morning     | "06:00-14:00"             | 6          | 14
+  evening     | "18:00-00:00"             | 18         | 24
+  split_night | "21:00-01:00 02:00-06:00" | 21         | 30
+}
+
+// Which of Monday 10 and Tuesday 11 May earn a voucher. The shifts are Sunday's, and theirs.
+fn vouchers_after(shifts: [Shift; 3], receipts: Str) -> List<Bool> {
+  row = "E1,Ana,2027-01-01,,off,{shifts[1].text},{shifts[2].text},,,,,{shifts[0].text}"
+  var company = Company.new(Policy.read(two_rules), Schedules.read(samples.schedules_header + row))
+  company.add_meals("employee,date,time,note\n{receipts}")
+  company.days("E1", may(10), may(11)).map(day => day.outcome.earns)
+}
+
+test "a receipt costs the voucher of the shift that it falls in, and never two" {
+  shifts = [each(Shift.all), each(Shift.all), each(Shift.all)]
+  if shifts[2] != :off and 24 + shifts[2].start < shifts[1].end {
+    expect vouchers_after(shifts, "") fails OverlappingShifts(_)
+    return
+  }
+
+  due = vouchers_after(shifts, "").count(earns => earns)
+  for day in 0..3 {
+    for minute in [0, 90, 359, 360, 839, 1260, 1439] {
+      receipt = "E1,{may(10 + day)},{(minute / 60).zero_pad(2)}:{(minute % 60).zero_pad(2)},depot"
+      vouchers = vouchers_after(shifts, receipt)
+      expect vouchers.count(earns => earns) >= due - 1
+      for counted, shift in shifts[1..] {
+        is_during = shift.start * 60 <= (day - counted) * 24 * 60 + minute < shift.end * 60
+        if is_during { expect not vouchers[counted] }
+      }
+    }
+  }
+}
