@@ -3,6 +3,11 @@
 ## Open questions
 SPEC.md is a brief, so these were decided without the owner.
 
+- **Which shift does a meal cancel when it falls in two?** Say that a count starts on 1 February, whose
+  `00:00-06:00` overlaps 31 January's `22:00-06:00`. That isn't refused, since January isn't counted. A
+  receipt from 01:15 belongs to the night before, but then 1 February would keep its voucher, against
+  rule 8. So here it cancels 1 February. A `compare` of January shows it on the 31st too. The
+  alternative is to refuse that overlap as well.
 - **What are the company's rules?** The brief names them but gives no figures, so they're settings:
   the meal breaks, the work needed on each side of one, and what a half day earns.
 - **Does a reimbursed dinner cancel a lunch voucher?** Here it does. Any meal that's reimbursed on a
@@ -14,9 +19,6 @@ SPEC.md is a brief, so these were decided without the owner.
 - **What's a half day off for someone who works evenings or nights?** Here it splits at `midday` for
   everyone, so a morning off takes nothing from such a shift and an afternoon off takes all of it.
   Give the hours instead.
-- **Which date does a night worker's meal have?** Here it's the date on which the shift starts. A meal
-  at 01:00 on Thursday that's entered by its receipt leaves Wednesday night's voucher, with no warning.
-  To go by the receipt, meals.csv would need the time.
 - **Should a morning off and an afternoon off cost the same?** example/rules.json puts `midday` at the
   start of the meal break. On a day of `09:00-17:00`, a morning off then keeps the voucher and an
   afternoon off loses it. With `midday` inside the break both keep it, and with `no_voucher` neither does.
@@ -38,11 +40,14 @@ SPEC.md is a brief, so these were decided without the owner.
 5. Every correction names its day and its reason.
 6. A month is ordered once, and an order that's recorded never changes.
 7. No minute of my work counts towards two dates' vouchers in the same count.
+8. A shift during which I had a reimbursed meal, entered with its receipt's date and time, earns no
+   voucher.
+9. One reimbursed meal never costs me more than one voucher.
 
 ## Other rules
-- A night shift belongs to the date on which it starts, and so do its voucher, its public holiday, a
-  day off and a reimbursed meal. An absence that's given in hours goes by the clock, so 02:00-06:00 on
-  Tuesday is taken from Monday night.
+- A night shift belongs to the date on which it starts, and so do its voucher, its public holiday and
+  a day off. An absence that's given in hours goes by the clock, so 02:00-06:00 on Tuesday is taken from
+  Monday night.
 - The six hours limit every pause that ends on the date after the shift's, even one that began after
   midnight, as in `22:00-06:00 14:00-16:00`. They apply to every row, whichever dates are counted.
 - Shifts overlap by their scheduled hours, from first start to last end, whatever the pauses and
@@ -54,7 +59,8 @@ SPEC.md is a brief, so these were decided without the owner.
 - An excess is recovered only from the same employee's later vouchers.
 - An employee who has ever been ordered a voucher has to stay in schedules.csv.
 - A row for an unknown employee, or a file that's missing or has no header, stops the command.
-- Columns may be in any order, and extra ones are ignored.
+- Columns may be in any order, and extra ones are ignored. Headings are in lower case, so `Time` is an
+  extra one.
 - A quoted cell may hold the separator or a line break. One with both stops the command, since that's
   how rows look when they lie between two stray quotes.
 - An order leaves out an employee who has no scheduled day, no correction and no excess.

@@ -62,8 +62,11 @@ the first month, so deleting an absence gives its vouchers back.
   command that counts both dates is refused. Recorded orders still print.
 - **absences.csv** has `employee`, `from`, `until`, `part` and `reason`. The part is `day`, `morning`,
   `afternoon` or hours such as `09:00-11:00`, and applies to each date. Half days split at `midday`.
-- **meals.csv** has `employee`, `date` and `note`, for each meal that was reimbursed. For a night shift,
-  give the date on which it starts, even if the meal was after midnight.
+- **meals.csv** has `employee`, `date` and `note`, for each meal that was reimbursed, and may have a
+  `time`, from `00:00` to `23:59`. With a time, `date` is the one on the receipt. The meal belongs to the
+  shift of the day before if that's scheduled to end later than this moment, and otherwise to its own
+  date. Pauses and absences don't change that, and a holiday that's off has no shift. Without a time,
+  the meal belongs to `date`, so for a night shift give the date on which it starts.
 
 `order` saves each month twice, in **orders/** and **order-copies/**. Keep both. An order that's missing
 from orders/, or differs from its copy, is refused until it's put back. A missing copy is made by the
@@ -87,7 +90,9 @@ The proofs start from the rules and rows as they were read, and from the hours t
 **Proved of a day**
 - It earns a voucher exactly as the three lines above say, by that employee's own hours, absences and
   meals, and by the latest rules that had begun on its date.
-- It earns nothing if the employee has a reimbursed meal or a `day` absence on that date.
+- It earns nothing if a reimbursed meal belongs to it as meals.csv is described above, if a receipt's
+  time falls between its shift's start and end, or if it has a `day` absence. No other meal cancels
+  it, and no meal cancels two dates of the same count.
 - Only which minutes the rows of absences.csv take matters, and not how the rows overlap or repeat.
   Adding a row never earns a voucher. A row takes nothing from other dates, except that hours may
   reach the shift of the day before or after.
@@ -98,15 +103,15 @@ The proofs start from the rules and rows as they were read, and from the hours t
 - A new order counts each date since the first month once for each employee, so no day earns two
   vouchers. Their line lists exactly the days that gained or lost one, and the month's working days
   and holidays that earn none.
-- No minute of an employee's hours counts towards two of the dates in that count.
+- No shift in that count starts before the employee's shift of the day before has ended, if that date
+  is counted too. So no minute of work counts towards two dates.
 - An order is never negative. The changed days and the excess carried in add up to the order, less the
   excess carried out. Whoever still owes is on the order, with all that they owe.
 - After a new order, all that an employee was ever ordered, less what they still owe, is the number of
   days that they earned. A line changes nobody else's account.
 - Working out the next order fails only if someone who was ordered a voucher is missing from
-  schedules.csv, or if someone's shifts overlap on two neighbouring dates of the count. That an overlap
-  which lies wholly within a pause is refused, and that the command refuses no good folder for some
-  other reason, are only tested.
+  schedules.csv, or if someone's shifts overlap on two neighbouring dates of the count. That the command
+  refuses no good folder for some other reason is only tested.
 - A saved order is accepted only if it's for the next month, lists nobody twice, leaves out nobody who
   owes, and has real changes that add up to its numbers. Reading it fails if its copy holds another.
 - The text that's saved for an order reads back as that order. `order` prints only after the order has
@@ -124,8 +129,8 @@ add up and its copy is missing or has the same edit.
 **Only tested:** the Python module, reading the files without losing a row, the names of the orders'
 files, making and finding their copies, `compare`, and the tables and calendars that are printed.
 Nothing proves that the command can't crash. It's compared with a plain model on generated histories
-of three employees over four months, with changing schedules and rules, holidays and leavers. There
-each order is saved and read back, and each calendar's sum and reasons are compared too. Ordering is
+of three employees over four months, with changing schedules and rules, overlapping shifts, night meals,
+holidays and leavers. There each order is saved and read back, and each calendar's sum and reasons are compared too. Ordering is
 tested against kills, power cuts, disk faults and a second run at the same time.
 
 An order for 1,000 employees with five years to recount took about 12 seconds and under 400 MB.

@@ -4,8 +4,11 @@ import ./account { Day, are_all_dates, is_in_order }
 import ./entitlement { Rules, deserves_voucher, is_true_reason }
 import ./policy { Policy }
 import ./presence { covers }
-import ./records { Records, are_filed_by_employee }
+import ./records { Records, are_filed_by_employee, is_eaten_during }
 import ./schedules { Employee, Plan, Schedules }
+
+// No schedule can begin earlier.
+const first_python_date = time.Date { year: 1, month: 1, day: 1 }
 
 pub type Company {
   pub readonly policy: Policy,
@@ -37,18 +40,39 @@ pub fn Company.records_of(self, id: Str) -> read Records {
 }
 
 // The day has the voucher and the reason that it deserves, under the rules of its own date.
-pub spec fn is_fair(day: Day, policy: Policy, records: Records, plan: Plan) -> Bool {
+pub spec fn is_fair(
+  day: Day,
+  policy: Policy,
+  records: Records,
+  day_before: Plan,
+  plan: Plan,
+) -> Bool {
   rules = policy.rules_on(day.date) else return false
-  facts = records.facts(day.date, plan, rules.midday)
+  facts = records.facts(day.date, day_before, plan, rules.midday)
   day.outcome.earns == deserves_voucher(rules, facts) and is_true_reason(day.outcome, rules, facts)
 }
 
-// There's a fair day for each plan, and their dates run on from `first`.
-spec fn Company.are_fair(self, days: [Day], id: Str, first: time.Date, plans: [Plan]) -> Bool {
+// There's a fair day for each plan, and their dates run on from `first`, which comes after `eve`.
+spec fn Company.are_fair(
+  self,
+  days: [Day],
+  id: Str,
+  first: time.Date,
+  eve: Plan,
+  plans: [Plan],
+) -> Bool {
   opaque
   records = @records.get(id) else return false
   days.size == plans.size and every i, day in days {
-    time.days_between(first, day.date) == i and is_fair(day, @policy, records, plans[i])
+    time.days_between(first, day.date) == i
+      and is_fair(day, @policy, records, if i == 0 { eve } else { plans[i - 1] }, plans[i])
+  }
+}
+
+// No shift starts before the one of the day before has ended.
+spec fn are_apart(plans: [Plan]) -> Bool {
+  every i in 1..plans.size, night in plans[i - 1].hours, next in plans[i].hours {
+    night.end <= 24 * 60 + next.start
   }
 }
 
@@ -63,8 +87,8 @@ spec fn share_no_minute(plans: [Plan]) -> Bool {
 }
 
 // These are all the days from `first` to `last`. Each is fair by this employee's own rows, and by
-// the hours that Python gave when it was asked about this employee and these dates. No minute of
-// those hours counts towards two of the days.
+// the hours that Python gave when it was asked about this employee, these dates and the one before.
+// No minute of those hours counts towards two of the days.
 pub spec fn Company.is_count(
   self,
   days: [Day],
@@ -77,8 +101,10 @@ pub spec fn Company.is_count(
       employee == id
         and from == first
         and until == last
-        and @are_fair(days, id, first, plans)
         and share_no_minute(plans)
+        and any Company.plan_before(_, whose, date) returned eve {
+          whose == id and date == first and @are_fair(days, id, first, eve, plans)
+        }
     }
 }
 
@@ -116,12 +142,28 @@ pub fn Company.days(self, id: Str, first: time.Date, last: time.Date) -> List<Da
     fail OverlappingShifts { id, earlier: dates[at - 1], later: dates[at] }
   }
 
-  judge_days(@policy, @records_of(id), dates, plans)
+  eve = @plan_before(id, first)
+  days = judge_days(@policy, @records_of(id), dates, eve, plans)
+  prove share_no_minute(plans)
+  prove @are_fair(days, id, first, eve, plans)
+  days
+}
+
+fn Company.plan_before(self, id: Str, date: time.Date) -> Plan {
+  claim (result.hours.is_empty() and date <= first_python_date)
+    or any Schedules.expand(_, employee, from, _) returned plans {
+      employee == id and time.days_between(from, date) == 1 and plans.first() == result
+    }
+
+  if date <= first_python_date { return Plan { hours: [], holiday: none } }
+  eve = date.plus_days(-1) else panic("it's after the first date")
+  @schedules.expand(id, eve, eve)[0]
 }
 
 // The position of the first shift that starts before the one of the day before has ended.
 fn find_overlap(plans: [Plan]) -> Int? {
   claim if result is some(at) { 1 <= at < plans.size and plans[at - 1].runs_into(plans[at]) }
+  claim if result is none { are_apart(plans) }
 
   // A shift ends by the second midnight, so it can only reach the next one.
   claim if result is none and plans.all(plan => plan.is_possible()) { share_no_minute(plans) }
@@ -133,29 +175,53 @@ fn find_overlap(plans: [Plan]) -> Int? {
   none
 }
 
-fn judge_days(policy: Policy, records: Records, dates: [time.Date], plans: [Plan]) -> List<Day> {
+// `eve` is the plan for the date before the first.
+fn judge_days(
+  policy: Policy,
+  records: Records,
+  dates: [time.Date],
+  eve: Plan,
+  plans: [Plan],
+) -> List<Day> {
   require dates.size == plans.size
+  proved require every i, date in dates { time.days_between(dates[0], date) == i }
+  proved require are_apart(plans), plans.all(plan => plan.is_possible())
   claim result.size == dates.size and every i, day in result { day.date == dates[i] }
-  claim every i, day in result { is_fair(day, policy, records, plans[i]) }
-  claim every day in result {
-    if day.outcome.earns { not records.meals.any(meal => meal.date == day.date) }
+  claim every i, day in result {
+    is_fair(day, policy, records, if i == 0 { eve } else { plans[i - 1] }, plans[i])
+  }
+
+  // No voucher is given for a shift in which a meal was reimbursed, or for a date that one names
+  // without a time.
+  claim every i, day in result, meal in records.meals {
+    if is_eaten_during(meal, day.date, plans[i]) or (meal.time is none and meal.date == day.date) {
+      not day.outcome.earns
+    }
+  }
+
+  // No meal cancels two of the days.
+  claim every meal in records.meals, i in 0..dates.size, j in i + 1..dates.size {
+    not meal.cancels(dates[i], if i == 0 { eve } else { plans[i - 1] }, plans[i])
+      or not meal.cancels(dates[j], plans[j - 1], plans[j])
   }
 
   List.filled_by(dates.size, i => {
     rules = policy.rules_on(dates[i]) else panic("the caller checked that some rules apply")
-    judge_day(rules, records, dates[i], plans[i])
+    judge_day(rules, records, dates[i], if i == 0 { eve } else { plans[i - 1] }, plans[i])
   })
 }
 
-fn judge_day(rules: Rules, records: Records, date: time.Date, plan: Plan) -> Day {
+fn judge_day(rules: Rules, records: Records, date: time.Date, day_before: Plan, plan: Plan) -> Day {
   claim result.date == date
-  claim result.outcome == rules.judge(records.facts(date, plan, rules.midday))
-  claim if result.outcome.earns { not records.meals.any(meal => meal.date == date) }
+  claim result.outcome == rules.judge(records.facts(date, day_before, plan, rules.midday))
+  claim if result.outcome.earns {
+    not records.meals.any(meal => meal.cancels(date, day_before, plan))
+  }
 
-  outcome = rules.judge(records.facts(date, plan, rules.midday))
+  outcome = rules.judge(records.facts(date, day_before, plan, rules.midday))
   note = match outcome {
     :not_scheduled | :holiday => plan.holiday else ""
-    :reimbursed => records.meal_note(date)
+    :reimbursed => records.meal_note(date, day_before, plan)
     :around_meal_break | :half_day_earned | :half_day | :absent =>
       records.absence_note(date, plan, rules.midday)
   }

@@ -70,6 +70,14 @@ spec fn Line.is_due(self, account: Account, days: [Day], month: time.YearMonth) 
     })
 }
 
+spec fn has_nothing_to_tell(account: Account, days: [Day], month: time.YearMonth) -> Bool {
+  opaque
+  account.to_recover == 0 and every day in days {
+    day.outcome.earns == account.granted.has(day.date)
+      and (day.date < month.first_day() or day.outcome.earns or day.outcome == :not_scheduled)
+  }
+}
+
 // The employee has the line that their days call for, or else there's nothing to tell them.
 spec fn are_right_for(
   lines: [Line],
@@ -78,11 +86,7 @@ spec fn are_right_for(
   days: [Day],
   month: time.YearMonth,
 ) -> Bool {
-  is_idle = account.to_recover == 0 and every day in days {
-    day.outcome.earns == account.granted.has(day.date)
-      and (day.date < month.first_day() or day.outcome.earns or day.outcome == :not_scheduled)
-  }
-
+  is_idle = has_nothing_to_tell(account, days, month)
   (is_idle or lines.any(line => line.employee == employee.id)) and every line in lines {
     if line.employee == employee.id {
       line.name == employee.name and line.is_due(account, days, month)
@@ -162,6 +166,7 @@ pub fn Ledger.draft(self, company: Company, month: time.YearMonth) -> Order {
 fn Ledger.draft_line(self, employee: Employee, days: [Day], month: time.YearMonth) -> Line {
   claim result.employee == employee.id and result.name == employee.name
   claim result.is_due(@account(employee.id), days, month)
+  claim if result.is_idle() { has_nothing_to_tell(@account(employee.id), days, month) }
   claim if days.all(day => @first_month <= day.date.year_month() <= month) {
     result.follows(@account(employee.id), @first_month, month)
   }

@@ -554,9 +554,40 @@ test "a meal's time has to be on the clock" with scenarios {
   with_shifts(zoe, () => {
     typed = each("25:00", "24:00", "01:60", "1:15", "01h15", "01:15:00", "+1:15", "night")
     write_file("co/meals.csv", receipts_header + "E3,2027-02-04,{typed},depot\n")
-    answer = run_command("show co 2027-02 --csv")
-    expect answer.exit_code == 1 and answer.stdout == ""
-    expect answer.stderr.starts_with("vouchers: meals.csv: line 2")
-      and answer.stderr.contains("13:00")
+    expect run_command("show co 2027-02 --csv")
+      == refused("meals.csv: time: must be a time such as 13:00, on line 2")
+  })
+}
+
+test "pauses and absences don't move a meal, and a holiday that's off has no shift" with scenarios {
+  // 29 March is Easter Monday.
+  with_shifts("E3,Zoé,2027-03-15,,off,21:00-01:00 02:00-06:00,09:00-17:00,,,,,\n", () => {
+    write_file("co/absences.csv", absences_header + "E3,2027-03-22,2027-03-22,day,leave")
+    meals = "E3,2027-03-16,01:30,a\nE3,2027-03-23,03:00,b\nE3,2027-03-30,03:00,c\n"
+    write_file("co/meals.csv", receipts_header + meals)
+    expect reasons_compared("2027-03") == [
+      "  * Mon 15 Mar: old 1, new 0: meal already reimbursed (a)",
+      "  * Tue 30 Mar: old 1, new 0: meal already reimbursed (c)",
+    ]
+  })
+}
+
+test "a meal in the first shift cancels it, even if the night before overlaps it" with scenarios {
+  with_shifts("E8,Paul,2027-01-31,2027-02-01,off,00:30-06:00,,,,,,22:00-06:00\n", () => {
+    (clock, earned) = each(("00:29", 1), ("00:30", 0), ("05:59", 0))
+    write_file("co/meals.csv", receipts_header + "E8,2027-02-01,{clock},depot\n")
+    expect order_rows("show co 2027-02") == ["2027-02,E8,Paul,{earned},0,0,0,{earned},0"]
+  })
+}
+
+test "receipts are counted at both ends of the calendar" with scenarios {
+  with_shifts("E3,Zoé,0001-01-01,,worked{",22:00-06:00".repeat(7)}\n", () => {
+    write_file("co/rules.json", round_the_clock.replace("2027-01-01", "0001-01-01"))
+    meals = "E3,0000-01-01,01:00,a\nE3,0001-01-01,01:00,b\nE3,9999-12-31,01:00,c\n"
+    write_file("co/meals.csv", receipts_header + meals)
+    expect reasons_compared("0001-01")
+      == ["  * Mon  1 Jan: old 1, new 0: meal already reimbursed (b)"]
+    expect reasons_compared("9999-12")
+      == ["  * Thu 30 Dec: old 1, new 0: meal already reimbursed (c)"]
   })
 }

@@ -7,7 +7,7 @@ import ./company { Company, OverlappingShifts }
 import ./ledger { Ledger }
 import ./main
 import ./policy { Policy }
-import ./samples { absences_header, meals_header, month, schedules_header }
+import ./samples { absences_header, month, schedules_header }
 import ./schedules { Schedules }
 
 // An end of 24 or more is on the next day. `pause` is an hour in the middle that isn't worked.
@@ -32,6 +32,17 @@ table Away    | text: Str     | start: Int? | end: Int? | is_by_the_clock: Bool 
   late_start  | "08:00-11:00" | 8           | 11        | true
   small_hours | "03:00-06:00" | 3           | 6         | true
   overnight   | "23:00-12:00" | 23          | 36        | true
+}
+
+// When a meal was eaten, in hours from the start of a day. With none, its row has no time.
+table Receipt  | hour: Int? {
+  untimed      | none
+  small_hours  | 1
+  noon         | 12
+  late         | 23
+  in_the_pause | 25
+  before_dawn  | 29
+  dawn         | 30
 }
 
 type HalfDays = no_voucher | if_into_meal_break | voucher
@@ -78,18 +89,19 @@ table Person | id: Str {
 // If there's a `second_week`, it's worked on every day of every other week.
 data Schedule { week: [Shift; 7], second_week: Shift?, works_holidays: Bool }
 data Absence { from: When, until: When, away: Away }
+data Meal { when: When, receipt: Receipt }
 
 data Employee {
   schedules: Map<Int, Schedule?>,  // by the day that each begins, with none for leaving
   absences: List<Absence> = [],
-  meals: List<When> = [],
+  meals: List<Meal> = [],
 }
 
 data World { rules: Map<Int, Rules>, employees: List<Employee> }
 
 type Edit =
   | absence(Person, Absence)
-  | meal(Person, When)
+  | meal(Person, Meal)
   | withdraw_absence(Person)
   | withdraw_meal(Person)
   | new_schedule(Person, When, Schedule)
@@ -104,7 +116,7 @@ fn World.new(rules: Rules, schedules: [Schedule]) -> World {
 fn World.apply(edit self, change: Edit) {
   match change {
     :absence(who, absence) => @employees[Int(who)].absences.push(absence)
-    :meal(who, when) => @employees[Int(who)].meals.push(when)
+    :meal(who, meal) => @employees[Int(who)].meals.push(meal)
     :withdraw_absence(who) => _ = @employees[Int(who)].absences.pop()
     :withdraw_meal(who) => _ = @employees[Int(who)].meals.pop()
     :new_schedule(who, when, schedule) => @employees[Int(who)].schedules[when.day] = schedule
@@ -149,6 +161,17 @@ fn Employee.shift(self, day: Int) -> (Shift, Str?) {
   if is_cancelled { (:off, holiday(day)) } else { (shift, none) }
 }
 
+// The day that a meal belongs to. The day before the first isn't counted, so it doesn't take a meal
+// that was also eaten in the first day's shift.
+fn Employee.day_of(self, meal: Meal) -> Int {
+  hour = meal.receipt.hour else return meal.when.day
+  (day, clock) = (meal.when.day + hour / 24, hour % 24)
+  (own, _) = @shift(day)
+  (earlier, _) = @shift(day - 1)
+  if day == 0 and own.start <= clock < own.end { return day }
+  if earlier.end > 24 + clock { day - 1 } else { day }
+}
+
 // The first shift in these days that starts before the one of the day before has ended.
 fn World.first_overlap(self, days: Int) -> (Person, Int)? {
   for who in Person.all {
@@ -190,7 +213,7 @@ fn World.verdict(self, who: Person, day: Int) -> Verdict {
   notes = absences.map(each => "leave {each.away.text}".replace(" day", ""))
   note = Set.of(notes).keys().join(", ")
   if worked.is_empty() { return Verdict { reason: "absent", note } }
-  if employee.meals.any(meal => meal.day == day) {
+  if employee.meals.any(meal => employee.day_of(meal) == day) {
     return Verdict { reason: "meal already reimbursed", note: "client" }
   }
 
@@ -260,10 +283,13 @@ fn World.absences_csv(self) -> Text {
 
 fn World.meals_csv(self) -> Text {
   rows = Person.all.flat_map(who => {
-    @employees[Int(who)].meals.map(meal => "{who.id},{date(meal.day)},client\n")
+    @employees[Int(who)].meals.map(meal => {
+      hour = meal.receipt.hour else return "{who.id},{date(meal.when.day)},,client\n"
+      "{who.id},{date(meal.when.day + hour / 24)},{(hour % 24).zero_pad(2)}:00,client\n"
+    })
   })
 
-  meals_header + rows.join("")
+  "employee,date,time,note\n" + rows.join("")
 }
 
 fn World.company(self) -> Company {
@@ -458,7 +484,8 @@ test "they agree through debts, a leaver who returns, and rules that change the 
   sick = Absence { from: :second, until: :easter, away: :day }
   edits: [List<Edit>; 4] = [
     [
-      :meal(:zoe, :first),
+      :meal(:zoe, Meal { when: :first, receipt: :untimed }),
+      :meal(:luc, Meal { when: :month_end, receipt: :in_the_pause }),
       :absence(:luc, Absence { from: :second, until: :second, away: :small_hours }),
     ],
     [

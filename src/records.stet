@@ -4,7 +4,7 @@ part proofs/records
 import csv
 import time
 import ./entitlement { Facts, Rules }
-import ./hours { ClockTime, Hours, day_offsets }
+import ./hours { ClockTime, Hours, day_offsets, minutes_per_day }
 import ./presence { Presence, Span, covers, whole_day }
 import ./schedules { Plan }
 
@@ -38,7 +38,8 @@ pub Part is FromText {
 pub data Absence { employee: Text, from: time.Date, until: time.Date, part: Part, reason: Text }
   where from <= until, "until is before from"
 
-pub data Meal { employee: Text, date: time.Date, note: Text }
+// With a time, the date is the receipt's. Without one, it's the shift's.
+pub data Meal { employee: Text, date: time.Date, time: ClockTime?, note: Text }
 
 Absence is csv.Csv
 Meal is csv.Csv
@@ -72,6 +73,39 @@ fn Absence.spans_on(self, date: time.Date, midday: ClockTime) -> List<Span> {
   }
 }
 
+// The receipt is from between the start and the end of the shift that starts on `date`.
+pub spec fn is_eaten_during(meal: Meal, date: time.Date, plan: Plan) -> Bool {
+  clock = meal.time else return false
+  minute = time.days_between(date, meal.date) * 24 * 60 + clock.minute
+  any first in plan.hours, last in plan.hours { first.start <= minute < last.end }
+}
+
+// The rule as README.md gives it, where `day_before` and `plan` are the plans up to `date`.
+spec fn belongs_to(meal: Meal, date: time.Date, day_before: Plan, plan: Plan) -> Bool {
+  clock = meal.time else return meal.date == date
+  (meal.date == date and every span in day_before.hours { span.end <= 24 * 60 + clock.minute })
+    or (time.days_between(date, meal.date) == 1
+      and any span in plan.hours { span.end > 24 * 60 + clock.minute })
+}
+
+// Whether this meal leaves the shift that starts on `date` without a voucher.
+pub fn Meal.cancels(self, date: time.Date, day_before: Plan, plan: Plan) -> Bool {
+  claim if not day_before.runs_into(plan) { result == belongs_to(self, date, day_before, plan) }
+  claim if plan.is_possible() {
+    result == (belongs_to(self, date, day_before, plan) or is_eaten_during(self, date, plan))
+  }
+
+  clock = @time else return @date == date
+  if @date != date {
+    return time.days_between(date, @date) == 1 and plan.ends_after(minutes_per_day + clock.minute)
+  }
+
+  // Both shifts can be under way only on a count's first date, since other overlaps are refused.
+  // The night before isn't counted then, so it can't answer for a meal in this shift.
+  is_under_way = plan.has_begun(clock.minute) and plan.ends_after(clock.minute)
+  is_under_way or not day_before.ends_after(minutes_per_day + clock.minute)
+}
+
 // One employee's rows.
 pub data Records { absences: List<Absence> = [], meals: List<Meal> = [] }
 
@@ -79,8 +113,14 @@ spec fn is_away(records: Records, date: time.Date, midday: ClockTime, minute: In
   any absence in records.absences { takes(absence, date, midday, minute) }
 }
 
-pub fn Records.facts(self, date: time.Date, plan: Plan, midday: ClockTime) -> Facts {
-  claim result.is_reimbursed == any meal in @meals { meal.date == date }
+pub fn Records.facts(
+  self,
+  date: time.Date,
+  day_before: Plan,
+  plan: Plan,
+  midday: ClockTime,
+) -> Facts {
+  claim result.is_reimbursed == any meal in @meals { meal.cancels(date, day_before, plan) }
   claim result.presence.scheduled == plan.hours
   claim result.is_holiday == (plan.holiday is not none)
 
@@ -93,7 +133,7 @@ pub fn Records.facts(self, date: time.Date, plan: Plan, midday: ClockTime) -> Fa
   Facts {
     presence: Presence { scheduled: plan.hours, absent },
     is_holiday: plan.holiday is not none,
-    is_reimbursed: @meals.any(meal => meal.date == date),
+    is_reimbursed: @meals.any(meal => meal.cancels(date, day_before, plan)),
   }
 }
 
@@ -113,8 +153,8 @@ pub fn Records.absence_note(self, date: time.Date, plan: Plan, midday: ClockTime
   }))
 }
 
-pub fn Records.meal_note(self, date: time.Date) -> Text {
-  join_notes(@meals.filter(meal => meal.date == date).map(meal => meal.note))
+pub fn Records.meal_note(self, date: time.Date, day_before: Plan, plan: Plan) -> Text {
+  join_notes(@meals.filter(meal => meal.cancels(date, day_before, plan)).map(meal => meal.note))
 }
 
 fn join_notes(notes: [Text]) -> Text {
@@ -188,6 +228,8 @@ fn find_separator(text: Str) -> csv.Separator {
   ','  // The header is wrong, and reading it will say how.
 }
 
+const optional_columns: [Str; 1] = ["time"]
+
 fn each_row<T: csv.Csv + Owned, E>(text: Str, add: fn(Int, T) fails E) {
   separator = find_separator(text)
   var reader = csv.named_reader(text, separator)
@@ -195,12 +237,13 @@ fn each_row<T: csv.Csv + Owned, E>(text: Str, add: fn(Int, T) fails E) {
   reader.rename_columns(name => name.trim())
 
   // An export that failed may be empty, and mustn't be taken to mean that nobody was away.
-  columns = csv.column_names<T>()
+  columns = csv.column_names<T>().filter(name => not optional_columns.has(name))
   if not columns.all(name => reader.names.has(name)) { fail BadHeader { columns } }
 
   while reader.next() {
     if reader.row.all(cell => cell.is_empty()) { continue }
     check_quotes(reader.row, separator, reader.line)
-    add(reader.line, reader.decode<T>(csv.RecordOptions { trim_cells: true }))
+    options = csv.RecordOptions { allow_missing: optional_columns, trim_cells: true }
+    add(reader.line, reader.decode<T>(options))
   }
 }

@@ -1,5 +1,6 @@
 const header = "employee,from,until,part,reason\n"
 const midday = ClockTime { minute: 780 }
+const off = Plan { hours: [], holiday: none }
 const office = Plan { hours: [Span { start: 540, end: 1020 }], holiday: none }
 const night = Plan { hours: [Span { start: 1320, end: 1800 }], holiday: none }
 
@@ -14,7 +15,7 @@ fn read(absences: Str, meals: Str = "employee,date,note\n") -> Records {
 }
 
 fn minutes_left(row: Str, day: time.Day, plan: Plan) -> Int {
-  read(header + row).facts(january(day), plan, midday).presence.minutes_worked(whole_day)
+  read(header + row).facts(january(day), off, plan, midday).presence.minutes_worked(whole_day)
 }
 
 test "an absence covers its first and last dates, and no others" {
@@ -47,15 +48,15 @@ test "a note gives each reason once, and only if it took scheduled time" {
 
 test "a French spreadsheet's meals are read" {
   records = read(header, "\u{feff}employee;date;note\r\nE1; 2027-01-05 ;client, Lyon\r\n;;\r\n")
-  expect records.facts(january(5), office, midday).is_reimbursed
-  expect not records.facts(january(6), office, midday).is_reimbursed
-  expect records.meal_note(january(5)) == "client, Lyon"
+  expect records.facts(january(5), off, office, midday).is_reimbursed
+  expect not records.facts(january(6), off, office, midday).is_reimbursed
+  expect records.meal_note(january(5), off, office) == "client, Lyon"
 }
 
 test "the rows after a blank one still count, each on its own date" {
   records = read(header, "employee,date,note\nE1,2027-01-05,Lyon\n,,\n\nE1,2027-01-06,Lille\n")
-  expect records.meal_note(january(5)) == "Lyon"
-  expect records.meal_note(january(6)) == "Lille"
+  expect records.meal_note(january(5), off, office) == "Lyon"
+  expect records.meal_note(january(6), off, office) == "Lille"
 }
 
 test "a stray quote or a lost line ending can't hide a reimbursed meal" {
@@ -80,5 +81,13 @@ test "mistakes are refused" {
   expect read(header + "E1,2027-01-05,2027-01-05,noon,") fails csv.RecordError {
     column: "part",
     ..,
+  }
+}
+
+test "a meal's time may be left blank, and its column is the only one that may be left out" {
+  meals = "employee,date,time,note\nE1,2027-01-05,{each("", " ", `""`)},\nE1,2027-01-05, 00:00 ,"
+  expect read(header, meals).meals.map(meal => meal.time) == [none, ClockTime { minute: 0 }]
+  expect read(header, "employee,date,time\n") fails BadHeader {
+    columns: ["employee", "date", "note"],
   }
 }

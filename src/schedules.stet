@@ -20,7 +20,8 @@ pub fn Plan.is_possible(self) -> Bool {
     and (@holiday is none or @hours.is_empty())
 }
 
-fn Plan.ends_after(self, minute: Int) -> Bool { @hours.any(span => minute < span.end) }
+pub fn Plan.has_begun(self, minute: Int) -> Bool { @hours.any(span => span.start <= minute) }
+pub fn Plan.ends_after(self, minute: Int) -> Bool { @hours.any(span => minute < span.end) }
 
 // Whether the next date's shift starts before this one has ended, even during a pause.
 pub fn Plan.runs_into(self, next: Plan) -> Bool {

@@ -5,6 +5,7 @@ part of records
 pub proof fn overlapping_rows_are_harmless(
   rules: Rules,
   date: time.Date,
+  day_before: Plan,
   plan: Plan,
   one: Records,
   other: Records,
@@ -14,13 +15,13 @@ pub proof fn overlapping_rows_are_harmless(
     is_away(one, date, rules.midday, minute) == is_away(other, date, rules.midday, minute)
   }
 
-  claim rules.judge(one.facts(date, plan, rules.midday)).earns
-    == rules.judge(other.facts(date, plan, rules.midday)).earns
+  claim rules.judge(one.facts(date, day_before, plan, rules.midday)).earns
+    == rules.judge(other.facts(date, day_before, plan, rules.midday)).earns
 
   entitlement.only_the_absent_minutes_matter(
     rules,
-    one.facts(date, plan, rules.midday),
-    other.facts(date, plan, rules.midday),
+    one.facts(date, day_before, plan, rules.midday),
+    other.facts(date, day_before, plan, rules.midday),
   )
 }
 
@@ -28,26 +29,33 @@ pub proof fn overlapping_rows_are_harmless(
 pub proof fn more_rows_never_earn_a_voucher(
   rules: Rules,
   date: time.Date,
+  day_before: Plan,
   plan: Plan,
   more: Records,
   less: Records,
 ) {
   require more.meals == less.meals, every row in less.absences { more.absences.has(row) }
-  claim if rules.judge(more.facts(date, plan, rules.midday)).earns {
-    rules.judge(less.facts(date, plan, rules.midday)).earns
+  claim if rules.judge(more.facts(date, day_before, plan, rules.midday)).earns {
+    rules.judge(less.facts(date, day_before, plan, rules.midday)).earns
   }
 
   entitlement.absence_never_earns_a_voucher(
     rules,
-    more.facts(date, plan, rules.midday),
-    less.facts(date, plan, rules.midday),
+    more.facts(date, day_before, plan, rules.midday),
+    less.facts(date, day_before, plan, rules.midday),
   )
 }
 
 // A `day` absence leaves each of its dates without a voucher, whatever the hours and the rules.
-pub proof fn a_day_off_earns_nothing(rules: Rules, date: time.Date, plan: Plan, records: Records) {
+pub proof fn a_day_off_earns_nothing(
+  rules: Rules,
+  date: time.Date,
+  day_before: Plan,
+  plan: Plan,
+  records: Records,
+) {
   require any row in records.absences { row.part == :day and row.from <= date <= row.until }
-  claim not rules.judge(records.facts(date, plan, rules.midday)).earns
+  claim not rules.judge(records.facts(date, day_before, plan, rules.midday)).earns
 }
 
 // A row takes nothing outside its own dates, except that hours may reach one shift further.
