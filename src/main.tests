@@ -591,3 +591,11 @@ test "receipts are counted at both ends of the calendar" with scenarios {
       == ["  * Thu 30 Dec: old 1, new 0: meal already reimbursed (c)"]
   })
 }
+
+test "an id with a no-break space is the same employee in every file" with scenarios {
+  with_shifts("E4\u{a0},Léa Blanc,2027-01-01,,off,09:00-17:00,,,,,,\n", () => {
+    write_file("co/absences.csv", absences_header + "E4\u{a0},2027-02-01,2027-02-01,day,leave\n")
+    write_file("co/meals.csv", meals_header + "\u{a0}E4,2027-02-08,client\n")
+    expect order_rows("show co 2027-02") == ["2027-02,E4,Léa Blanc,2,0,0,0,2,0"]
+  })
+}
