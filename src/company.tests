@@ -141,3 +141,38 @@ test "a receipt costs the voucher of the shift that it falls in, and never two" 
     }
   }
 }
+
+test "whatever character is around an id, the same cell is the same employee in every file" {
+  var schedules = "", absences = "", meals = ""
+
+  // Unicode's last space is U+3000. U+FEFF only looks like one.
+  codes = List.filled_by(0x3002, code => u32(code)) + [0xfeff]
+  for code in codes {
+    padding = "{Char.of(code) else panic("it's a character")}".replace(`"`, `""`)
+    cell = "\"{padding} {padding}E{code}{padding}\""
+    schedules.add("{cell},{code},2027-01-01,,off,,,,,,,\n")
+    absences.add("{cell},2027-05-03,2027-05-03,day,{code}\n")
+    meals.add("{cell},2027-05-03,{code}\n")
+  }
+
+  company = samples.company(schedules, absences, meals)
+  expect company.employees.size == codes.size
+  for employee in company.employees {
+    expect company.records_of(employee.id).absences.map(row => row.reason) == [employee.name]
+    expect company.records_of(employee.id).meals.map(row => row.note) == [employee.name]
+  }
+}
+
+test "every file ignores the same spaces around its headings" {
+  space = each(" ", "\u{a0}", "\u{202f}", "\u{1f}")
+  separator = each(",", ";")
+  sheet = each(Sheet.all)
+  header = sheet.header().trim().split(',').map(name => "{space}{name}{space}").join(",")
+  expect count_rows(sheet, "{header}\n{sheet.row(1, "Lyon")}".replace(",", separator)) == 1
+}
+
+test "a space after the heading `time` doesn't make it an extra column" {
+  var company = samples.company(samples.ana)
+  company.add_meals("employee,date,time\u{a0},note\nE1,2027-05-03,01:15,depot")
+  expect company.records_of("E1").meals[0].time is not none
+}
