@@ -61,6 +61,7 @@ SPEC.md is a brief, so these were decided without the owner.
 - A row for an unknown employee, or a file that's missing or has no header, stops the command.
 - Columns may be in any order, and extra ones are ignored. Headings are in lower case, so `Time` is an
   extra one.
+- Every CSV file ignores the same spaces around an id or a heading, including no-break ones.
 - A quoted cell may hold the separator or a line break. One with both stops the command, since that's
   how rows look when they lie between two stray quotes.
 - An order leaves out an employee who has no scheduled day, no correction and no excess.

@@ -3,6 +3,7 @@ part proofs/records
 
 import csv
 import time
+import unicode
 import ./entitlement { Facts, Rules }
 import ./hours { ClockTime, Hours, day_offsets, minutes_per_day }
 import ./presence { Presence, Span, covers, whole_day }
@@ -178,7 +179,8 @@ pub fn add_absences(edit by_employee: Map<Text, Records>, text: Str) {
   claim every id: Text { by_employee.has(id) == (old by_employee).has(id) }
   claim if are_filed_by_employee(old by_employee) { are_filed_by_employee(by_employee) }
 
-  each_row<Absence>(text, (line, absence) => {
+  each_row<Absence>(text, (line, row) => {
+    absence = Absence { ..row, employee: trim_spaces(row.employee) }
     edit records = by_employee.get(absence.employee)
       else fail UnknownEmployee { line, id: absence.employee }
     records.absences.push(absence)
@@ -189,11 +191,18 @@ pub fn add_meals(edit by_employee: Map<Text, Records>, text: Str) {
   claim every id: Text { by_employee.has(id) == (old by_employee).has(id) }
   claim if are_filed_by_employee(old by_employee) { are_filed_by_employee(by_employee) }
 
-  each_row<Meal>(text, (line, meal) => {
+  each_row<Meal>(text, (line, row) => {
+    meal = Meal { ..row, employee: trim_spaces(row.employee) }
     edit records = by_employee.get(meal.employee)
       else fail UnknownEmployee { line, id: meal.employee }
     records.meals.push(meal)
   })
+}
+
+// Removes what Python's `strip` does in schedules.csv: Unicode's spaces, and four control
+// characters.
+fn trim_spaces(cell: Str) -> Str {
+  unicode.trim_where(cell, c => c.is_space() or c is '\u{1c}'..='\u{1f}')
 }
 
 pub data BadHeader { columns: List<Text> }
@@ -222,7 +231,7 @@ fn find_separator(text: Str) -> csv.Separator {
   for separator in separators {
     var reader = csv.reader(text, separator)
     has_header = reader.next() catch _ { false }
-    if has_header and reader.row.any(name => name.trim() == "employee") { return separator }
+    if has_header and reader.row.any(name => trim_spaces(name) == "employee") { return separator }
   }
 
   ','  // The header is wrong, and reading it will say how.
@@ -234,7 +243,7 @@ fn each_row<T: csv.Csv + Owned, E>(text: Str, add: fn(Int, T) fails E) {
   separator = find_separator(text)
   var reader = csv.named_reader(text, separator)
   check_quotes(reader.names, separator, 1)
-  reader.rename_columns(name => name.trim())
+  reader.rename_columns(name => trim_spaces(name))
 
   // An export that failed may be empty, and mustn't be taken to mean that nobody was away.
   columns = csv.column_names<T>().filter(name => not optional_columns.has(name))
