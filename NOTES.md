@@ -1,35 +1,11 @@
 # Notes
 
 ## Open questions
-SPEC.md is a brief, so these were decided without the owner.
-
 - **Which shift does a meal cancel when it falls in two?** Say that a count starts on 1 February, whose
   `00:00-06:00` overlaps 31 January's `22:00-06:00`. That isn't refused, since January isn't counted. A
   receipt from 01:15 belongs to the night before, but then 1 February would keep its voucher, against
   rule 8. So here it cancels 1 February. A `compare` of January shows it on the 31st too. The
   alternative is to refuse that overlap as well.
-- **What are the company's rules?** The brief names them but gives no figures, so they're settings:
-  the meal breaks, the work needed on each side of one, and what a half day earns.
-- **Does a reimbursed dinner cancel a lunch voucher?** Here it does. Any meal that's reimbursed on a
-  date means that the date earns nothing.
-- **What happens to the excess of someone who has left?** It stays on every later order, since the
-  brief says that it carries forward exactly. Nothing writes it off or records a payroll deduction.
-- **How far back do corrections go?** To the first month that this command ordered, with no cutoff.
-  Months that the old module ordered are never corrected.
-- **What's a half day off for someone who works evenings or nights?** Here it splits at `midday` for
-  everyone, so a morning off takes nothing from such a shift and an afternoon off takes all of it.
-  Give the hours instead.
-- **Should a morning off and an afternoon off cost the same?** example/rules.json puts `midday` at the
-  start of the meal break. On a day of `09:00-17:00`, a morning off then keeps the voucher and an
-  afternoon off loses it. With `midday` inside the break both keep it, and with `no_voucher` neither does.
-- **Can an order that was placed by mistake be undone?** No command does it, and nothing stops ordering
-  far ahead. Deleting the latest month from both orders/ and order-copies/ undoes it, which is safe
-  only if it was never sent.
-- **Who may read the folder, and what opens the CSV?** Saved orders get the system's usual permissions,
-  though they hold reasons for absence. `--csv` prints names unchanged, for a program to import, so a
-  spreadsheet would run one that begins with `=`. They could be private, and escaped.
-- **Which public holidays apply?** The eleven of mainland France, including Whit Monday. A local
-  holiday has to be entered as an absence, and a worked one as a schedule row with `worked`.
 
 ## Rules that must always hold
 1. A day earns at most one voucher.
@@ -45,6 +21,15 @@ SPEC.md is a brief, so these were decided without the owner.
 9. One reimbursed meal never costs me more than one voucher.
 
 ## Other rules
+- The meal breaks, the work needed on each side of one, and what a half day earns are the company's
+  settings. The program has no figures of its own for them.
+- Any reimbursed meal cancels the day that it belongs to, so a dinner cancels a lunch voucher.
+- There's one `midday` for everyone. A morning off takes nothing from an evening or night shift, and
+  an afternoon off takes all of it, so give the hours instead.
+- A morning off and an afternoon off needn't cost the same. With the example's rules and hours of
+  `09:00-17:00`, a morning off keeps the voucher and an afternoon off loses it.
+- The public holidays are the eleven of mainland France, including Whit Monday. A local holiday has to
+  be entered as an absence, and a worked one as a schedule row with `worked`.
 - A night shift belongs to the date on which it starts, and so do its voucher, its public holiday and
   a day off. An absence that's given in hours goes by the clock, so 02:00-06:00 on Tuesday is taken from
   Monday night.
@@ -55,8 +40,14 @@ SPEC.md is a brief, so these were decided without the owner.
   `compare` only its month and the employees that it's asked about.
 - Every absence counts alike, whatever its reason. Remote work and training aren't absences, so they
   don't belong in absences.csv.
-- Months are ordered one after another, and only the next can be drafted. Today's date plays no part.
-- An excess is recovered only from the same employee's later vouchers.
+- Months are ordered one after another, and only the next can be drafted. Today's date plays no part, so
+  nothing stops ordering far ahead.
+- No command undoes an order. Deleting the latest month from both orders/ and order-copies/ does, which
+  is safe only if it was never sent.
+- Corrections go back to the first month that this command ordered, with no cutoff. Months that the old
+  module ordered are never corrected.
+- An excess is recovered only from the same employee's later vouchers. If they have left, it stays on
+  every later order. Nothing writes it off or records a payroll deduction.
 - An employee who has ever been ordered a voucher has to stay in schedules.csv.
 - A row for an unknown employee, or a file that's missing or has no header, stops the command.
 - Columns may be in any order, and extra ones are ignored. Headings are in lower case, so `Time` is an
@@ -68,7 +59,9 @@ SPEC.md is a brief, so these were decided without the owner.
 - An employee's name is the one on their latest schedule.
 - A recorded order keeps its reasons, so its calendar stays the same when the files change. Those
   reasons may be private. They're in orders/, order-copies/, `calendar` and `compare`, and not in the
-  printed order.
+  printed order. Saved orders get the system's usual permissions.
+- `--csv` prints names unchanged, for a program to import, so a spreadsheet would run one that begins
+  with `=`.
 - `compare` uses today's files and ignores the orders, so it works for any month that has rules. The
   old count takes 1 off for a day, 0.5 for a half day and a share of the day for hours, for each
   absence separately. It ignores meals, and rounds the month's sum, with a half going up.
