@@ -137,11 +137,13 @@ pub fn Ledger.draft(self, company: Company, month: time.YearMonth) -> Order {
 
   var lines = List<Line>()
   for at, employee in company.employees {
+    // Nobody has two lines, since each is for an employee who is already done.
     invariant lines.all_distinct(line => line.employee)
     invariant every line in lines {
       company.employees[..at].any(done => done.id == line.employee) and not line.is_idle()
     }
 
+    // `post` will accept each line so far.
     invariant every line in lines { line.follows(@account(line.employee), @first_month, month) }
     invariant every done in company.employees[..at] {
       @account(done.id).to_recover == 0 or lines.any(line => line.employee == done.id)
