@@ -66,7 +66,8 @@ the first month, so deleting an absence gives its vouchers back.
   `time`, from `00:00` to `23:59`. With a time, `date` is the one on the receipt. The meal belongs to the
   shift of the day before if that's scheduled to end later than this moment, and otherwise to its own
   date. Pauses and absences don't change that, and a holiday that's off has no shift. Without a time,
-  the meal belongs to `date`, so for a night shift give the date on which it starts.
+  the meal belongs to `date`, so for a night shift give the date on which it starts. If a receipt falls
+  both in a count's first shift and in the uncounted night before it, it cancels the counted shift.
 
 `order` saves each month twice, in **orders/** and **order-copies/**. Keep both. An order that's missing
 from orders/, or differs from its copy, is refused until it's put back. A missing copy is made by the
@@ -130,7 +131,7 @@ add up and its copy is missing or has the same edit.
 files, making and finding their copies, `compare`, and the tables and calendars that are printed.
 Nothing proves that the command can't crash. It's compared with a plain model on generated histories
 of three employees over four months, with changing schedules and rules, overlapping shifts, night meals,
-holidays and leavers. There each order is saved and read back, and each calendar's sum and reasons are compared too. Ordering is
-tested against kills, power cuts, disk faults and a second run at the same time.
+holidays and leavers. There each order is saved and read back, and each calendar's sum and reasons are
+compared too. Ordering is tested against kills, power cuts, disk faults and a second run at the same time.
 
 An order for 1,000 employees with five years to recount took about 12 seconds and under 400 MB.
