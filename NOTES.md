@@ -1,24 +1,23 @@
 # Notes
 
 ## Open questions
-- **Which shift does a meal cancel when it falls in two?** Say that a count starts on 1 February, whose
-  `00:00-06:00` overlaps 31 January's `22:00-06:00`. That isn't refused, since January isn't counted. A
-  receipt from 01:15 belongs to the night before, but then 1 February would keep its voucher, against
-  rule 8. So here it cancels 1 February. A `compare` of January shows it on the 31st too. The
-  alternative is to refuse that overlap as well.
+None.
 
 ## Rules that must always hold
 1. A day earns at most one voucher.
 2. A day whose meal was reimbursed earns no voucher, and nor does a day with no work.
 3. Overlapping absences never take the same voucher away twice.
 4. An order is never negative, and what's still to be recovered carries forward exactly: all that I
-   was ever ordered, less what I still owe, is the number of days that I earned.
+   was ever ordered, less what I still owe and what stands settled, is the number of days that I earned.
 5. Every correction names its day and its reason.
-6. A month is ordered once, and an order that's recorded never changes.
+6. A month is ordered once, and an order that's recorded never changes. Later edits to prices,
+   schedules, absences or meals never change its amounts.
 7. No minute of my work counts towards two dates' vouchers in the same count.
 8. A shift during which I had a reimbursed meal, entered with its receipt's date and time, earns no
    voucher.
 9. One reimbursed meal never costs me more than one voucher.
+10. My repayments less my refunds are, to the cent, the employer's share of my vouchers that stand
+    settled. So I never repay one twice, or get back more than I paid.
 
 ## Other rules
 - The meal breaks, the work needed on each side of one, and what a half day earns are the company's
@@ -33,6 +32,8 @@
 - A night shift belongs to the date on which it starts, and so do its voucher, its public holiday and
   a day off. An absence that's given in hours goes by the clock, so 02:00-06:00 on Tuesday is taken from
   Monday night.
+- A meal that falls both in a count's first shift and in the uncounted night before it cancels the
+  counted shift, and that overlap isn't refused. A `compare` of the earlier month shows it on that night too.
 - The six hours limit every pause that ends on the date after the shift's, even one that began after
   midnight, as in `22:00-06:00 14:00-16:00`. They apply to every row, whichever dates are counted.
 - Shifts overlap by their scheduled hours, from first start to last end, whatever the pauses and
@@ -46,8 +47,13 @@
   is safe only if it was never sent.
 - Corrections go back to the first month that this command ordered, with no cutoff. Months that the old
   module ordered are never corrected.
-- An excess is recovered only from the same employee's later vouchers. If they have left, it stays on
-  every later order. Nothing writes it off or records a payroll deduction.
+- An excess is recovered from the same employee's later vouchers, or from their pay if they have left
+  and the order has a price. In orders with no price, a leaver's stays on each one. Nothing writes it off.
+- Leaving goes by the rows' dates alone. Someone with a later row, however far off or empty of hours,
+  hasn't left. Nor has someone whose last day is in the order's month, so they settle in the next.
+- The first order that has a price is the company's first, whether or not the employee is on it.
+- An amount in rules.json is in quotes, with digits before the dot and no sign or spaces. A mistake in
+  `prices` stops every command, like any other in rules.json.
 - An employee who has ever been ordered a voucher has to stay in schedules.csv.
 - A row for an unknown employee, or a file that's missing or has no header, stops the command.
 - Columns may be in any order, and extra ones are ignored. Headings are in lower case, so `Time` is an
