@@ -10,6 +10,15 @@ pub const rules = `
      "midday": "13:00", "half_days": "no_voucher", "half_day_minutes": 180}]}
   `
 
+// An entry for `prices`.
+pub fn price(from: Str, value: Str, employer: Str) -> Text {
+  "\{\"from\": \"{from}\", \"value\": \"{value}\", \"employer\": \"{employer}\"}"
+}
+
+pub fn with_prices(rules_json: Str, prices: [Text]) -> Text {
+  rules_json.replace(`"rules":`, "\"prices\": [{prices.join(", ")}], \"rules\":")
+}
+
 pub const schedules_header = "employee,name,from,until,holidays,mon,tue,wed,thu,fri,sat,sun\n"
 pub const absences_header = "employee,from,until,part,reason\n"
 pub const meals_header = "employee,date,note\n"
