@@ -6,8 +6,8 @@
 import io
 import json
 import time
-import ./company { Company }
-import ./ledger { Ledger, MissingEmployee, Order }
+import ./company { Company, OverlappingShifts }
+import ./ledger { Ledger, MissingEmployee, MissingPrice, Order }
 import ./policy { Policy }
 import ./schedules { Schedules }
 
@@ -106,11 +106,18 @@ pub fn find_order(dir: Path, month: time.YearMonth) -> Found {
   }
 
   company = read_company(dir, policy)
-  order = ledger.order_next(company, month) catch MissingEmployee(e) {
-    fail problem_in(
-      "schedules.csv",
-      "{e.id} is in earlier orders, so keep their rows, and set until if they have left",
-    )
+  order = ledger.order_next(company, month) catch e {
+    match e {
+      MissingEmployee { id } => fail problem_in(
+        "schedules.csv",
+        "{id} is in earlier orders, so keep their rows, and set until if they have left",
+      )
+      MissingPrice(_) => fail problem_in(
+        "rules.json",
+        "prices has none for {month}, though an earlier order has one",
+      )
+      OverlappingShifts(overlap) => fail overlap
+    }
   }
 
   Found { order, ledger, is_recorded: false }
@@ -135,6 +142,7 @@ fn post_recorded(edit ledger: Ledger, dir: Path, month: time.YearMonth) -> Order
   ledger.post(order) catch mismatch {
     fail problem_in(name, match mismatch {
       :wrong_month => "it holds the order for {order.month}"
+      :no_price => "it has no price, though an earlier order has one"
       :wrong_line(id) => "the vouchers of {id} don't follow from the earlier orders"
     })
   }

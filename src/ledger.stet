@@ -7,9 +7,10 @@ import json { Json }
 import time
 import ./account { Account, Day, Settlement, are_all_dates, is_in_order }
 import ./company { Company, OverlappingShifts }
+import ./price { Price }
 import ./schedules { Employee }
 
-pub data Order { month: time.YearMonth, lines: List<Line> }
+pub data Order { month: time.YearMonth, price: Price? = none, lines: List<Line> }
 pub Order is Json { is_saved = true }
 
 pub data Line {
@@ -36,6 +37,7 @@ fn Line.is_idle(self) -> Bool {
 pub type Ledger {
   pub readonly first_month: time.YearMonth,
   pub readonly months_ordered: Size = 0,
+  pub readonly first_price: Price? = none,  // of the first order that had one
   accounts: Map<Text, Account> = Map(),
   refusals: Map<(Text, time.Date), Day> = Map(),
 }
@@ -60,6 +62,10 @@ pub fn Ledger.last_refusal(self, employee: Str, date: time.Date) -> Day {
 }
 
 pub data MissingEmployee { id: Text }
+pub data MissingPrice {}
+
+// Once an order has had a price, every later one needs one.
+fn Ledger.lacks_price(self, price: Price?) -> Bool { @first_price is not none and price is none }
 
 // The line is what these days call for, from this account.
 spec fn Line.is_due(self, account: Account, days: [Day], month: time.YearMonth) -> Bool {
@@ -100,13 +106,18 @@ pub fn Ledger.draft(self, company: Company, month: time.YearMonth) -> Order {
   claim (fails MissingEmployee(_))
     == any id, account in @accounts { account.ordered > 0 and not company.records.has(id) }
 
+  claim if not fails MissingEmployee(_) {
+    (fails MissingPrice(_)) == (@first_price is not none and company.policy.price_in(month) is none)
+  }
+
   // The only other refusal is of two shifts that do overlap.
-  claim if fails and not fails MissingEmployee(_) {
+  claim if fails and not fails MissingEmployee(_) and not fails MissingPrice(_) {
     fails OverlappingShifts(overlap) and overlap.is_real(@first_month.first_day(), month.last_day())
   }
 
   // `post` will accept it, and its lines are all for employees who have something to be told.
   claim if succeeds { result.month == month and result.follows(self) }
+  claim if succeeds { result.price == company.policy.price_in(month) }
   claim if succeeds {
     result.lines.all(line => company.records.has(line.employee) and not line.is_idle())
   }
@@ -135,6 +146,9 @@ pub fn Ledger.draft(self, company: Company, month: time.YearMonth) -> Order {
     if account.ordered > 0 and not company.records.has(id) { fail MissingEmployee { id } }
   }
 
+  price = company.policy.price_in(month)
+  if @lacks_price(price) { fail MissingPrice {} }
+
   var lines = List<Line>()
   for at, employee in company.employees {
     // Nobody has two lines, since each is for an employee who is already done.
@@ -162,7 +176,7 @@ pub fn Ledger.draft(self, company: Company, month: time.YearMonth) -> Order {
     prove are_right_for(lines, employee, @account(employee.id), days, month)
   }
 
-  Order { month, lines }
+  Order { month, price, lines }
 }
 
 fn Ledger.draft_line(self, employee: Employee, days: [Day], month: time.YearMonth) -> Line {
@@ -181,7 +195,7 @@ fn Ledger.draft_line(self, employee: Employee, days: [Day], month: time.YearMont
   Line { employee: employee.id, name: employee.name, settlement: account.settle(days), missed }
 }
 
-pub type Mismatch = wrong_month | wrong_line(employee: Text)
+pub type Mismatch = wrong_month | no_price | wrong_line(employee: Text)
 
 // The line's days are in order and in range, each is a real change, and its numbers add up.
 spec fn Line.follows(
@@ -199,9 +213,11 @@ spec fn Line.follows(
 
 spec fn Order.lists(self, id: Str) -> Bool { @lines.any(line => line.employee == id) }
 
-// It's for the next month, lists nobody twice, and leaves out nobody who owes.
+// It's for the next month, has a price if an earlier order had one, lists nobody twice, and leaves
+// out nobody who owes.
 spec fn Order.follows(self, ledger: Ledger) -> Bool {
   ledger.is_next(@month)
+    and (@price is not none or ledger.first_price is none)
     and @lines.all_distinct(line => line.employee)
     and @lines.all(line => line.follows(ledger.account(line.employee), ledger.first_month, @month))
     and every id, account in ledger.accounts { account.to_recover == 0 or @lists(id) }
@@ -220,9 +236,11 @@ pub fn Ledger.post(edit self, order: Order) {
   claim succeeds == order.follows(old self)
   claim @first_month == old @first_month
   claim if succeeds { @months_ordered == old @months_ordered + 1 }
+  claim if succeeds { @first_price == (old @first_price else order.price) }
   claim if succeeds { order.leads(old self, self) }
 
   if not @is_next(order.month) { fail Mismatch.wrong_month }
+  if @lacks_price(order.price) { fail Mismatch.no_price }
 
   var listed = Set<Text>()
   for at, line in order.lines {
@@ -252,6 +270,7 @@ pub fn Ledger.post(edit self, order: Order) {
     if account.to_recover > 0 and not listed.has(id) { fail Mismatch.wrong_line(id) }
   }
 
+  @first_price = @first_price else order.price
   @months_ordered += 1
 }
 

@@ -599,3 +599,55 @@ test "an id with a no-break space is the same employee in every file" with scena
     expect order_rows("show co 2027-02") == ["2027-02,E4,Léa Blanc,2,0,0,0,2,0"]
   })
 }
+
+const ten_euros = samples.price("2027-02", "10.00", "6.00")
+
+fn set_prices(prices: [Text]) {
+  write_file("co/rules.json", samples.with_prices(round_the_clock, prices))
+}
+
+fn saved_order(month: Str) -> Order {
+  json.decode_saved<Order>(read_file("co/orders/{month}.json") else panic("it was ordered"))
+}
+
+test "a price that's out of bounds is refused, and says where it is" with scenarios {
+  with_company(() => {
+    set_prices([samples.price("2027-02", "10.00", "6.01")])
+    expect run_command("{each("order", "show", "calendar", "compare")} co 2027-02") == refused(
+      "rules.json: \"prices[0]\": the value must be from 0.01 to 100.00, "
+        + "and the employer's share from 50% to 60% of it"
+    )
+  })
+}
+
+test "an order is recorded with its month's price, and then every later one needs one"
+    with scenarios {
+  with_company(() => {
+    set_prices([ten_euros.replace("2027-02", "2027-03")])
+    expect run_command("order co 2027-02") == CommandResult { stdout: february }
+    recorded = run_command("order co 2027-03")
+    expect saved_order("2027-02").price is none
+    expect saved_order("2027-03").price?.employer == 6
+
+    set_prices(each([], [ten_euros.replace("2027-02", "2027-05")]))
+    expect run_command("{each("order", "show", "calendar")} co 2027-04")
+      == refused("rules.json: prices has none for 2027-04, though an earlier order has one")
+    expect read_file("co/orders/2027-04.json") is none
+    expect run_command("show co 2027-03") == recorded
+  })
+}
+
+test "a saved order that has lost its price is refused" with scenarios {
+  with_company(() => {
+    set_prices([ten_euros])
+    _ = run_command("order co 2027-02")
+    _ = run_command("order co 2027-03")
+    write_file("co/orders/2027-03.json", json.encode(Order {
+      ..saved_order("2027-03"),
+      price: none,
+    }))
+
+    expect run_command("show co 2027-03")
+      == refused("orders/2027-03.json: it has no price, though an earlier order has one")
+  })
+}
