@@ -1,6 +1,8 @@
 // One employee's vouchers, from order to order.
 import time
 import ./entitlement { Outcome }
+import ./price { Euros, Price }
+import ./voucher { Voucher, refund_earliest, settle_latest }
 
 // The note is what the company's files say about the day, such as the reason for an absence.
 pub data Day { date: time.Date, outcome: Outcome, note: Text = "" }
@@ -12,19 +14,34 @@ pub fn Day.change(self) -> Int {
 
 // One employee's part of one order.
 pub data Settlement {
-  changes: List<Day>,  // the days that are granted or taken back
-  carried_in: Size,    // still to be recovered before this order
-  vouchers: Size,      // to be ordered
-  carried_out: Size,   // still to be recovered after it
+  changes: List<Day>,    // the days that are granted or taken back
+  carried_in: Size,      // still to be recovered before this order
+  vouchers: Size,        // to be ordered
+  carried_out: Size,     // still to be recovered after it
+  settled: Int = 0,      // settled on a leaver's payslip, or if negative, refunded there
+  repayment: Euros = 0,  // for those, and negative for a refund
+}
+
+// What an order that has a price means for one employee.
+pub data Terms {
+  price: Price,
+  first_price: Price,  // at which the vouchers from orders with no price count
+  has_left: Bool,
 }
 
 pub type Account {
   pub readonly granted: Set<time.Date> = Set(),
   pub readonly ordered: Size = 0,
   pub readonly to_recover: Size = 0,
+  pub readonly settled: Size = 0,
+  pub readonly repaid: Euros = 0,  // all the repayments, less the refunds
+
+  // Each voucher that was ordered. It's empty until the employee is on an order that has a price.
+  pub readonly priced: List<Voucher> = [],
 }
-  // All that was ever ordered, less what's still owed, is one voucher for each day that's granted.
-  claim @ordered - @to_recover == @granted.size
+  // All that was ever ordered, less what's still owed and what stands settled, is one voucher for
+  // each day that's granted.
+  claim @ordered - @to_recover - @settled == @granted.size
 
 pub fn Account.new() -> Account { Account {} }
 
@@ -40,7 +57,7 @@ pub spec fn are_all_dates(days: [Day], first: time.Date, last: time.Date) -> Boo
 
 // There's a voucher for each of these days that earns one, and for nothing else.
 pub spec fn Account.is_square_with(self, days: [Day]) -> Bool {
-  @ordered - @to_recover == days.count(day => day.outcome.earns)
+  @ordered - @to_recover - @settled == days.count(day => day.outcome.earns)
     and days.all(day => @granted.has(day.date) == day.outcome.earns)
 }
 
@@ -62,8 +79,9 @@ pub spec fn Settlement.leads(self, from: Account, to: Account) -> Bool {
     }
 }
 
-// Brings the account into line with what's now known about these days.
-pub fn Account.settle(edit self, days: [Day]) -> Settlement {
+// Brings the account into line with what's now known about these days. An order with no price has
+// no terms.
+pub fn Account.settle(edit self, days: [Day], terms: Terms? = none) -> Settlement {
   require is_in_order(days)
 
   // Each of these days now has a voucher if it earns one, and no other day is touched.
@@ -75,7 +93,7 @@ pub fn Account.settle(edit self, days: [Day]) -> Settlement {
   // The changes are exactly the days that differ, and they explain the number.
   claim result.changes == days.filter(day => day.outcome.earns != (old @granted).has(day.date))
   claim is_in_order(result.changes)
-  claim result.vouchers - result.carried_out
+  claim result.vouchers - result.carried_out - result.settled
     == result.changes.sum(day => day.change()) - result.carried_in
 
   // Nothing is ordered while something is owed, and nothing is carried that could be recovered now.
@@ -109,9 +127,24 @@ pub fn Account.settle(edit self, days: [Day]) -> Settlement {
   }
 
   carried_in = @to_recover
-  balance = @granted.size - @ordered
+  due = @granted.size - @ordered + @settled
+
+  // A leaver settles all that they owe, and what they're due is refunded as far as it can be.
+  settled = if terms?.has_left == true { max(-due, -@settled) } else { 0 }
+  balance = due + settled
   vouchers = max(balance, 0)
+
+  var repayment: Euros = 0
+  if terms is some(known) {
+    @priced.grow_to(@ordered, Voucher { employer_share: known.first_price.employer })
+    if settled > 0 { repayment = settle_latest(edit @priced, settled) }
+    if settled < 0 { repayment = -refund_earliest(edit @priced, -settled) }
+    @priced.grow_by(vouchers, Voucher { employer_share: known.price.employer })
+  }
+
   @ordered += vouchers
   @to_recover = max(-balance, 0)
-  Settlement { changes, carried_in, vouchers, carried_out: @to_recover }
+  @settled += settled
+  @repaid += repayment
+  Settlement { changes, carried_in, vouchers, carried_out: @to_recover, settled, repayment }
 }

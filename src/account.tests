@@ -40,3 +40,43 @@ test "days that offset each other are both listed" {
   settlement = account.settle(days(".xx"))
   expect settlement.vouchers == 0 and settlement.changes == days(".x")
 }
+
+// The vouchers ordered and settled, and the repayment, when the employer pays `share` of each. The
+// first price's share was 1.00.
+fn Account.order_at(edit self, share: Euros, has_left: Bool, pattern: Str) -> (Int, Int, Euros) {
+  price = Price { value: share * 2, employer: share }
+  terms = Terms { price, first_price: Price { value: 2, employer: 1 }, has_left }
+  settlement = @settle(days(pattern), terms)
+  (settlement.vouchers, settlement.settled, settlement.repayment)
+}
+
+test "a leaver repays their latest vouchers once, each at its own price" {
+  var account = Account.new()
+  expect account.order("xx") == (2, 0)
+  expect account.order_at(5, has_left: false, "xxxx") == (2, 0, 0)
+  expect account.order_at(6, has_left: false, "xxxxx") == (1, 0, 0)
+  expect account.order_at(7, has_left: false, "xxx..") == (0, 0, 0)
+  expect account.order_at(8, has_left: true, "x....") == (0, 4, 6 + 5 + 5 + 1)
+  expect account.order_at(9, has_left: true, "x....") == (0, 0, 0)
+}
+
+test "a leaver is refunded their earliest vouchers, and only the rest is ordered" {
+  var account = Account.new()
+  _ = account.order_at(5, has_left: false, "xx")
+  _ = account.order_at(6, has_left: false, "xxx")
+  expect account.order_at(7, has_left: true, "...") == (0, 3, 16)
+  expect account.order_at(7, has_left: true, "x..") == (0, -1, -5)
+  expect account.order_at(8, has_left: true, "xxxx") == (1, -2, -11)
+  expect account.order_at(9, has_left: true, "xx..") == (0, 2, 8 + 6)
+}
+
+test "what was settled stays settled after a return, and isn't repaid on leaving again" {
+  var account = Account.new()
+  _ = account.order_at(4, has_left: false, "x")
+  _ = account.order_at(5, has_left: false, "xxx")
+  expect account.order_at(6, has_left: true, "x..") == (0, 2, 10)
+  expect account.order_at(7, has_left: false, "xx.x") == (2, 0, 0)
+  expect account.order_at(8, has_left: true, "xx..") == (0, 1, 7)
+  expect account.order_at(8, has_left: true, "xxx.") == (0, -1, -5)
+  expect account.order_at(9, has_left: true, "....") == (0, 3, 7 + 5 + 4)
+}
