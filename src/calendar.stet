@@ -2,7 +2,7 @@
 import printf
 import time
 import zone
-import ./account { Day }
+import ./account { Day, Settlement }
 import ./ledger { Ledger, Line }
 import ./report { month_name }
 
@@ -85,6 +85,15 @@ fn arithmetic(line: Line, month: time.YearMonth) -> Text {
 
   if carried_out > 0 {
     text.add(term("+", carried_out, "left to recover from later orders"))
+  }
+
+  Settlement { settled, repayment, .. } = line.settlement
+  if settled > 0 {
+    text.add(term("+", settled, "settled on the payslip ({repayment} €)"))
+  }
+
+  if settled < 0 {
+    text.add(term("-", -settled, "refunded on the payslip ({-repayment} €)"))
   }
 
   text + term("=", vouchers, "in this order")

@@ -5,7 +5,7 @@ part proofs/ledger
 
 import json { Json }
 import time
-import ./account { Account, Day, Settlement, are_all_dates, is_in_order }
+import ./account { Account, Day, Settlement, Terms, are_all_dates, is_in_order }
 import ./company { Company, OverlappingShifts }
 import ./price { Price }
 import ./schedules { Employee }
@@ -29,6 +29,10 @@ pub fn Line.corrections(self, month: time.YearMonth) -> List<Day> {
 pub fn Line.earned(self, month: time.YearMonth) -> List<Day> {
   @settlement.changes.filter(day => day.date >= month.first_day())
 }
+
+// Today's schedules can't say who had left when an order was saved, so its own line has to. A
+// leaver who neither settles nor is refunded has the same line as anyone else.
+fn Line.is_on_payslip(self) -> Bool { @settlement.settled != 0 }
 
 fn Line.is_idle(self) -> Bool {
   @settlement.changes.is_empty() and @settlement.carried_in == 0 and @missed.is_empty()
@@ -55,6 +59,11 @@ pub fn Ledger.is_next(self, month: time.YearMonth) -> Bool {
 }
 
 spec fn Ledger.account(self, id: Str) -> Account { @accounts.get(id) else Account.new() }
+
+// The terms for one employee in the next order, if it has this price.
+fn Ledger.terms(self, price: Price?, has_left: Bool) -> Terms? {
+  price.map(known => Terms { price: known, first_price: @first_price else known, has_left })
+}
 
 // What an order last said when it gave this day no voucher.
 pub fn Ledger.last_refusal(self, employee: Str, date: time.Date) -> Day {
@@ -171,7 +180,7 @@ pub fn Ledger.draft(self, company: Company, month: time.YearMonth) -> Order {
     }
 
     days = company.days(employee.id, @first_month.first_day(), month.last_day())
-    line = @draft_line(employee, days, month)
+    line = @draft_line(employee, days, month, price)
     if not line.is_idle() { lines.push(line) }
     prove are_right_for(lines, employee, @account(employee.id), days, month)
   }
@@ -179,7 +188,13 @@ pub fn Ledger.draft(self, company: Company, month: time.YearMonth) -> Order {
   Order { month, price, lines }
 }
 
-fn Ledger.draft_line(self, employee: Employee, days: [Day], month: time.YearMonth) -> Line {
+fn Ledger.draft_line(
+  self,
+  employee: Employee,
+  days: [Day],
+  month: time.YearMonth,
+  price: Price?,
+) -> Line {
   claim result.employee == employee.id and result.name == employee.name
   claim result.is_due(@account(employee.id), days, month)
   claim if result.is_idle() { has_nothing_to_tell(@account(employee.id), days, month) }
@@ -192,7 +207,8 @@ fn Ledger.draft_line(self, employee: Employee, days: [Day], month: time.YearMont
     day.date >= month.first_day() and not day.outcome.earns and day.outcome != :not_scheduled
   })
 
-  Line { employee: employee.id, name: employee.name, settlement: account.settle(days), missed }
+  settlement = account.settle(days, @terms(price, employee.has_left_before(month)))
+  Line { employee: employee.id, name: employee.name, settlement, missed }
 }
 
 pub type Mismatch = wrong_month | no_price | wrong_line(employee: Text)
@@ -261,7 +277,7 @@ pub fn Ledger.post(edit self, order: Order) {
       done.settlement.leads((old self).account(done.employee), @account(done.employee))
     }
 
-    if not listed.add(line.employee) or not @post_line(line, order.month) {
+    if not listed.add(line.employee) or not @post_line(line, order.month, order.price) {
       fail Mismatch.wrong_line(line.employee)
     }
   }
@@ -276,7 +292,7 @@ pub fn Ledger.post(edit self, order: Order) {
 
 // Settling a line's own changes has to give that same line. It doesn't if the line grants a day
 // that already has a voucher, takes back one that has none, or has a wrong number.
-fn Ledger.post_line(edit self, line: Line, month: time.YearMonth) -> Bool {
+fn Ledger.post_line(edit self, line: Line, month: time.YearMonth, price: Price?) -> Bool {
   require @is_next(month)
   claim result == line.follows((old self).account(line.employee), @first_month, month)
   claim if result {
@@ -296,7 +312,8 @@ fn Ledger.post_line(edit self, line: Line, month: time.YearMonth) -> Bool {
     @refusals[(copy line.employee, day.date)] = day
   }
 
-  @accounts.get_or_insert(line.employee, Account.new()).settle(changes) == line.settlement
+  terms = @terms(price, line.is_on_payslip())
+  @accounts.get_or_insert(line.employee, Account.new()).settle(changes, terms) == line.settlement
 }
 
 // Drafts the next order, and posts it.

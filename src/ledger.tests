@@ -82,3 +82,37 @@ test "an order that doesn't follow from the earlier ones is refused" {
 
   expect ledger.post(april) fails Mismatch(_)
 }
+
+fn priced(schedules: Str, absences: Str = "") -> Company {
+  rules = samples.with_prices(samples.rules, [samples.price("2027-02", "10.00", "6.00")])
+  samples.company(schedules, absences, rules_json: rules)
+}
+
+test "someone has left only if all their rows end before the month begins" {
+  var ledger = Ledger.new(month(2))
+  _ = ledger.order(priced(ana))
+  (until, later_row, has_left) = each(
+    ("2027-02-28", "", true),
+    ("2027-03-01", "", false),
+    ("2027-02-28", "E1,Ana,2030-01-01,2030-01-01,off,,,,,,,\n", false),
+  )
+  march = ledger.order(priced(later_row + ana.replace(",,off", ",{until},off"), sick))
+  settlement = march.lines[0].settlement
+  expect (settlement.settled, settlement.carried_out) == if has_left { (10, 0) } else { (0, 10) }
+}
+
+test "a saved line is refused if its repayment is wrong, or it has no price to settle at" {
+  var ledger = Ledger.new(month(2))
+  _ = ledger.order(samples.company(ana))
+  var march = ledger.draft(priced(ana.replace(",,off", ",2027-02-28,off"), sick), month(3))
+  edit settlement = march.lines[0].settlement
+  match each(0..5) {
+    0 => settlement.repayment += 0.01
+    1 => settlement = Settlement { ..settlement, settled: 9, carried_out: 1, repayment: 54 }
+    2 => settlement = Settlement { ..settlement, settled: 11, vouchers: 1, repayment: 66 }
+    3 => march.price = Price { value: 10, employer: 5 }
+    else => march.price = none
+  }
+
+  expect ledger.post(march) fails Mismatch(:wrong_line("E1"))
+}

@@ -651,3 +651,86 @@ test "a saved order that has lost its price is refused" with scenarios {
       == refused("orders/2027-03.json: it has no price, though an earlier order has one")
   })
 }
+
+const amelie = "E1,Amélie Roux,2024-09-02,,off" + ",09:00-12:30 13:30-17:00".repeat(5) + ",,\n"
+const karim = "E2,Karim Benali,2026-01-05,,off,09:00-17:00,09:00-17:00,08:00-12:00,09:00-17:00,08:00-13:00/off,,\n"
+
+const priced_header =
+  "month,employee,name,earned,given_back,taken_back,carried_in,order,carried_out,settled\n"
+
+// Amélie is ordered February and March, turns out to have been ill, and leaves on 3 March. Then the
+// prices are rewritten, and two of her days of sick leave are withdrawn.
+fn with_leaver(scene: fn()) {
+  with_shifts(amelie + karim, () => {
+    set_prices([ten_euros, samples.price("2027-03", "11.00", "6.50")])
+    expect run_command("order co 2027-02 --csv").stdout
+      == priced_header
+        + "2027-02,E1,Amélie Roux,20,0,0,0,20,0,0\n2027-02,E2,Karim Benali,14,0,0,0,14,0,0\n"
+
+    write_file("co/absences.csv", absences_header + "E1,2027-02-02,2027-02-26,day,sick leave\n")
+    expect run_command("order co 2027-03 --csv").stdout
+      == priced_header
+        + "2027-03,E1,Amélie Roux,22,0,19,0,3,0,0\n2027-03,E2,Karim Benali,15,0,0,0,15,0,0\n"
+
+    left = amelie.replace(",,off", ",2027-03-03,off")
+    write_file("co/schedules.csv", schedules_header + left + karim)
+    expect run_command("order co 2027-04 --csv").stdout
+      == priced_header
+        + "2027-04,E1,Amélie Roux,0,0,19,0,0,0,19\n2027-04,E2,Karim Benali,16,0,0,0,16,0,0\n"
+
+    set_prices([samples.price("2027-02", "12.00", "7.20")])
+    write_file("co/absences.csv", absences_header + "E1,2027-02-02,2027-02-24,day,sick leave\n")
+    scene()
+  })
+}
+
+const april_settled = """
+  Meal vouchers for April 2027
+
+  Employee  Name          Earned  Given back  Taken back  Carried in  Order  Carried out  Settled
+  E1        Amélie Roux        0           0          19           0      0            0       19
+  E2        Karim Benali      16           0           0           0     16            0        0
+  Total                       16           0          19           0     16            0       19
+
+  """
+
+const refund_calendar = """
+  == Amélie Roux (E1): 0 vouchers for May 2027 ==
+        0 earned this month
+    +   2 given back for earlier months
+    -   2 refunded on the payslip (12.00 €)
+    =   0 in this order
+
+  Corrections to February 2027
+    Mo    Tu    We    Th    Fr    Sa    Su
+     1     2     3     4     5     6     7
+     8     9    10    11    12    13    14
+    15    16    17    18    19    20    21
+    22    23    24    25+   26+   27    28
+    + Thu 25 Feb: worked before and after a meal break; was absent (sick leave)
+    + Fri 26 Feb: worked before and after a meal break; was absent (sick leave)
+
+  May 2027
+    Mo    Tu    We    Th    Fr    Sa    Su
+                                   1     2
+     3     4     5     6     7     8     9
+    10    11    12    13    14    15    16
+    17    18    19    20    21    22    23
+    24    25    26    27    28    29    30
+    31
+
+  + voucher   - voucher taken back   x no voucher
+
+  """
+
+test "a leaver settles once, is refunded for a withdrawn absence, and is then left out"
+    with scenarios {
+  with_leaver(() => {
+    expect run_command("show co 2027-04") == CommandResult { stdout: april_settled }
+    expect run_command("calendar co 2027-04 --employee E1").stdout
+      .contains("\n  +  19 settled on the payslip (115.50 €)\n  =   0 in this order\n")
+    expect run_command("calendar co 2027-05 --employee E1").stdout == refund_calendar
+    expect order_rows("order co 2027-05")[0] == "2027-05,E1,Amélie Roux,0,2,0,0,0,0,-2"
+    expect order_rows("order co 2027-06") == ["2027-06,E2,Karim Benali,15,0,0,0,15,0,0"]
+  })
+}

@@ -4,7 +4,7 @@ import time
 import unicode
 import ./ledger { Line, Order }
 
-// Earned + given back - taken back - carried in = order - carried out.
+// Earned + given back - taken back - carried in = order - carried out - settled.
 const headings = ["Earned", "Given back", "Taken back", "Carried in", "Order", "Carried out"]
 
 pub fn numbers(line: Line, month: time.YearMonth) -> [Int; 6] {
@@ -44,22 +44,27 @@ fn Row.cells(self) -> List<Text> {
   cells
 }
 
+fn headings_of(order: Order) -> List<Str> {
+  if order.price is none { copy headings[..] } else { headings[..] + ["Settled"] }
+}
+
 fn rows(order: Order) -> List<Row> {
-  order.lines.map(line => Row {
-    employee: line.employee,
-    name: line.name,
-    numbers: copy numbers(line, order.month)[..],
+  order.lines.map(line => {
+    var shown = copy numbers(line, order.month)[..]
+    if order.price is not none { shown.push(line.settlement.settled) }
+    Row { employee: line.employee, name: line.name, numbers: shown }
   })
 }
 
 pub fn as_table(order: Order) -> Text {
-  "Meal vouchers for {month_name(order.month)}\n\n{table_with_totals(headings, rows(order))}"
+  title = "Meal vouchers for {month_name(order.month)}"
+  "{title}\n\n{table_with_totals(headings_of(order), rows(order))}"
 }
 
 // There's no row of totals, which an import could take for an employee.
 pub fn as_csv(order: Order) -> Text {
   var writer = csv.Writer.for_programs(',', line_ending: :lf)
-  columns = headings.map(heading => heading.lower_ascii().replace(" ", "_"))
+  columns = headings_of(order).map(heading => heading.lower_ascii().replace(" ", "_"))
   writer.write_row(["month", "employee", "name"] + columns)
   for row in rows(order) { writer.write_row(["{order.month}"] + row.cells()) }
   writer.take_text()

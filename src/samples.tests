@@ -29,8 +29,13 @@ pub const luc = "E2,Luc,2027-01-01,,off,09:00-17:00,,,,,,\n"
 
 pub fn month(number: time.Month) -> time.YearMonth { time.YearMonth { year: 2027, month: number } }
 
-pub fn company(schedules: Str, absences: Str = "", meals: Str = "") -> Company {
-  var made = Company.new(Policy.read(rules), Schedules.read(schedules_header + schedules))
+pub fn company(
+  schedules: Str,
+  absences: Str = "",
+  meals: Str = "",
+  rules_json: Str = rules,
+) -> Company {
+  var made = Company.new(Policy.read(rules_json), Schedules.read(schedules_header + schedules))
   made.add_absences(absences_header + absences)
   made.add_meals(meals_header + meals)
   made

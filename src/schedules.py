@@ -19,7 +19,10 @@ class Schedules:
             raise BadSchedule(error.line, error.message) from None
 
     def employees(self) -> list[Employee]:
-        return [Employee(id, schedules[-1].name) for id, schedules in self.by_employee.items()]
+        return [
+            Employee(id, schedules[-1].name, schedules[-1].last)
+            for id, schedules in self.by_employee.items()
+        ]
 
     def expand(self, employee: str, first: date, last: date) -> list[Plan]:
         return [

@@ -4,7 +4,10 @@ import time
 import ./hours { minutes_per_day }
 import ./presence { Span, whole_day }
 
-pub data Employee { id: Text, name: Text }
+// `until` is where their last schedule ends, which is 9999-12-31 if it has no end.
+pub data Employee { id: Text, name: Text, until: time.Date }
+
+pub fn Employee.has_left_before(self, month: time.YearMonth) -> Bool { @until < month.first_day() }
 
 // `holiday` names the public holiday that cancelled the day's hours.
 pub data Plan { hours: List<Span>, holiday: Text? }

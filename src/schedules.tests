@@ -2,6 +2,8 @@ const header = "employee,name,from,until,holidays,mon,tue,wed,thu,fri,sat,sun\n"
 
 fn may(day: time.Day) -> time.Date { time.Date { year: 2027, month: 5, day } }
 
+const no_end = time.Date { year: 9999, month: 12, day: 31 }
+
 test "Python expands a schedule, with its holidays and night shifts" {
   schedules =
     Schedules.read(header + "E1,Ana,2027-01-01,,off,,,09:00-17:00,09:00-17:00,22:00-06:00,,\n")
@@ -13,9 +15,13 @@ test "Python expands a schedule, with its holidays and night shifts" {
   ]
 }
 
-test "an employee has the name on their latest schedule" {
+test "an employee has the name and the end of their latest schedule" {
   rows = "E1,Zoé Roy,2027-06-01,,off,,,,,,,\nE1,Zoé Petit,2027-01-01,2027-05-31,off,,,,,,,\n"
-  expect Schedules.read(header + rows).employees() == [Employee { id: "E1", name: "Zoé Roy" }]
+  expect Schedules.read(header + rows).employees()
+    == [Employee { id: "E1", name: "Zoé Roy", until: no_end }]
+  expect Schedules.read(
+    header + rows.replace("06-01,", "05-01,2027-05-09").replace("05-31", "04-30")
+  ).employees()[0].until == may(9)
 }
 
 test "a mistake comes back with its line" {
@@ -38,7 +44,7 @@ test "schedules.csv takes just the dates that the other files do" {
 
 test "a semicolon in an extra column's heading isn't taken for the separator" {
   text = header.replace("\n", ",team; site\n") + "E1,Ana,2027-01-01,,off,,,,,,,,Lyon\n"
-  expect Schedules.read(text).employees() == [Employee { id: "E1", name: "Ana" }]
+  expect Schedules.read(text).employees() == [Employee { id: "E1", name: "Ana", until: no_end }]
 }
 
 test "the latest and longest shifts end before the second midnight" {
