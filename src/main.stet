@@ -10,6 +10,7 @@ import ./company { OverlappingShifts }
 import ./comparison
 import ./folder
 import ./ledger { Order }
+import ./payroll
 import ./report
 
 // Counts meal vouchers day by day, and corrects earlier months in the next order.
@@ -18,6 +19,8 @@ type Command =
   | show(dir: cli.File, month: time.YearMonth, Layout)
   // record the next month's order, and print it
   | order(dir: cli.File, month: time.YearMonth, Layout)
+  // print a month's order in euros, with what comes off each payslip
+  | payroll(dir: cli.File, month: time.YearMonth, Layout)
   // show each employee why their number is what it is
   | calendar(dir: cli.File, month: time.YearMonth, Selection)
   // set a month's count beside the old one, and show the days that differ
@@ -64,6 +67,27 @@ fn place_order(dir: Path, month: time.YearMonth, layout: Layout) {
   }
 }
 
+fn show_payroll(dir: Path, month: time.YearMonth, layout: Layout) {
+  claim never uses files except [files.read]
+
+  found = folder.find_order(dir, month)
+  order = found.order
+  price = order.price else {
+    why = if found.is_recorded {
+      "{month} was ordered with no price, and prices in rules.json only applies to orders to come"
+    } else {
+      "rules.json: prices has none for {month}"
+    }
+
+    fail folder.Problem { message: why }
+  }
+
+  io.write_stdout(
+    if layout.csv { payroll.as_csv(order, price) } else { payroll.as_table(order, price) }
+  )
+  if not found.is_recorded { say_it_is_a_draft(month) }
+}
+
 fn show_calendars(dir: Path, month: time.YearMonth, selection: Selection) {
   claim never uses files except [files.read]
 
@@ -108,6 +132,7 @@ fn run(command: Command) {
   match command {
     :show(dir, month, layout) => show(dir.path(), month, layout)
     :order(dir, month, layout) => place_order(dir.path(), month, layout)
+    :payroll(dir, month, layout) => show_payroll(dir.path(), month, layout)
     :calendar(dir, month, selection) => show_calendars(dir.path(), month, selection)
     :compare(dir, month, selection) => compare(dir.path(), month, selection)
   }

@@ -613,10 +613,11 @@ fn saved_order(month: Str) -> Order {
 test "a price that's out of bounds is refused, and says where it is" with scenarios {
   with_company(() => {
     set_prices([samples.price("2027-02", "10.00", "6.01")])
-    expect run_command("{each("order", "show", "calendar", "compare")} co 2027-02") == refused(
-      "rules.json: \"prices[0]\": the value must be from 0.01 to 100.00, "
-        + "and the employer's share from 50% to 60% of it"
-    )
+    expect run_command("{each("order", "show", "payroll", "calendar", "compare")} co 2027-02")
+      == refused(
+        "rules.json: \"prices[0]\": the value must be from 0.01 to 100.00, "
+          + "and the employer's share from 50% to 60% of it"
+      )
   })
 }
 
@@ -630,7 +631,7 @@ test "an order is recorded with its month's price, and then every later one need
     expect saved_order("2027-03").price?.employer == 6
 
     set_prices(each([], [ten_euros.replace("2027-02", "2027-05")]))
-    expect run_command("{each("order", "show", "calendar")} co 2027-04")
+    expect run_command("{each("order", "show", "payroll", "calendar")} co 2027-04")
       == refused("rules.json: prices has none for 2027-04, though an earlier order has one")
     expect read_file("co/orders/2027-04.json") is none
     expect run_command("show co 2027-03") == recorded
@@ -732,5 +733,105 @@ test "a leaver settles once, is refunded for a withdrawn absence, and is then le
     expect run_command("calendar co 2027-05 --employee E1").stdout == refund_calendar
     expect order_rows("order co 2027-05")[0] == "2027-05,E1,Amélie Roux,0,2,0,0,0,0,-2"
     expect order_rows("order co 2027-06") == ["2027-06,E2,Karim Benali,15,0,0,0,15,0,0"]
+  })
+}
+
+const payroll_header =
+  "month,employee,name,vouchers,value,employer_share,employee_share,settled,repayment,deduction\n"
+
+const april_payroll = """
+  Meal voucher payroll for April 2027
+
+  Employee  Name          Vouchers   Value  Employer share  Employee share  Settled  Repayment  Deduction
+  E1        Amélie Roux          0    0.00            0.00            0.00       19     115.50     115.50
+  E2        Karim Benali        16  176.00          104.00           72.00        0       0.00      72.00
+  Total                         16  176.00          104.00           72.00       19     115.50     187.50
+
+  """
+
+test "payroll has a recorded order at its own price, and a draft at today's" with scenarios {
+  with_leaver(() => {
+    expect run_command("payroll co 2027-04") == CommandResult { stdout: april_payroll }
+    expect run_command("payroll co 2027-04 --csv") == CommandResult {
+      stdout: payroll_header
+        + "2027-04,E1,Amélie Roux,0,0.00,0.00,0.00,19,115.50,115.50\n"
+        + "2027-04,E2,Karim Benali,16,176.00,104.00,72.00,0,0.00,72.00\n",
+    }
+
+    expect run_command("payroll co 2027-05 --csv") == CommandResult {
+      stdout: payroll_header
+        + "2027-05,E1,Amélie Roux,0,0.00,0.00,0.00,-2,-12.00,-12.00\n"
+        + "2027-05,E2,Karim Benali,13,156.00,93.60,62.40,0,0.00,62.40\n",
+      stderr: "vouchers: this is a draft, and 2027-05 has not been ordered yet\n",
+    }
+
+    expect read_file("co/orders/2027-05.json") is none
+  })
+}
+
+test "payroll refuses the months that show does, and an order with no price" with scenarios {
+  with_company(() => {
+    month = each("2027-01", "2027-03")
+    expect run_command("payroll co {month}") == run_command("show co {month}")
+    expect run_command("payroll co 2027-02") == refused("rules.json: prices has none for 2027-02")
+    _ = run_command("order co 2027-02")
+    set_prices([ten_euros])
+    expect run_command("payroll co 2027-02") == refused(
+      "2027-02 was ordered with no price, and prices in rules.json only applies to orders to come"
+    )
+  })
+}
+
+test "payroll leaves out someone who only carries an excess, and its totals may be zero"
+    with scenarios {
+  with_shifts(luc, () => {
+    set_prices([ten_euros])
+    _ = run_command("order co 2027-02")
+    write_file("co/absences.csv", late_absences.replace("E1", "E2"))
+    expect order_rows("show co 2027-03") == ["2027-03,E2,Luc,0,0,3,0,0,3,0"]
+    expect order_rows("payroll co 2027-03") == []
+    expect run_command("payroll co 2027-03").stdout.lines()[3].words().list()
+      == ["Total", "0", "0.00", "0.00", "0.00", "0", "0.00", "0.00"]
+  })
+}
+
+// Amélie's February, as it was saved before orders had prices.
+fn order_without_price() -> Text {
+  dates = samples.month(2).first_day().through(samples.month(2).last_day())
+  changes = dates
+    .filter(date => date.weekday() <= 5)
+    .map(
+      date => `{"date":"DATE","outcome":"around_meal_break","note":""}`.replace("DATE", "{date}")
+    )
+  `{"month":"2027-02","lines":[{"employee":"E1","name":"Amélie Roux","settlement":{"changes":[`
+    + changes.join(",")
+    + `],"carried_in":0,"vouchers":20,"carried_out":0},"missed":[]}]}`
+    + "\n"
+}
+
+test "vouchers from before there were prices count at the first order's that has one"
+    with scenarios {
+  with_shifts(amelie.replace(",,off", ",2027-02-10,off"), () => {
+    write_file("co/orders/2027-02.json", order_without_price())
+    write_file("co/order-copies/2027-02.json", order_without_price())
+    set_prices([samples.price("2027-02", "8.00", "4.00"), samples.price("2027-03", "9.50", "5.25")])
+    expect order_rows("show co 2027-02") == ["2027-02,E1,Amélie Roux,20,0,0,0,20,0"]
+    expect order_rows("payroll co 2027-03")
+      == ["2027-03,E1,Amélie Roux,0,0.00,0.00,0.00,12,63.00,63.00"]
+  })
+}
+
+test "that first price holds for someone who wasn't on its order, whatever prices says later"
+    with scenarios {
+  with_shifts(luc.replace(",,off", ",2027-02-28,off"), () => {
+    _ = run_command("order co 2027-02")
+    set_prices([samples.price("2027-03", "0.10", "0.05")])
+    expect order_rows("order co 2027-03") == []
+    set_prices([ten_euros])
+    write_file("co/meals.csv", meals_header + "E2,2027-02-01,client\n")
+    expect order_rows("payroll co 2027-04") == ["2027-04,E2,Luc,0,0.00,0.00,0.00,1,0.05,0.05"]
+    _ = run_command("order co 2027-04")
+    write_file("co/meals.csv", meals_header)
+    expect order_rows("payroll co 2027-05") == ["2027-05,E2,Luc,0,0.00,0.00,0.00,-1,-0.05,-0.05"]
   })
 }

@@ -26,22 +26,38 @@ pub fn month_name(month: time.YearMonth) -> Text {
 // A row of a table of employees.
 pub data Row { employee: Text, name: Text, numbers: List<Int> }
 
+pub data TextRow { employee: Text, name: Text, cells: List<Text> }
+
+fn Row.as_text(self) -> TextRow {
+  TextRow { employee: @employee, name: @name, cells: @numbers.map(number => "{number}") }
+}
+
 pub fn table_with_totals(number_headings: [Str], rows: [Row]) -> Text {
-  totals = List.filled_by(number_headings.size, column => rows.sum(row => row.numbers[column]))
+  totals = List.filled_by(number_headings.size, column => "{rows.sum(row => row.numbers[column])}")
+  format_table(number_headings, rows.map(row => row.as_text()), totals)
+}
+
+pub fn format_table(number_headings: [Str], rows: [TextRow], totals: [Text]) -> Text {
   var cells: List<List<Text>> = [["Employee", "Name"]]
   for heading in number_headings { cells[0].push(heading) }
-  for row in rows { cells.push(row.cells()) }
-  cells.push(Row { employee: "Total", name: "", numbers: totals }.cells())
+  for row in rows { cells.push([row.employee, row.name] + row.cells) }
+  cells.push(["Total", ""] + totals)
 
   var alignments: List<unicode.Align> = [:left, :left]
   alignments.grow_by(number_headings.size, :right)
   unicode.format_table(cells, alignments)
 }
 
-fn Row.cells(self) -> List<Text> {
-  var cells: List<Text> = [@employee, @name]
-  for number in @numbers { cells.push("{number}") }
-  cells
+// There's no row of totals, which an import could take for an employee.
+pub fn format_csv(month: time.YearMonth, number_headings: [Str], rows: [TextRow]) -> Text {
+  var writer = csv.Writer.for_programs(',', line_ending: :lf)
+  columns = number_headings.map(heading => heading.lower_ascii().replace(" ", "_"))
+  writer.write_row(["month", "employee", "name"] + columns)
+  for row in rows {
+    writer.write_row(["{month}", row.employee, row.name] + row.cells)
+  }
+
+  writer.take_text()
 }
 
 fn headings_of(order: Order) -> List<Str> {
@@ -61,11 +77,6 @@ pub fn as_table(order: Order) -> Text {
   "{title}\n\n{table_with_totals(headings_of(order), rows(order))}"
 }
 
-// There's no row of totals, which an import could take for an employee.
 pub fn as_csv(order: Order) -> Text {
-  var writer = csv.Writer.for_programs(',', line_ending: :lf)
-  columns = headings_of(order).map(heading => heading.lower_ascii().replace(" ", "_"))
-  writer.write_row(["month", "employee", "name"] + columns)
-  for row in rows(order) { writer.write_row(["{order.month}"] + row.cells()) }
-  writer.take_text()
+  format_csv(order.month, headings_of(order), rows(order).map(row => row.as_text()))
 }
