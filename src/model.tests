@@ -4,7 +4,7 @@
 import time
 import server/scenarios { CommandResult, run_command, write_file }
 import ./company { Company, OverlappingShifts }
-import ./ledger { Ledger }
+import ./ledger { Ledger, MissingPrice }
 import ./main
 import ./policy { Policy }
 import ./samples { absences_header, month, schedules_header }
@@ -97,7 +97,18 @@ data Employee {
   meals: List<Meal> = [],
 }
 
-data World { rules: Map<Int, Rules>, employees: List<Employee> }
+// In cents.
+table Tariff | value: Int | employer: Int {
+  low        | 802        | 401
+  usual      | 1000       | 600
+  odd        | 1133       | 607
+  high       | 10000      | 5555
+}
+
+// Months are counted from February.
+type MonthIndex = Int where 0 <= it <= 3
+
+data World { rules: Map<Int, Rules>, employees: List<Employee>, prices: Map<Int, Tariff> = Map() }
 
 type Edit =
   | absence(Person, Absence)
@@ -107,6 +118,8 @@ type Edit =
   | new_schedule(Person, When, Schedule)
   | leave(Person, When)
   | new_rules(When, Rules)
+  | new_price(MonthIndex, Tariff)
+  | withdraw_prices
 
 fn World.new(rules: Rules, schedules: [Schedule]) -> World {
   employees = schedules.map(each => Employee { schedules: Map.of_pairs([(new_year, some(each))]) })
@@ -122,6 +135,8 @@ fn World.apply(edit self, change: Edit) {
     :new_schedule(who, when, schedule) => @employees[Int(who)].schedules[when.day] = schedule
     :leave(who, when) => @employees[Int(who)].schedules[when.day] = none
     :new_rules(when, rules) => @rules[when.day] = rules
+    :new_price(index, tariff) => @prices[index] = tariff
+    :withdraw_prices => @prices.clear()
   }
 }
 
@@ -241,6 +256,20 @@ fn Rules.verdict(self, worked: [Int]) -> Verdict {
   Verdict { reason: "did not work enough before and after a meal break" }
 }
 
+fn World.price(self, index: Int) -> Tariff? {
+  @prices[try @prices.keys().filter(from => from <= index).max()]
+}
+
+fn Employee.has_left(self, day: Int) -> Bool {
+  @schedules.all((from, schedule) => {
+    schedule is none or @schedules.keys().any(next => from < next <= day)
+  })
+}
+
+fn euros(cents: Int) -> Text {
+  "{if cents < 0 { "-" } else { "" }}{cents.abs() / 100}.{(cents.abs() % 100).zero_pad(2)}"
+}
+
 fn World.rules_json(self) -> Text {
   entries = @rules.keys().sorted().map(day => {
     rules = @rules[day]
@@ -252,7 +281,12 @@ fn World.rules_json(self) -> Text {
       """
   })
 
-  "\{\"first_month\": \"2027-02\", \"rules\": [{entries.join(",")}]}"
+  prices = @prices.keys().sorted().map(index => {
+    samples.price("{month(2 + index)}", euros(@prices[index].value), euros(@prices[index].employer))
+  })
+
+  text = "\{\"first_month\": \"2027-02\", \"rules\": [{entries.join(",")}]}"
+  if prices.is_empty() { text } else { samples.with_prices(text, prices) }
 }
 
 fn World.schedules_csv(self) -> Text {
@@ -299,8 +333,15 @@ fn World.company(self) -> Company {
   made
 }
 
-// What one employee has been given so far.
-data Books { had: List<Bool> = [], ordered: Int = 0 }
+// What one employee has been given so far. Each voucher is the index of the order that it came in.
+data Books {
+  had: List<Bool> = [],
+  prices: List<Tariff?> = [],  // of each order
+  held: List<Int> = [],
+  settled: List<(Int, Int)> = [],  // with the cents that were repaid for it
+}
+
+fn Books.first_price(self) -> Tariff? { @prices.filter_map(price => price).first() }
 
 // What one order should hold for them. `changed` is the days that gain or lose their voucher.
 data Statement {
@@ -309,37 +350,69 @@ data Statement {
   carried_in: Int,
   vouchers: Int,
   carried_out: Int,
+  price: Tariff?,
+  settled: Int = 0,
+  repayment: Int = 0,
 }
 
 // The first days of February to June.
 const month_starts = [0, 28, 59, 89, 120]
 
-fn Books.recount(edit self, world: World, who: Person, days: Int) -> Statement {
+fn Books.recount(edit self, world: World, who: Person, index: Int) -> Statement {
+  days = month_starts[index + 1]
   verdicts = List.filled_by(days, day => world.verdict(who, day))
   @had.grow_to(days, false)
-  balance = verdicts.count(verdict => verdict.earns) - @ordered
-  statement = Statement {
+  balance = verdicts.count(verdict => verdict.earns) - @held.size
+  var statement = Statement {
     verdicts,
     changed: List.filled_by(days, day => Int(day)).filter(day => verdicts[day].earns != @had[day]),
-    carried_in: @ordered - @had.count(had => had),
+    carried_in: @held.size - @had.count(had => had),
     vouchers: max(balance, 0),
     carried_out: max(-balance, 0),
+    price: world.price(index),
   }
 
-  @ordered += statement.vouchers
+  @prices.push(statement.price)
+  if statement.price is not none and world.employees[Int(who)].has_left(month_starts[index]) {
+    @settle_with_leaver(edit statement)
+  }
+
+  @held.grow_by(statement.vouchers, index)
   @had = verdicts.map(verdict => verdict.earns)
   statement
 }
 
-test "orders agree with a plain model" (
-  rules: Rules,
-  schedules: [Schedule; 3],
-  edits: [List<Edit>; 4],
-) {
-  var world = World.new(rules, schedules), books = List.filled(3, Books {})
+fn Books.settle_with_leaver(edit self, edit statement: Statement) {
+  while statement.carried_out > 0 {
+    @held.sort()
+    latest_order = @held.pop() else panic("nobody owes more than they hold")
+    price = @prices[latest_order] else @first_price() else panic("this order has a price")
+    @settled.push((latest_order, price.employer))
+    statement.carried_out -= 1
+    statement.settled += 1
+    statement.repayment += price.employer
+  }
+
+  while statement.vouchers > 0 and not @settled.is_empty() {
+    @settled.sort()
+    (earliest_order, repaid) = @settled.remove(0)
+    @held.push(earliest_order)
+    statement.vouchers -= 1
+    statement.settled -= 1
+    statement.repayment -= repaid
+  }
+}
+
+fn check_ledger(take world: World, edits: [List<Edit>]) {
+  var books = List.filled(3, Books {})
   var ledger = Ledger.new(month(2))
   for index, changes in edits {
     for change in changes { world.apply(change) }
+    if books[0].first_price() is not none and world.price(index) is none {
+      expect ledger.order_next(world.company(), month(2 + index)) fails MissingPrice {}
+      world.prices[index] = :odd
+    }
+
     while world.first_overlap(month_starts[index + 1]) is some((who, day)) {
       overlap = OverlappingShifts { id: who.id, earlier: date(day - 1), later: date(day) }
       expect ledger.order_next(world.company(), month(2 + index)) fails OverlappingShifts(found)
@@ -349,7 +422,7 @@ test "orders agree with a plain model" (
 
     order = ledger.order_next(world.company(), month(2 + index))
     for who in Person.all {
-      expected = books[Int(who)].recount(world, who, month_starts[index + 1])
+      expected = books[Int(who)].recount(world, who, index)
       settlements = order.lines.filter(line => line.employee == who.id).map(line => line.settlement)
       days = settlements.flat_map(each => each.changes)
       expect days.map(day => day.date) == expected.changed.map(day => date(day))
@@ -362,8 +435,53 @@ test "orders agree with a plain model" (
       expect settlements.sum(each => Int(each.carried_in)) == expected.carried_in
       expect settlements.sum(each => Int(each.vouchers)) == expected.vouchers
       expect settlements.sum(each => Int(each.carried_out)) == expected.carried_out
+      expect settlements.sum(each => each.settled) == expected.settled
+      expect settlements.sum(each => each.repayment).units == expected.repayment
     }
   }
+}
+
+test "orders agree with a plain model" (
+  rules: Rules,
+  schedules: [Schedule; 3],
+  edits: [List<Edit>; 4],
+) {
+  check_ledger(World.new(rules, schedules), edits)
+}
+
+// Histories of any edits seldom refund a leaver, so these are all about one person's leaving.
+type Move =
+  | leave(When)
+  | come_back(When)
+  | fall_ill(When, When)
+  | withdraw_absence
+  | reprice(Tariff)
+
+const plain_rules = Rules {
+  lunch: 12,
+  midday: 13,
+  each_side: 2,
+  half_days: :no_voucher,
+  half_day: 3,
+}
+
+const office = Schedule { week: [:office; 7], second_week: none, works_holidays: false }
+
+fn Move.as_edit(self) -> Edit {
+  match self {
+    :leave(when) => :leave(:zoe, when)
+    :come_back(when) => :new_schedule(:zoe, when, office)
+    :fall_ill(from, until) => :absence(:zoe, Absence { from, until, away: :day })
+    :withdraw_absence => :withdraw_absence(:zoe)
+    :reprice(tariff) => :new_price(0, tariff)
+  }
+}
+
+test "they agree for someone who leaves and comes back while prices change" (
+  moves: [[Move; 3]; 4],
+) {
+  edits = moves.map(month_moves => month_moves.map(each => each.as_edit()))
+  check_ledger(World.new(plain_rules, [office, office, office]), edits)
 }
 
 // What the command should print for one employee: a row of CSV, and the calendar's sum and reasons.
@@ -401,10 +519,20 @@ fn Statement.printout(self, who: Person, index: Int, edit refused: Map<Int, Text
   }
 
   if earned == 0 and reasons.is_empty() and @carried_in == 0 { return Printout {} }
-  numbers = "{earned},{given_back},{taken_back},{@carried_in},{@vouchers},{@carried_out}"
-  terms: List<Int> = [given_back, -taken_back, -@carried_in, @carried_out]
+  var numbers = "{earned},{given_back},{taken_back},{@carried_in},{@vouchers},{@carried_out}"
+  if @price is not none { numbers.add(",{@settled}") }
+  terms: List<Int> = [given_back, -taken_back, -@carried_in, @carried_out, @settled]
   sum = [earned] + terms.filter(term => term != 0) + [@vouchers]
   Printout { row: "{month(2 + index)},{who.id},{who.name},{numbers}\n", sum, reasons }
+}
+
+fn Statement.payroll_row(self, who: Person, index: Int) -> Text {
+  price = @price else return ""
+  if @vouchers == 0 and @settled == 0 { return "" }
+  (value, employer) = (price.value * @vouchers, price.employer * @vouchers)
+  ordered = "{@vouchers},{euros(value)},{euros(employer)},{euros(value - employer)}"
+  payslip = "{@settled},{euros(@repayment)},{euros(value - employer + @repayment)}"
+  "{month(2 + index)},{who.id},{who.name},{ordered},{payslip}\n"
 }
 
 fn World.write_files(self) {
@@ -430,9 +558,16 @@ fn sum_in(calendar: Str) -> List<Int> {
 // Each order is a run of its own, so it knows the earlier ones only from their files.
 fn check_command(take world: World, edits: [List<Edit>]) {
   var books = List.filled(3, Books {}), refused = List.filled(3, Map<Int, Text>())
-  var printed = List<(CommandResult, CommandResult)>()
+  var printed = List<(CommandResult, CommandResult, CommandResult)>()
   for index, changes in edits {
     for change in changes { world.apply(change) }
+    if books[0].first_price() is not none and world.price(index) is none {
+      world.write_files()
+      refusal = run_command("order co {month(2 + index)}")
+      expect refusal.exit_code == 1 and refusal.stdout == "" and refusal.stderr.contains("prices")
+      world.prices[index] = :odd
+    }
+
     while world.first_overlap(month_starts[index + 1]) is some((who, day)) {
       world.write_files()
       message = "the shifts of {who.id} on {date(day - 1)} and {date(day)} overlap"
@@ -443,24 +578,35 @@ fn check_command(take world: World, edits: [List<Edit>]) {
 
     world.write_files()
     order = run_command("order co {month(2 + index)} --csv")
-    var rows = "month,employee,name,earned,given_back,taken_back,carried_in,order,carried_out\n"
+    var rows = "month,employee,name,earned,given_back,taken_back,carried_in,order,carried_out"
+    rows.add(if world.price(index) is none { "\n" } else { ",settled\n" })
+    var charges = "month,employee,name,vouchers,value,employer_share,employee_share,settled,repayment,deduction\n"
     for who in Person.all {
-      statement = books[Int(who)].recount(world, who, month_starts[index + 1])
+      statement = books[Int(who)].recount(world, who, index)
       expected = statement.printout(who, index, edit refused[Int(who)])
       rows.add(expected.row)
+      charges.add(statement.payroll_row(who, index))
       shown = run_command("calendar co {month(2 + index)} --employee {who.id}").stdout
       expect reasons_in(shown) == expected.reasons
       expect sum_in(shown) == expected.sum
     }
 
     expect order == CommandResult { stdout: rows }
-    printed.push((order, run_command("calendar co {month(2 + index)}")))
+    payroll = run_command("payroll co {month(2 + index)} --csv")
+    if world.price(index) is none {
+      expect payroll.exit_code == 1 and payroll.stdout == "" and payroll.stderr.contains("prices")
+    } else {
+      expect payroll == CommandResult { stdout: charges }
+    }
+
+    printed.push((order, run_command("calendar co {month(2 + index)}"), payroll))
   }
 
-  // Nothing that came later has changed an order or its calendars.
-  for index, (order, calendars) in printed {
+  // Nothing that came later has changed an order, its calendars or its amounts.
+  for index, (order, calendars, payroll) in printed {
     expect run_command("show co {month(2 + index)} --csv") == order
     expect run_command("calendar co {month(2 + index)}") == calendars
+    expect run_command("payroll co {month(2 + index)} --csv") == payroll
   }
 }
 
@@ -478,8 +624,6 @@ test "the command's saved orders and calendars agree with the model" (
 
 test "they agree through debts, a leaver who returns, and rules that change the past"
     with scenarios {
-  rules = Rules { lunch: 12, midday: 13, each_side: 2, half_days: :no_voucher, half_day: 3 }
-  office = Schedule { week: [:office; 7], second_week: none, works_holidays: false }
   nights = Schedule { week: [:night; 7], second_week: :early, works_holidays: true }
   sick = Absence { from: :second, until: :easter, away: :day }
   edits: [List<Edit>; 4] = [
@@ -493,13 +637,40 @@ test "they agree through debts, a leaver who returns, and rules that change the 
       :absence(:zoe, Absence { ..sick, away: :morning }),
       :leave(:ana, :second),
     ],
-    [:withdraw_meal(:zoe), :new_rules(:month_end, Rules { ..rules, half_days: :voucher })],
+    [:withdraw_meal(:zoe), :new_rules(:month_end, Rules { ..plain_rules, half_days: :voucher })],
     [:new_schedule(:ana, :easter, office), :withdraw_absence(:zoe), :withdraw_absence(:luc)],
   ]
 
   scenarios.run(
     main.main,
     autostart: false,
-    () => check_command(World.new(rules, [office, office, nights]), edits),
+    () => check_command(World.new(plain_rules, [office, office, nights]), edits),
+  )
+}
+
+test "they agree through older excess, refunds, a return, and prices that are rewritten"
+    with scenarios {
+  sick = Absence { from: :second, until: :next_month, away: :day }
+  edits: [List<Edit>; 4] = [
+    [:new_price(each(0, 1, 2), :usual)],
+    [:absence(:zoe, sick), :leave(:zoe, :month_end), :leave(:ana, :second), :new_price(2, :high)],
+    [
+      :withdraw_prices,
+      :new_price(2, :low),
+      :leave(:luc, :month_end),
+      :new_schedule(:ana, :april, office),
+    ],
+    [
+      :withdraw_prices,
+      :withdraw_absence(:zoe),
+      :new_schedule(:luc, :next_month, office),
+      :leave(:luc, :april),
+    ],
+  ]
+
+  scenarios.run(
+    main.main,
+    autostart: false,
+    () => check_command(World.new(plain_rules, [office, office, office]), edits),
   )
 }
