@@ -449,14 +449,6 @@ test "orders agree with a plain model" (
   check_ledger(World.new(rules, schedules), edits)
 }
 
-// Histories of any edits seldom refund a leaver, so these are all about one person's leaving.
-type Move =
-  | leave(When)
-  | come_back(When)
-  | fall_ill(When, When)
-  | withdraw_absence
-  | reprice(Tariff)
-
 const plain_rules = Rules {
   lunch: 12,
   midday: 13,
@@ -467,21 +459,31 @@ const plain_rules = Rules {
 
 const office = Schedule { week: [:office; 7], second_week: none, works_holidays: false }
 
-fn Move.as_edit(self) -> Edit {
-  match self {
-    :leave(when) => :leave(:zoe, when)
-    :come_back(when) => :new_schedule(:zoe, when, office)
-    :fall_ill(from, until) => :absence(:zoe, Absence { from, until, away: :day })
-    :withdraw_absence => :withdraw_absence(:zoe)
-    :reprice(tariff) => :new_price(0, tariff)
+// Histories of any edits seldom refund a leaver. So here every order has a new price, and a new
+// story of when one person leaves and when they were ill.
+data Story { leaves: When?, ill_from: When, ill_until: When }
+
+fn Story.as_edits(self) -> List<Edit> {
+  var edits: List<Edit> = [
+    :withdraw_absence(:zoe),
+    :absence(:zoe, Absence { from: @ill_from, until: @ill_until, away: :day }),
+  ]
+
+  for when in When.all {
+    is_gone = @leaves is some(leaves) and leaves.day <= when.day
+    edits.push(if is_gone { :leave(:zoe, when) } else { :new_schedule(:zoe, when, office) })
   }
+
+  edits
 }
 
 test "they agree for someone who leaves and comes back while prices change" (
-  moves: [[Move; 3]; 4],
+  stories: [Story; 4],
+  first_priced: MonthIndex,
 ) {
-  edits = moves.map(month_moves => month_moves.map(each => each.as_edit()))
-  check_ledger(World.new(plain_rules, [office, office, office]), edits)
+  var world = World.new(plain_rules, [office, office, office])
+  for index in first_priced..4 { world.prices[index] = Tariff.all[index] }
+  check_ledger(world, stories.map(story => story.as_edits()))
 }
 
 // What the command should print for one employee: a row of CSV, and the calendar's sum and reasons.
