@@ -2,7 +2,9 @@
 import time
 import ./entitlement { Outcome }
 import ./price { Euros, Price }
-import ./voucher { Voucher, refund_earliest, settle_latest }
+import ./voucher {
+  Voucher, cents_settled, count_settled, refund_earliest, settle_latest, vouchers_at,
+}
 
 // The note is what the company's files say about the day, such as the reason for an absence.
 pub data Day { date: time.Date, outcome: Outcome, note: Text = "" }
@@ -43,6 +45,13 @@ pub type Account {
   // each day that's granted.
   claim @ordered - @to_recover - @settled == @granted.size
 
+  // The repayments less the refunds are the employer's share of the vouchers that stand settled.
+  claim @repaid.units == cents_settled(@priced) and @settled == count_settled(@priced)
+  claim @priced.size <= @ordered
+
+  // So nobody gets back more than they paid.
+  claim @priced.all(each => each.employer_share > 0) and @repaid >= 0
+
 pub fn Account.new() -> Account { Account {} }
 
 pub fn is_in_order(days: [Day]) -> Bool {
@@ -61,18 +70,45 @@ pub spec fn Account.is_square_with(self, days: [Day]) -> Bool {
     and days.all(day => @granted.has(day.date) == day.outcome.earns)
 }
 
-// The settlement is what these days call for, from this account.
-pub spec fn Settlement.is_due(self, account: Account, days: [Day]) -> Bool {
+// All the vouchers so far, once `settled` more have been settled, or refunded if that's negative.
+spec fn Account.after_payslip(self, first_price: Price, settled: Int) -> [Voucher] {
+  all = @priced + vouchers_at(first_price, @ordered - @priced.size)
+  if settled > 0 { return voucher.with_latest_settled(all, settled) }
+  if settled < 0 { voucher.with_earliest_undone(all, -settled) } else { all }
+}
+
+// A leaver carries nothing out, and is ordered nothing while a voucher stands settled. Nobody else
+// settles or is refunded.
+spec fn Settlement.is_right_payslip(self, account: Account, terms: Terms?) -> Bool {
+  known = terms else return @settled == 0 and @repayment == 0
+  if not known.has_left { return @settled == 0 and @repayment == 0 }
+  @carried_out == 0
+    and account.settled + @settled >= 0
+    and (@vouchers == 0 or account.settled + @settled == 0)
+    and account.repaid.units + @repayment.units
+      == cents_settled(account.after_payslip(known.first_price, @settled))
+}
+
+// The settlement is what these days and terms call for, from this account.
+pub spec fn Settlement.is_due(self, account: Account, days: [Day], terms: Terms?) -> Bool {
   @changes == days.filter(day => day.outcome.earns != account.granted.has(day.date))
     and @carried_in == account.to_recover
-    and @vouchers - @carried_out == @changes.sum(day => day.change()) - @carried_in
+    and @vouchers - @carried_out - @settled == @changes.sum(day => day.change()) - @carried_in
     and (@vouchers == 0 or @carried_out == 0)
+    and @is_right_payslip(account, terms)
 }
 
 // The account has moved by this settlement, and by nothing else.
-pub spec fn Settlement.leads(self, from: Account, to: Account) -> Bool {
+pub spec fn Settlement.leads(self, from: Account, to: Account, terms: Terms?) -> Bool {
   to.ordered == from.ordered + @vouchers
     and to.to_recover == @carried_out
+    and to.settled == from.settled + @settled
+    and to.repaid.units == from.repaid.units + @repayment.units
+    and to.priced == match terms {
+      some(known) =>
+        from.after_payslip(known.first_price, @settled) + vouchers_at(known.price, @vouchers)
+      none => from.priced
+    }
     and @changes.all(day => to.granted.has(day.date) == day.outcome.earns)
     and every date: time.Date {
       @changes.any(day => day.date == date) or to.granted.has(date) == from.granted.has(date)
@@ -102,7 +138,7 @@ pub fn Account.settle(edit self, days: [Day], terms: Terms? = none) -> Settlemen
   claim @ordered == old @ordered + result.vouchers
 
   // The same, in the words that the ledger's claims use.
-  claim result.is_due(old self, days), result.leads(old self, self)
+  claim result.is_due(old self, days, terms), result.leads(old self, self, terms)
 
   var changes = List<Day>()
   for at, day in days {
@@ -136,10 +172,10 @@ pub fn Account.settle(edit self, days: [Day], terms: Terms? = none) -> Settlemen
 
   var repayment: Euros = 0
   if terms is some(known) {
-    @priced.grow_to(@ordered, Voucher { employer_share: known.first_price.employer })
+    voucher.add(edit @priced, known.first_price, @ordered - @priced.size)
     if settled > 0 { repayment = settle_latest(edit @priced, settled) }
     if settled < 0 { repayment = -refund_earliest(edit @priced, -settled) }
-    @priced.grow_by(vouchers, Voucher { employer_share: known.price.employer })
+    voucher.add(edit @priced, known.price, vouchers)
   }
 
   @ordered += vouchers

@@ -62,6 +62,11 @@ spec fn Ledger.account(self, id: Str) -> Account { @accounts.get(id) else Accoun
 
 // The terms for one employee in the next order, if it has this price.
 fn Ledger.terms(self, price: Price?, has_left: Bool) -> Terms? {
+  claim result?.price == price
+  claim if result is some(terms) {
+    terms.has_left == has_left and terms.first_price == (@first_price else terms.price)
+  }
+
   price.map(known => Terms { price: known, first_price: @first_price else known, has_left })
 }
 
@@ -76,10 +81,16 @@ pub data MissingPrice {}
 // Once an order has had a price, every later one needs one.
 fn Ledger.lacks_price(self, price: Price?) -> Bool { @first_price is not none and price is none }
 
-// The line is what these days call for, from this account.
-spec fn Line.is_due(self, account: Account, days: [Day], month: time.YearMonth) -> Bool {
+// The line is what these days and terms call for, from this account.
+spec fn Line.is_due(
+  self,
+  account: Account,
+  days: [Day],
+  month: time.YearMonth,
+  terms: Terms?,
+) -> Bool {
   opaque
-  @settlement.is_due(account, days)
+  @settlement.is_due(account, days, terms)
     and @missed == days.filter(day => {
       day.date >= month.first_day() and not day.outcome.earns and day.outcome != :not_scheduled
     })
@@ -97,14 +108,17 @@ spec fn has_nothing_to_tell(account: Account, days: [Day], month: time.YearMonth
 spec fn are_right_for(
   lines: [Line],
   employee: Employee,
-  account: Account,
+  ledger: Ledger,
   days: [Day],
   month: time.YearMonth,
+  price: Price?,
 ) -> Bool {
+  account = ledger.account(employee.id)
+  terms = ledger.terms(price, employee.until < month.first_day())
   is_idle = has_nothing_to_tell(account, days, month)
   (is_idle or lines.any(line => line.employee == employee.id)) and every line in lines {
     if line.employee == employee.id {
-      line.name == employee.name and line.is_due(account, days, month)
+      line.name == employee.name and line.is_due(account, days, month, terms)
     }
   }
 }
@@ -136,7 +150,7 @@ pub fn Ledger.draft(self, company: Company, month: time.YearMonth) -> Order {
     every employee in company.employees {
       any days: List<Day> {
         company.is_count(days, employee.id, @first_month.first_day(), month.last_day())
-          and are_right_for(result.lines, employee, @account(employee.id), days, month)
+          and are_right_for(result.lines, employee, self, days, month, result.price)
       }
     }
   }
@@ -167,7 +181,7 @@ pub fn Ledger.draft(self, company: Company, month: time.YearMonth) -> Order {
     }
 
     // `post` will accept each line so far.
-    invariant every line in lines { line.follows(@account(line.employee), @first_month, month) }
+    invariant every line in lines { line.follows(self, month, price) }
     invariant every done in company.employees[..at] {
       @account(done.id).to_recover == 0 or lines.any(line => line.employee == done.id)
     }
@@ -175,14 +189,14 @@ pub fn Ledger.draft(self, company: Company, month: time.YearMonth) -> Order {
     invariant every done in company.employees[..at] {
       any counted: List<Day> {
         company.is_count(counted, done.id, @first_month.first_day(), month.last_day())
-          and are_right_for(lines, done, @account(done.id), counted, month)
+          and are_right_for(lines, done, self, counted, month, price)
       }
     }
 
     days = company.days(employee.id, @first_month.first_day(), month.last_day())
     line = @draft_line(employee, days, month, price)
     if not line.is_idle() { lines.push(line) }
-    prove are_right_for(lines, employee, @account(employee.id), days, month)
+    prove are_right_for(lines, employee, self, days, month, price)
   }
 
   Order { month, price, lines }
@@ -196,10 +210,15 @@ fn Ledger.draft_line(
   price: Price?,
 ) -> Line {
   claim result.employee == employee.id and result.name == employee.name
-  claim result.is_due(@account(employee.id), days, month)
+  claim result.is_due(
+    @account(employee.id),
+    days,
+    month,
+    @terms(price, employee.until < month.first_day()),
+  )
   claim if result.is_idle() { has_nothing_to_tell(@account(employee.id), days, month) }
   claim if days.all(day => @first_month <= day.date.year_month() <= month) {
-    result.follows(@account(employee.id), @first_month, month)
+    result.follows(self, month, price)
   }
 
   var account = copy (@accounts.get(employee.id) else Account.new())
@@ -214,17 +233,21 @@ fn Ledger.draft_line(
 pub type Mismatch = wrong_month | no_price | wrong_line(employee: Text)
 
 // The line's days are in order and in range, each is a real change, and its numbers add up.
-spec fn Line.follows(
-  self,
-  account: Account,
-  first_month: time.YearMonth,
-  month: time.YearMonth,
-) -> Bool {
+spec fn Line.follows(self, ledger: Ledger, month: time.YearMonth, price: Price?) -> Bool {
   changes = @settlement.changes
   is_in_order(changes)
-    and changes.all(day => first_month <= day.date.year_month() <= month)
+    and changes.all(day => ledger.first_month <= day.date.year_month() <= month)
     and @missed.all(day => day.date.year_month() == month)
-    and @settlement.is_due(account, changes)
+    and @settlement.is_due(
+      ledger.account(@employee),
+      changes,
+      ledger.terms(price, @is_on_payslip()),
+    )
+}
+
+spec fn Line.leads(self, from: Ledger, to: Ledger, price: Price?) -> Bool {
+  terms = from.terms(price, @is_on_payslip())
+  @settlement.leads(from.account(@employee), to.account(@employee), terms)
 }
 
 spec fn Order.lists(self, id: Str) -> Bool { @lines.any(line => line.employee == id) }
@@ -235,16 +258,15 @@ spec fn Order.follows(self, ledger: Ledger) -> Bool {
   ledger.is_next(@month)
     and (@price is not none or ledger.first_price is none)
     and @lines.all_distinct(line => line.employee)
-    and @lines.all(line => line.follows(ledger.account(line.employee), ledger.first_month, @month))
+    and @lines.all(line => line.follows(ledger, @month, @price))
     and every id, account in ledger.accounts { account.to_recover == 0 or @lists(id) }
 }
 
 // Each line moves its own employee's account, and no other account moves.
 spec fn Order.leads(self, from: Ledger, to: Ledger) -> Bool {
-  @lines.all(line => line.settlement.leads(from.account(line.employee), to.account(line.employee)))
-    and every id: Text {
-      @lists(id) or identical(to.accounts.get(id), from.accounts.get(id))
-    }
+  @lines.all(line => line.leads(from, to, @price)) and every id: Text {
+    @lists(id) or identical(to.accounts.get(id), from.accounts.get(id))
+  }
 }
 
 // Adds an order, if it follows from the ones before it. After a failure, drop the ledger.
@@ -269,13 +291,8 @@ pub fn Ledger.post(edit self, order: Order) {
       listed.has(id) or identical(@accounts.get(id), (old @accounts).get(id))
     }
 
-    invariant every done in order.lines[..at] {
-      done.follows((old self).account(done.employee), @first_month, order.month)
-    }
-
-    invariant every done in order.lines[..at] {
-      done.settlement.leads((old self).account(done.employee), @account(done.employee))
-    }
+    invariant every done in order.lines[..at] { done.follows(old self, order.month, order.price) }
+    invariant every done in order.lines[..at] { done.leads(old self, self, order.price) }
 
     if not listed.add(line.employee) or not @post_line(line, order.month, order.price) {
       fail Mismatch.wrong_line(line.employee)
@@ -294,11 +311,8 @@ pub fn Ledger.post(edit self, order: Order) {
 // that already has a voucher, takes back one that has none, or has a wrong number.
 fn Ledger.post_line(edit self, line: Line, month: time.YearMonth, price: Price?) -> Bool {
   require @is_next(month)
-  claim result == line.follows((old self).account(line.employee), @first_month, month)
-  claim if result {
-    line.settlement.leads((old self).account(line.employee), @account(line.employee))
-  }
-
+  claim result == line.follows(old self, month, price)
+  claim if result { line.leads(old self, self, price) }
   claim every id: Text {
     id == line.employee or identical(@accounts.get(id), (old @accounts).get(id))
   }
@@ -326,7 +340,8 @@ pub fn Ledger.order_next(edit self, company: Company, month: time.YearMonth) -> 
     last Ledger.draft returned drafted and result == drafted and result.month == month
   }
 
-  // All that I was ever ordered, less what I still owe, is the number of days that I earned.
+  // All that I was ever ordered, less what I still owe and what stands settled, is the number of
+  // days that I earned.
   claim if succeeds {
     every employee in company.employees {
       any days: List<Day> {
@@ -342,7 +357,7 @@ pub fn Ledger.order_next(edit self, company: Company, month: time.YearMonth) -> 
   prove every employee in company.employees {
     every days: List<Day> {
       if company.is_count(days, employee.id, @first_month.first_day(), month.last_day())
-          and are_right_for(order.lines, employee, before.account(employee.id), days, month) {
+          and are_right_for(order.lines, employee, before, days, month, order.price) {
         @account(employee.id).is_square_with(days)
       }
     }

@@ -1,5 +1,5 @@
 // The vouchers that one employee was ordered, oldest first, and which of them stand settled.
-import ./price { Euros }
+import ./price { Euros, Price }
 
 // The share is from the price of the order that the voucher came in.
 pub data Voucher { employer_share: Euros, is_settled: Bool = false }
@@ -10,6 +10,10 @@ pub spec fn count_held(vouchers: [Voucher]) -> Int { vouchers.count(each => not 
 // The employer's share of the vouchers that stand settled.
 pub spec fn cents_settled(vouchers: [Voucher]) -> Int {
   vouchers.sum(each => if each.is_settled { each.employer_share.units } else { 0 })
+}
+
+pub spec fn vouchers_at(price: Price, count: Int) -> [Voucher] {
+  range_list(0, count).map(_ => Voucher { employer_share: price.employer })
 }
 
 // The vouchers after the latest `count` that weren't settled have been.
@@ -26,6 +30,14 @@ pub spec fn with_earliest_undone(vouchers: [Voucher], count: Int) -> [Voucher] {
     ..vouchers[i],
     is_settled: vouchers[i].is_settled and count_settled(vouchers[..i]) >= count,
   })
+}
+
+pub fn add(edit vouchers: List<Voucher>, price: Price, count: Size) {
+  claim vouchers == old vouchers + vouchers_at(price, count)
+  claim count_settled(vouchers) == count_settled(old vouchers)
+  claim cents_settled(vouchers) == cents_settled(old vouchers)
+
+  vouchers.grow_by(count, Voucher { employer_share: price.employer })
 }
 
 // Settles the latest vouchers that aren't settled yet, and returns what's repaid for them.

@@ -10,7 +10,7 @@ proof fn posting_squares_an_account(
 ) {
   require before.is_next(order.month), order.leads(before, after)
   require are_all_dates(days, before.first_month.first_day(), order.month.last_day())
-  require are_right_for(order.lines, employee, before.account(employee.id), days, order.month)
+  require are_right_for(order.lines, employee, before, days, order.month, order.price)
   claim after.account(employee.id).is_square_with(days)
 
   was = before.account(employee.id)
@@ -19,7 +19,8 @@ proof fn posting_squares_an_account(
   // The recount covers every day that had a voucher, so none is left over from before.
   prove every date in was.granted { days.any(day => day.date == date) }
   if order.lines.first_where(line => line.employee == employee.id) is some(line) {
-    settling_squares_an_account(line.settlement, was, now, days)
+    terms = before.terms(order.price, employee.until < order.month.first_day())
+    settling_squares_an_account(line.settlement, was, now, days, terms)
   } else {
     one_voucher_for_each_day(now, days)
   }
@@ -30,10 +31,11 @@ proof fn settling_squares_an_account(
   was: Account,
   now: Account,
   days: [Day],
+  terms: Terms?,
 ) {
   require days.all_distinct(day => day.date)
   require every date in was.granted { days.any(day => day.date == date) }
-  require settlement.is_due(was, days), settlement.leads(was, now)
+  require settlement.is_due(was, days, terms), settlement.leads(was, now, terms)
   claim now.is_square_with(days)
 
   one_voucher_for_each_day(now, days)
