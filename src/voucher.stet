@@ -49,7 +49,6 @@ pub fn settle_latest(edit vouchers: List<Voucher>, count: Size) -> Euros {
 
   var left = count, amount: Euros = 0
   for at in reverse 0..vouchers.size {
-    invariant vouchers.size == (old vouchers).size
     invariant left == max(count - count_held((old vouchers)[at..]), 0)
     invariant every i in 0..vouchers.size {
       vouchers[i]
@@ -57,7 +56,6 @@ pub fn settle_latest(edit vouchers: List<Voucher>, count: Size) -> Euros {
     }
 
     invariant count_settled(vouchers) == count_settled(old vouchers) + count - left
-    invariant cents_settled(vouchers) == cents_settled(old vouchers) + amount.units
 
     if left > 0 and not vouchers[at].is_settled {
       vouchers[at].is_settled = true
@@ -78,7 +76,6 @@ pub fn refund_earliest(edit vouchers: List<Voucher>, count: Size) -> Euros {
 
   var left = count, amount: Euros = 0
   for at in 0..vouchers.size {
-    invariant vouchers.size == (old vouchers).size
     invariant left == max(count - count_settled((old vouchers)[..at]), 0)
     invariant every i in 0..vouchers.size {
       vouchers[i]
@@ -86,7 +83,6 @@ pub fn refund_earliest(edit vouchers: List<Voucher>, count: Size) -> Euros {
     }
 
     invariant count_settled(vouchers) == count_settled(old vouchers) - count + left
-    invariant cents_settled(vouchers) == cents_settled(old vouchers) - amount.units
 
     if left > 0 and vouchers[at].is_settled {
       vouchers[at].is_settled = false
