@@ -4,6 +4,7 @@ pub type Euros = Decimal(2)
 // The employee pays what the employer doesn't.
 pub data Price { value: Euros, employer: Euros } where is_allowed(value, employer)
 
+// The share is bounded before it's multiplied, so that a huge one can't overflow.
 pub fn is_allowed(value: Euros, employer: Euros) -> Bool {
   0.01 <= value <= 100 and 0 <= employer <= value and value * 50 <= employer * 100 <= value * 60
 }

@@ -1,12 +1,17 @@
 #!/usr/bin/env python3
-"""Orders a year for 500 people with the built program, reporting every absence a month late."""
+"""Orders a year for 500 people with the built program, reporting every absence a month late.
+
+Then it settles with them all.
+"""
 import csv
+import json
 import os
 import random
 import shutil
 import subprocess
 from collections import Counter
 from datetime import date, timedelta
+from decimal import Decimal
 from pathlib import Path
 
 EMPLOYEES = [f"E{number}" for number in range(500)]
@@ -58,3 +63,16 @@ for month in MONTHS:
 assert months_with_debt > 0
 assert run("calendar", ".", MONTHS[-1]).count(" in this order\n") == len(EMPLOYEES)
 assert "\nTotal " in run("compare", ".", MONTHS[-1])
+
+# Prices come in, and it turns out that everyone left after their first day.
+rules = json.loads(Path("rules.json").read_text())
+rules["prices"] = [{"from": "2028-02", "value": "99.99", "employer": "59.99"}]
+Path("rules.json").write_text(json.dumps(rules))
+Path("schedules.csv").write_text(Path("schedules.csv").read_text().replace("2020-01-01,,", "2020-01-01,2027-02-01,"))
+run("order", ".", "2028-02")
+rows = list(csv.DictReader(run("payroll", ".", "2028-02", "--csv").splitlines()))
+assert len(rows) == len(EMPLOYEES)
+for row in rows:
+    excess = ordered[row["employee"]] - (DAYS[0] not in lost[row["employee"]])
+    assert (int(row["settled"]), row["deduction"]) == (excess, str(excess * Decimal("59.99"))), row
+assert len(run("show", ".", "2028-03", "--csv").splitlines()) == 1
