@@ -23,6 +23,7 @@ folder tmp/main.foreign that has to stay beside it.
 |-|-|
 | `order DIR MONTH [--csv]` | Records the next month's order in DIR/orders, and prints it. For a month that's already ordered, it prints that order again |
 | `show DIR MONTH [--csv]` | Prints a recorded order, or a draft of the next one |
+| `payroll DIR MONTH [--csv]` | Gives that order in euros, with what comes off each payslip. It refuses an order with no price |
 | `calendar DIR MONTH [--employee ID]` | Explains that order to each employee, with every corrected day and its reason |
 | `compare DIR MONTH [--employee ID]` | Sets the month's count beside the old module's, with the days that differ |
 
@@ -52,6 +53,7 @@ the first month, so deleting an absence gives its vouchers back.
 
 - **rules.json** has `first_month`, the first month that this command orders, and a list of `rules`,
   each in force `from` its date. To change a rule, add an entry. Editing an old one corrects the past.
+  It may also have `prices`, which are described below.
 - **schedules.csv** has `employee`, `name`, `from`, `until` (empty if there's no end), `holidays`
   (`off` or `worked`), and the hours for `mon` to `sun`, in the order that they're worked, such as
   `09:00-12:30 13:30-17:00` or `22:00-06:00`. `08:00-13:00/off` alternates by week, starting in the
@@ -85,6 +87,33 @@ The time worked is the scheduled hours that no absence covers. The first line th
 An order is the month's days, plus those given back, less those taken back and any excess carried in.
 If that's below zero, nothing is ordered and the rest is carried out to the next order.
 
+## Prices, leavers and payroll
+Prices go in rules.json, oldest first, and each applies from its month until the next one's:
+
+    "prices": [{"from": "2027-02", "value": "10.00", "employer": "6.00"}]
+
+Amounts are euros, with a dot and two decimals. The value is from 0.01 to 100.00, the employer's share
+is from 50% to 60% of it, and the employee pays the rest. An order is recorded with its month's price,
+so editing `prices` changes only orders to come. Once an order has a price, every later one needs one.
+
+An employee has left if all their schedule rows end before the order's month begins. In an order that
+has a price:
+- What a leaver would carry out is settled on their payslip instead. They repay the employer's share of
+  their latest vouchers that aren't settled yet, each at the price of the order that it came in. One
+  from an order with no price counts at the price of the first order that has one.
+- What a leaver would be ordered first undoes their settled vouchers, earliest ordered first. Each is
+  refunded at what they repaid, and only the rest is ordered.
+- Someone who has come back is treated like anyone else, and what they settled stays settled.
+- A last column, `Settled`, counts those vouchers, and is negative for refunds. The calendar's sum has
+  a line for them, with the amount.
+
+`payroll` lists each employee who has vouchers ordered, settled or refunded. Its CSV columns are:
+
+    month,employee,name,vouchers,value,employer_share,employee_share,settled,repayment,deduction
+
+The value and the two shares are for the vouchers ordered. `repayment` is for those settled, and is
+negative for a refund. `deduction` is the employee's share plus the repayment.
+
 ## What's proved, and what's only tested
 The proofs start from the rules and rows as they were read, and from the hours that Python gives.
 
@@ -107,17 +136,28 @@ The proofs start from the rules and rows as they were read, and from the hours t
 - No shift in that count starts before the employee's shift of the day before has ended, if that date
   is counted too. So no minute of work counts towards two dates.
 - An order is never negative. The changed days and the excess carried in add up to the order, less the
-  excess carried out. Whoever still owes is on the order, with all that they owe.
-- After a new order, all that an employee was ever ordered, less what they still owe, is the number of
-  days that they earned. A line changes nobody else's account.
+  excess carried out and what's settled. Whoever still owes is on the order, with all that they owe.
+- After a new order, all that an employee was ever ordered, less what they still owe and what stands
+  settled, is the number of days that they earned. A line changes nobody else's account.
 - Working out the next order fails only if someone who was ordered a voucher is missing from
-  schedules.csv, or if someone's shifts overlap on two neighbouring dates of the count. That the command
-  refuses no good folder for some other reason is only tested.
-- A saved order is accepted only if it's for the next month, lists nobody twice, leaves out nobody who
-  owes, and has real changes that add up to its numbers. Reading it fails if its copy holds another.
+  schedules.csv, if it has no price and an earlier order had one, or if someone's shifts overlap on two
+  neighbouring dates of the count. That the command refuses no good folder for some other reason is
+  only tested.
+- A saved order is accepted only if it's for the next month, has a price if an earlier one had, lists
+  nobody twice, leaves out nobody who owes, and has real changes that add up to its numbers and its
+  repayments. Reading it fails if its copy holds another.
 - The text that's saved for an order reads back as that order. `order` prints only after the order has
   been recorded or found, and prints that same order. Laying it out is only tested.
 - The command never overwrites, renames or removes a file, and only `order` writes one.
+
+**Proved of the money**
+- A new order has the latest price that had begun by its month.
+- It settles and refunds just the vouchers that the rules above name, at the prices that they name, and
+  only for leavers. Python gives the date on which someone's rows end, and that's only tested.
+- An employee's repayments less their refunds are, to the cent, the employer's share of their vouchers
+  that stand settled, and are never below zero. No voucher is repaid again while it stands settled.
+- Given a price, a number of vouchers and a repayment, payroll's value, shares and deduction are right.
+  That each row is given its own line's numbers and the order's price is only tested.
 
 **Checked on every run:** no month is missing between the saved orders. Python has to list each
 employee once and give one answer for each day, with hours that end by the second midnight, and none
@@ -128,10 +168,13 @@ from an older backup, that month can be ordered again. An edit to any order pass
 add up and its copy is missing or has the same edit.
 
 **Only tested:** the Python module, reading the files without losing a row, the names of the orders'
-files, making and finding their copies, `compare`, and the tables and calendars that are printed.
+files, making and finding their copies, `compare`, and the tables and calendars that are printed. So
+are the limits on a price, and that later edits leave a recorded month's amounts as they were.
 Nothing proves that the command can't crash. It's compared with a plain model on generated histories
-of three employees over four months, with changing schedules and rules, overlapping shifts, night meals,
-holidays and leavers. There each order is saved and read back, and each calendar's sum and reasons are
-compared too. Ordering is tested against kills, power cuts, disk faults and a second run at the same time.
+of three employees over four months, with changing schedules, rules and prices, overlapping shifts, night
+meals, holidays and leavers. There each order is saved and read back, and its payroll and each
+calendar's sum and reasons are compared too. Ordering is tested against kills, power cuts, disk faults
+and a second run at the same time.
 
-An order for 1,000 employees with five years to recount took about 12 seconds and under 400 MB.
+An order for 1,000 employees with five years to recount took about 12 seconds and under 400 MB. Settling
+all five years with every one of them in one order took no longer, and about 520 MB.
