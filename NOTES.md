@@ -1,7 +1,12 @@
 # Notes
 
 ## Open questions
-None.
+- Should an extra shift that clashes with a neighbouring date be refused, or cut short? The ticket says
+  that every well-formed row counts in full, but `00:00-06:00` on Tuesday after a Monday night of
+  `22:00-06:00` would earn two vouchers for the same hours, against rule 7. And a receipt that falls in
+  both shifts would have to cancel both by rule 8, and only one by rule 9. The rules are kept: a command
+  that counts both dates is refused, but only if both earn a voucher and share a minute of work, or if
+  one receipt cancels both and both would earn one but for meals. Any other overlap counts in full.
 
 ## Rules that must always hold
 1. A day earns at most one voucher.
@@ -18,6 +23,9 @@ None.
 9. One reimbursed meal never costs me more than one voucher.
 10. My repayments less my refunds are, to the cent, the employer's share of my vouchers that stand
     settled. So I never repay one twice, or get back more than I paid.
+11. Without extra-shifts.csv, or with only its header, every answer is as it was before that file.
+12. An extra shift never moves my alternating weeks, or changes anyone else's vouchers.
+13. Entering an extra shift twice gives the same vouchers as entering it once.
 
 ## Other rules
 - The meal breaks, the work needed on each side of one, and what a half day earns are the company's
@@ -36,9 +44,13 @@ None.
   counted shift, and that overlap isn't refused. A `compare` of the earlier month shows it on that night too.
 - The six hours limit every pause that ends on the date after the shift's, even one that began after
   midnight, as in `22:00-06:00 14:00-16:00`. They apply to every row, whichever dates are counted.
-- Shifts overlap by their scheduled hours, from first start to last end, whatever the pauses and
-  absences. A holiday that's off has no shift. A new order counts everyone since the first month, and
+- The shifts of schedules.csv overlap by their hours, from first start to last end, whatever the pauses
+  and absences. A holiday that's off has none. A new order counts everyone since the first month, and
   `compare` only its month and the employees that it's asked about.
+- A date's extra hours and its usual ones are one shift, however long the pause between them. So a
+  receipt from the small hours of Sunday cancels Saturday, if its extra hours end later than that.
+- A holiday with extra hours is judged like any working day, and its name isn't in the reason.
+- A note that's both an extra shift's and an absence's or a meal's is given once.
 - Every absence counts alike, whatever its reason. Remote work and training aren't absences, so they
   don't belong in absences.csv.
 - Months are ordered one after another, and only the next can be drafted. Today's date plays no part, so
@@ -55,7 +67,8 @@ None.
 - An amount in rules.json is in quotes, with digits before the dot and no sign or spaces. A mistake in
   `prices` stops every command, like any other in rules.json.
 - An employee who has ever been ordered a voucher has to stay in schedules.csv.
-- A row for an unknown employee, or a file that's missing or has no header, stops the command.
+- A row for an unknown employee, or a file that's missing or has no header, stops the command. Only
+  extra-shifts.csv may be missing, and it may not be empty.
 - Columns may be in any order, and extra ones are ignored. Headings are in lower case, so `Time` is an
   extra one.
 - Every CSV file ignores the same spaces around an id or a heading, including no-break ones.
