@@ -21,10 +21,10 @@ pub type Company {
   claim every id: Text {
     @records.has(id) == @employees.any(employee => employee.id == id)
   }
-  // Nobody's days are judged by someone else's absence or meal.
+  // Nobody's days are judged by someone else's absence, meal or extra shift.
   claim are_filed_by_employee(@records)
 
-// Makes a company that has no absences or meals yet.
+// Makes a company that has no absences, meals or extra shifts yet.
 pub fn Company.new(take policy: Policy, take schedules: Schedules) -> Company {
   employees = schedules.employees().sorted_by(employee => employee.id[..])
   records = Map.of(employees, employee => (copy employee.id, Records {}))
@@ -34,6 +34,10 @@ pub fn Company.new(take policy: Policy, take schedules: Schedules) -> Company {
 
 pub fn Company.add_absences(edit self, text: Str) { records.add_absences(edit @records, text) }
 pub fn Company.add_meals(edit self, text: Str) { records.add_meals(edit @records, text) }
+
+pub fn Company.add_extra_shifts(edit self, text: Str) {
+  records.add_extra_shifts(edit @records, text)
+}
 
 pub fn Company.records_of(self, id: Str) -> read Records {
   @records.get(id) else panic("every employee has records")

@@ -54,13 +54,14 @@ table Typed      | cell: Str         | is_stray: Bool {
   never_opened   | `Lyon"`           | true
 }
 
-type Sheet = schedules | absences | meals
+type Sheet = schedules | absences | meals | extra_shifts
 
 fn Sheet.header(self) -> Text {
   match self {
     :schedules => samples.schedules_header
     :absences => samples.absences_header
     :meals => samples.meals_header
+    :extra_shifts => samples.extra_shifts_header
   }
 }
 
@@ -69,6 +70,7 @@ fn Sheet.row(self, number: Int, cell: Str) -> Text {
     :schedules => "E{number},{cell},2027-01-01,,off,09:00-17:00,,,,,,\n"
     :absences => "E1,2027-05-03,2027-05-03,day,{cell}\n"
     :meals => "E1,2027-05-03,{cell}\n"
+    :extra_shifts => "E1,2027-05-03,09:00-17:00,{cell}\n"
   }
 }
 
@@ -83,8 +85,14 @@ fn count_rows(sheet: Sheet, text: Str) -> Int {
   if sheet == :schedules { return Schedules.read(text).employees().size }
 
   var company = samples.company(samples.ana)
-  if sheet == :absences { company.add_absences(text) } else { company.add_meals(text) }
-  company.records_of("E1").absences.size + company.records_of("E1").meals.size
+  match sheet {
+    :absences => company.add_absences(text)
+    :meals => company.add_meals(text)
+    else => company.add_extra_shifts(text)
+  }
+
+  rows = company.records_of("E1")
+  rows.absences.size + rows.meals.size + rows.extra_shifts.size
 }
 
 test "every row is read, unless the file has a stray quote and is refused" (cells: [Typed; 3]) {
@@ -143,7 +151,7 @@ test "a receipt costs the voucher of the shift that it falls in, and never two" 
 }
 
 test "whatever character is around an id, the same cell is the same employee in every file" {
-  var schedules = "", absences = "", meals = ""
+  var schedules = "", absences = "", meals = "", extra_shifts = ""
 
   // Unicode's last space is U+3000. U+FEFF only looks like one.
   codes = List.filled_by(0x3002, code => u32(code)) + [0xfeff]
@@ -153,13 +161,16 @@ test "whatever character is around an id, the same cell is the same employee in 
     schedules.add("{cell},{code},2027-01-01,,off,,,,,,,\n")
     absences.add("{cell},2027-05-03,2027-05-03,day,{code}\n")
     meals.add("{cell},2027-05-03,{code}\n")
+    extra_shifts.add("{cell},2027-05-03,09:00-17:00,{code}\n")
   }
 
-  company = samples.company(schedules, absences, meals)
+  var company = samples.company(schedules, absences, meals)
+  company.add_extra_shifts(samples.extra_shifts_header + extra_shifts)
   expect company.employees.size == codes.size
   for employee in company.employees {
     expect company.records_of(employee.id).absences.map(row => row.reason) == [employee.name]
     expect company.records_of(employee.id).meals.map(row => row.note) == [employee.name]
+    expect company.records_of(employee.id).extra_shifts.map(row => row.note) == [employee.name]
   }
 }
 

@@ -33,6 +33,12 @@ pub fn read_company(dir: Path, policy: Policy) -> Company {
 
   meals = io.read_text("{dir}/meals.csv")
   company.add_meals(meals) catch e { fail problem_in("meals.csv", "{e}") }
+
+  extra_shifts = io.read_text("{dir}/extra-shifts.csv") catch io.Error { reason: :missing, .. } {
+    return company
+  }
+
+  company.add_extra_shifts(extra_shifts) catch e { fail problem_in("extra-shifts.csv", "{e}") }
   company
 }
 

@@ -835,3 +835,45 @@ test "that first price holds for someone who wasn't on its order, whatever price
     expect order_rows("payroll co 2027-05") == ["2027-05,E2,Luc,0,0.00,0.00,0.00,-1,-0.05,-0.05"]
   })
 }
+
+fn set_extra_shifts(rows: Str) {
+  write_file("co/extra-shifts.csv", samples.extra_shifts_header + rows)
+}
+
+test "a mistake in extra-shifts.csv is refused, and says where it is" with scenarios {
+  with_company(() => {
+    bad_hours = "hours: must be hours such as 12:00-14:00, on line 3"
+    (row, message) = each(
+      ("E9,2027-02-13,09:00-17:00,stocktaking", "line 3: E9 isn't an employee in schedules.csv"),
+      ("E1,2027-02-30,09:00-17:00,", "date: must be a date, such as 2026-01-02, on line 3"),
+      ("E1,2027-02-13,morning,stocktaking", bad_hours),
+      ("E1,2027-02-13,09:00-09:00,", bad_hours),
+      ("E1,2027-02-13,09:00-12:00 13:00-17:00,", bad_hours),
+      ("E1,2027-02-13,,", bad_hours),
+    )
+    set_extra_shifts("E1,2027-02-06,09:00-17:00,fair\n{row}\n")
+    expect run_command("{each("show", "order", "compare")} co 2027-02")
+      == refused("extra-shifts.csv: {message}")
+  })
+}
+
+test "extra-shifts.csv may be missing, but not empty or unreadable" with scenarios {
+  with_company(() => {
+    write_file("co/extra-shifts.csv", each("", "employee,date,note\n"))
+    expect run_command("show co 2027-02")
+      == refused("extra-shifts.csv: line 1: expected the columns employee, date, hours, note")
+    write_file("co/extra-shifts.csv", [0xe9])
+    answer = run_command("show co 2027-02")
+    expect answer.exit_code == 1 and answer.stderr.contains("extra-shifts.csv")
+  })
+}
+
+test "an extra-shifts.csv with only its header changes no answer" with scenarios {
+  with_company(() => {
+    write_file("co/absences.csv", late_absences)
+    command = "{each("show", "calendar", "compare")} co 2027-02"
+    without = run_command(command)
+    set_extra_shifts("")
+    expect without.exit_code == 0 and run_command(command) == without
+  })
+}

@@ -1,4 +1,4 @@
-// The rows of absences.csv and meals.csv, and what they say about a day.
+// The rows of absences.csv, meals.csv and extra-shifts.csv, and what they say about a day.
 part proofs/records
 
 import csv
@@ -42,8 +42,12 @@ pub data Absence { employee: Text, from: time.Date, until: time.Date, part: Part
 // With a time, the date is the receipt's. Without one, it's the shift's.
 pub data Meal { employee: Text, date: time.Date, time: ClockTime?, note: Text }
 
+// Hours that start on `date`, on top of those in the employee's schedule.
+pub data ExtraShift { employee: Text, date: time.Date, hours: Hours, note: Text }
+
 Absence is csv.Csv
 Meal is csv.Csv
+ExtraShift is csv.Csv
 
 // Whether a row says that the employee is away at this minute of the shift that starts on `date`.
 spec fn takes(absence: Absence, date: time.Date, midday: ClockTime, minute: Int) -> Bool {
@@ -108,7 +112,11 @@ pub fn Meal.cancels(self, date: time.Date, day_before: Plan, plan: Plan) -> Bool
 }
 
 // One employee's rows.
-pub data Records { absences: List<Absence> = [], meals: List<Meal> = [] }
+pub data Records {
+  absences: List<Absence> = [],
+  meals: List<Meal> = [],
+  extra_shifts: List<ExtraShift> = [],
+}
 
 spec fn is_away(records: Records, date: time.Date, midday: ClockTime, minute: Int) -> Bool {
   any absence in records.absences { takes(absence, date, midday, minute) }
@@ -170,11 +178,13 @@ pub UnknownEmployee is Shown {
 
 pub spec fn are_filed_by_employee(by_employee: Map<Text, Records>) -> Bool {
   every id, records in by_employee {
-    records.absences.all(row => row.employee == id) and records.meals.all(row => row.employee == id)
+    records.absences.all(row => row.employee == id)
+      and records.meals.all(row => row.employee == id)
+      and records.extra_shifts.all(row => row.employee == id)
   }
 }
 
-// These two add a file's rows to a map that already has every employee.
+// These three add a file's rows to a map that already has every employee.
 pub fn add_absences(edit by_employee: Map<Text, Records>, text: Str) {
   claim every id: Text { by_employee.has(id) == (old by_employee).has(id) }
   claim if are_filed_by_employee(old by_employee) { are_filed_by_employee(by_employee) }
@@ -196,6 +206,18 @@ pub fn add_meals(edit by_employee: Map<Text, Records>, text: Str) {
     edit records = by_employee.get(meal.employee)
       else fail UnknownEmployee { line, id: meal.employee }
     records.meals.push(meal)
+  })
+}
+
+pub fn add_extra_shifts(edit by_employee: Map<Text, Records>, text: Str) {
+  claim every id: Text { by_employee.has(id) == (old by_employee).has(id) }
+  claim if are_filed_by_employee(old by_employee) { are_filed_by_employee(by_employee) }
+
+  each_row<ExtraShift>(text, (line, row) => {
+    shift = ExtraShift { ..row, employee: trim_spaces(row.employee) }
+    edit records = by_employee.get(shift.employee)
+      else fail UnknownEmployee { line, id: shift.employee }
+    records.extra_shifts.push(shift)
   })
 }
 

@@ -22,6 +22,7 @@ pub fn with_prices(rules_json: Str, prices: [Text]) -> Text {
 pub const schedules_header = "employee,name,from,until,holidays,mon,tue,wed,thu,fri,sat,sun\n"
 pub const absences_header = "employee,from,until,part,reason\n"
 pub const meals_header = "employee,date,note\n"
+pub const extra_shifts_header = "employee,date,hours,note\n"
 
 // Ana works from Monday to Friday, and Luc on Mondays.
 pub const ana = "E1,Ana,2027-01-01,,off" + ",09:00-12:30 13:30-17:00".repeat(5) + ",,\n"
