@@ -141,13 +141,16 @@ pub fn Company.days(self, id: Str, first: time.Date, last: time.Date) -> List<Da
   claim if fails OverlappingShifts(overlap) { overlap.id == id and overlap.is_real(first, last) }
 
   dates = first.through(last)
-  plans = @schedules.expand(id, first, last)
+  records = @records_of(id)
+  scheduled = @schedules.expand(id, first, last)
+  plans =
+    List.filled_by(dates.size, i => records.with_extra_hours(dates[i].day_number(), scheduled[i]))
   if find_overlap(plans) is some(at) {
     fail OverlappingShifts { id, earlier: dates[at - 1], later: dates[at] }
   }
 
-  eve = @plan_before(id, first)
-  days = judge_days(@policy, @records_of(id), dates, eve, plans)
+  eve = records.with_extra_hours(first.day_number() - 1, @plan_before(id, first))
+  days = judge_days(@policy, records, dates, eve, plans)
   prove share_no_minute(plans)
   prove @are_fair(days, id, first, eve, plans)
   days

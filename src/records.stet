@@ -118,6 +118,13 @@ pub data Records {
   extra_shifts: List<ExtraShift> = [],
 }
 
+// The plan for the date with this day number, once its extra hours are added to those scheduled.
+pub fn Records.with_extra_hours(self, day_number: Int, scheduled: Plan) -> Plan {
+  extra = @extra_shifts.filter(row => row.date.day_number() == day_number)
+  if extra.is_empty() { return scheduled }
+  Plan { hours: scheduled.hours + extra.map(row => row.hours.on_day(0)), holiday: none }
+}
+
 spec fn is_away(records: Records, date: time.Date, midday: ClockTime, minute: Int) -> Bool {
   any absence in records.absences { takes(absence, date, midday, minute) }
 }
@@ -146,14 +153,14 @@ pub fn Records.facts(
   }
 }
 
-// The reasons for the absences that took some of the day's scheduled time.
+// The day's note, with the reasons for the absences that took some of its scheduled time.
 pub fn Records.absence_note(self, date: time.Date, plan: Plan, midday: ClockTime) -> Text {
   scheduled = Presence { scheduled: plan.hours, absent: [] }
   touching = @absences.filter(absence => {
     absence.spans_on(date, midday).any(span => scheduled.minutes_worked(span) > 0)
   })
 
-  join_notes(touching.map(absence => {
+  @note_on(date, touching.map(absence => {
     if absence.part == :day {
       copy absence.reason
     } else {
@@ -163,10 +170,12 @@ pub fn Records.absence_note(self, date: time.Date, plan: Plan, midday: ClockTime
 }
 
 pub fn Records.meal_note(self, date: time.Date, day_before: Plan, plan: Plan) -> Text {
-  join_notes(@meals.filter(meal => meal.cancels(date, day_before, plan)).map(meal => meal.note))
+  @note_on(date, @meals.filter(meal => meal.cancels(date, day_before, plan)).map(meal => meal.note))
 }
 
-fn join_notes(notes: [Text]) -> Text {
+// The notes of the date's extra shifts and then the others, each once.
+fn Records.note_on(self, date: time.Date, others: [Text]) -> Text {
+  notes = @extra_shifts.filter(row => row.date == date).map(row => row.note) + others
   Set.of(notes.filter(note => not note.is_empty())).into_list().join(", ")
 }
 
