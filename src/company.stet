@@ -1,6 +1,7 @@
 // All that's known today about who worked when, from which any day can be counted afresh.
 import time
 import ./account { Day, are_all_dates, is_in_order }
+import ./clash { Clash }
 import ./entitlement { Rules, deserves_voucher, is_true_reason }
 import ./policy { Policy }
 import ./presence { covers }
@@ -112,7 +113,8 @@ pub spec fn Company.is_count(
     }
 }
 
-pub data OverlappingShifts { id: Text, earlier: time.Date, later: time.Date }
+// With a clash, it's an extra shift that overlaps. With none, it's two from schedules.csv.
+pub data OverlappingShifts { id: Text, earlier: time.Date, later: time.Date, clash: Clash? = none }
 
 // Python gave the employee hours on these neighbouring dates, both of which are being counted, and
 // some of the later date's start before some of the earlier date's end.
@@ -141,15 +143,19 @@ pub fn Company.days(self, id: Str, first: time.Date, last: time.Date) -> List<Da
   claim if fails OverlappingShifts(overlap) { overlap.id == id and overlap.is_real(first, last) }
 
   dates = first.through(last)
-  records = @records_of(id)
   scheduled = @schedules.expand(id, first, last)
-  plans =
-    List.filled_by(dates.size, i => records.with_extra_hours(dates[i].day_number(), scheduled[i]))
-  if find_overlap(plans) is some(at) {
+  if find_overlap(scheduled) is some(at) {
     fail OverlappingShifts { id, earlier: dates[at - 1], later: dates[at] }
   }
 
+  records = @records_of(id)
   eve = records.with_extra_hours(first.day_number() - 1, @plan_before(id, first))
+  plans =
+    List.filled_by(dates.size, i => records.with_extra_hours(dates[i].day_number(), scheduled[i]))
+  if find_clash(@policy, records, dates, eve, plans) is some((at, found)) {
+    fail OverlappingShifts { id, earlier: dates[at - 1], later: dates[at], clash: found }
+  }
+
   days = judge_days(@policy, records, dates, eve, plans)
   prove share_no_minute(plans)
   prove @are_fair(days, id, first, eve, plans)
@@ -180,6 +186,35 @@ fn find_overlap(plans: [Plan]) -> Int? {
   }
 
   none
+}
+
+// The position of the first shift that clashes with the one of the day before, and how.
+fn find_clash(
+  policy: Policy,
+  records: Records,
+  dates: [time.Date],
+  eve: Plan,
+  plans: [Plan],
+) -> (Int, Clash)? {
+  require dates.size == plans.size
+
+  for at in 1..plans.size {
+    if not plans[at - 1].runs_into(plans[at]) { continue }
+    earlier = shift_at(policy, dates, eve, plans, at - 1)
+    later = shift_at(policy, dates, eve, plans, at)
+    if clash.between(earlier, later, records) is some(found) { return (at, found) }
+  }
+
+  none
+}
+
+fn shift_at(policy: Policy, dates: [time.Date], eve: Plan, plans: [Plan], at: Int) -> clash.Shift {
+  clash.Shift {
+    date: dates[at],
+    rules: policy.rules_on(dates[at]) else panic("the caller checked that some rules apply"),
+    day_before: if at == 0 { eve } else { plans[at - 1] },
+    plan: plans[at],
+  }
 }
 
 // `eve` is the plan for the date before the first.

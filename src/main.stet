@@ -122,6 +122,15 @@ fn say_it_is_a_draft(month: time.YearMonth) {
   io.print_error("vouchers: this is a draft, and {month} has not been ordered yet")
 }
 
+fn describe(overlap: OverlappingShifts) -> Text {
+  shifts = "the shifts of {overlap.id} on {overlap.earlier} and {overlap.later} overlap"
+  match overlap.clash {
+    none => "schedules.csv: {shifts}"
+    some(:same_work) => "extra-shifts.csv: {shifts}, and the same work would count for two vouchers"
+    some(:same_meal) => "extra-shifts.csv: {shifts}, and one meal in meals.csv would cancel both"
+  }
+}
+
 fn run(command: Command) {
   // Only `order` saves a file, and it doesn't succeed without an order for the month that it names.
   claim before io.save_new(_, _) { command is :order(_, _, _) }
@@ -143,8 +152,7 @@ fn main() -> u8 {
   run(command) catch e {
     message = match e {
       folder.Problem(problem) => copy problem.message
-      OverlappingShifts { id, earlier, later } =>
-        "schedules.csv: the shifts of {id} on {earlier} and {later} overlap"
+      OverlappingShifts(overlap) => describe(overlap)
       io.Error(error) => "{error}"
     }
 

@@ -43,11 +43,24 @@ pub fn Presence.minutes_worked(self, within_span: Span) -> Int {
 
     next = next_edge(@absent, at, next_edge(@scheduled, at, within_span.end))
     proof uniform_stretch(self, within_span.start, at, next)
-    if is_covered(@scheduled, at) and not is_covered(@absent, at) { total += next - at }
+    if @works_at(at) { total += next - at }
     at = next
   }
 
   total
+}
+
+// Whether some minute is worked both in this day's shift and in the next day's.
+pub fn Presence.shares_work_with_next(self, next: Presence) -> Bool {
+  for minute in 0..1440 {
+    if @works_at(1440 + minute) and next.works_at(minute) { return true }
+  }
+
+  false
+}
+
+fn Presence.works_at(self, minute: Minute) -> Bool {
+  is_covered(@scheduled, minute) and not is_covered(@absent, minute)
 }
 
 fn is_covered(spans: [Span], minute: Minute) -> Bool {

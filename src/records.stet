@@ -105,8 +105,8 @@ pub fn Meal.cancels(self, date: time.Date, day_before: Plan, plan: Plan) -> Bool
     return time.days_between(date, @date) == 1 and plan.ends_after(minutes_per_day + clock.minute)
   }
 
-  // Both shifts can be under way only on a count's first date, since other overlaps are refused.
-  // The night before isn't counted then, so it can't answer for a meal in this shift.
+  // Both shifts can be under way on a count's first date, or with an extra shift. The night before
+  // may not be counted, or earn nothing, so it can't answer for a meal in this shift.
   is_under_way = plan.has_begun(clock.minute) and plan.ends_after(clock.minute)
   is_under_way or not day_before.ends_after(minutes_per_day + clock.minute)
 }
