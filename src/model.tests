@@ -2,7 +2,8 @@
 // model of README.md's rules. The model paints hours on a timeline, and calls none of the program's
 // code. It's compared first with the ledger alone, and then with the whole command.
 import time
-import server/scenarios { CommandResult, run_command, write_file }
+import server/scenarios { CommandResult, read_file, run_command, write_file }
+import ./clash { Clash }
 import ./company { Company, OverlappingShifts }
 import ./ledger { Ledger, MissingPrice }
 import ./main
@@ -22,6 +23,17 @@ table Shift   | text: Str                 | start: Int | end: Int | pause: Int? 
   split_night | "21:00-01:00 02:00-05:00" | 21         | 29       | 25
   dawn        | "06:00-14:00"             | 6          | 14       | none
   before_dawn | "05:00-13:00"             | 5          | 13       | none
+}
+
+// The hours and the note of a row in extra-shifts.csv.
+table Cover   | text: Str     | start: Int | end: Int | note: Str {
+  office      | "09:00-17:00" | 9          | 17       | "fair"
+  afternoon   | "14:00-17:00" | 14         | 17       | "fair"
+  night       | "22:00-06:00" | 22         | 30       | ""
+  long_night  | "23:00-10:00" | 23         | 34       | "leave"
+  small_hours | "00:00-06:00" | 0          | 6        | "alarm"
+  night_pause | "01:00-02:00" | 1          | 2        | "client"
+  before_dawn | "05:00-13:00" | 5          | 13       | "alarm"
 }
 
 // A start or an end of none is at midday.
@@ -90,11 +102,13 @@ table Person | id: Str {
 data Schedule { week: [Shift; 7], second_week: Shift?, works_holidays: Bool }
 data Absence { from: When, until: When, away: Away }
 data Meal { when: When, receipt: Receipt }
+data Extra { when: When, cover: Cover }
 
 data Employee {
   schedules: Map<Int, Schedule?>,  // by the day that each begins, with none for leaving
   absences: List<Absence> = [],
   meals: List<Meal> = [],
+  extras: List<Extra> = [],
 }
 
 // In cents.
@@ -115,6 +129,8 @@ type Edit =
   | meal(Person, Meal)
   | withdraw_absence(Person)
   | withdraw_meal(Person)
+  | extra(Person, Extra)
+  | withdraw_extra(Person)
   | new_schedule(Person, When, Schedule)
   | leave(Person, When)
   | new_rules(When, Rules)
@@ -132,6 +148,8 @@ fn World.apply(edit self, change: Edit) {
     :meal(who, meal) => @employees[Int(who)].meals.push(meal)
     :withdraw_absence(who) => _ = @employees[Int(who)].absences.pop()
     :withdraw_meal(who) => _ = @employees[Int(who)].meals.pop()
+    :extra(who, extra) => @employees[Int(who)].extras.push(extra)
+    :withdraw_extra(who) => _ = @employees[Int(who)].extras.pop()
     :new_schedule(who, when, schedule) => @employees[Int(who)].schedules[when.day] = schedule
     :leave(who, when) => @employees[Int(who)].schedules[when.day] = none
     :new_rules(when, rules) => @rules[when.day] = rules
@@ -176,32 +194,84 @@ fn Employee.shift(self, day: Int) -> (Shift, Str?) {
   if is_cancelled { (:off, holiday(day)) } else { (shift, none) }
 }
 
-// The day that a meal belongs to. The day before the first isn't counted, so it doesn't take a meal
-// that was also eaten in the first day's shift.
-fn Employee.day_of(self, meal: Meal) -> Int {
-  hour = meal.receipt.hour else return meal.when.day
-  (day, clock) = (meal.when.day + hour / 24, hour % 24)
-  (own, _) = @shift(day)
-  (earlier, _) = @shift(day - 1)
-  if day == 0 and own.start <= clock < own.end { return day }
-  if earlier.end > 24 + clock { day - 1 } else { day }
+fn Employee.covers(self, day: Int) -> List<Cover> {
+  @extras.filter(extra => extra.when.day == day).map(extra => extra.cover)
 }
 
-// The first shift in these days that starts before the one of the day before has ended.
-fn World.first_overlap(self, days: Int) -> (Person, Int)? {
+// The hours of the day's shift and of its extra ones, each once and in order.
+fn Employee.hours(self, day: Int) -> List<Int> {
+  (shift, _) = @shift(day)
+  covers = @covers(day)
+  List.filled_by(48, hour => Int(hour)).filter(hour => {
+    (shift.start <= hour < shift.end and hour != shift.pause)
+      or covers.any(cover => cover.start <= hour < cover.end)
+  })
+}
+
+// A meal cancels the day that it belongs to, and any in whose shift it was eaten.
+fn Employee.is_cancelled_by(self, meal: Meal, day: Int) -> Bool {
+  hour = meal.receipt.hour else return meal.when.day == day
+  (date_eaten, clock) = (meal.when.day + hour / 24, hour % 24)
+  if date_eaten != day and date_eaten != day + 1 { return false }
+
+  is_from_the_night = @hours(date_eaten - 1).any(each => each >= 24 + clock)
+  if date_eaten != day { return is_from_the_night }
+  own = @hours(day)
+  not is_from_the_night or (own.any(each => each <= clock) and own.any(each => each >= clock))
+}
+
+// Why a day can't be counted together with the one before.
+table Fault | file: Str          | ending: Str {
+  schedules | "schedules.csv"    | ""
+  same_work | "extra-shifts.csv" | ", and the same work would count for two vouchers"
+  same_meal | "extra-shifts.csv" | ", and one meal in meals.csv would cancel both"
+}
+
+// The first shift in these days that's scheduled to start before the one of the day before has
+// ended, or that shares a voucher's work or a meal with it.
+fn World.first_overlap(self, days: Int) -> (Person, Int, Fault)? {
   for who in Person.all {
     for day in 1..days {
       (earlier, _) = @employees[Int(who)].shift(day - 1)
       (later, _) = @employees[Int(who)].shift(day)
-      if later != :off and 24 + later.start < earlier.end { return (who, day) }
+      if later != :off and 24 + later.start < earlier.end { return (who, day, :schedules) }
+    }
+
+    for day in 1..days {
+      if @harm(who, day) is some(fault) { return (who, day, fault) }
     }
   }
 
   none
 }
 
-// After a refusal, the company mends that day's schedule, so that the history can go on.
-fn World.mend_overlap(edit self, who: Person, day: Int) {
+fn World.harm(self, who: Person, day: Int) -> Fault? {
+  employee = @employees[Int(who)]
+  both = [day - 1, day]
+  if both.all(each => employee.covers(each).is_empty()) { return none }
+
+  night = @worked(who, day - 1)
+  shares_an_hour = @worked(who, day).any(hour => night.has(24 + hour))
+  if shares_an_hour and both.all(each => @verdict(who, each).earns) { return :same_work }
+
+  shares_a_meal = employee.meals.any(meal => both.all(each => employee.is_cancelled_by(meal, each)))
+  if shares_a_meal and both.all(each => @rules_on(each).verdict(@worked(who, each)).earns) {
+    return :same_meal
+  }
+
+  none
+}
+
+// After a refusal, the company mends that day's schedule or drops an extra shift, so that the
+// history can go on.
+fn World.mend_overlap(edit self, who: Person, day: Int, fault: Fault) {
+  if fault != :schedules {
+    edit extras = @employees[Int(who)].extras
+    at = extras.find_last_where(extra => day - 1 <= extra.when.day <= day)
+    _ = extras.remove(at else panic("one of the days has an extra shift"))
+    return
+  }
+
   edit schedules = @employees[Int(who)].schedules
   since = latest(schedules.keys(), day)
   edit schedule = schedules[since] else panic("the day has a shift")
@@ -212,24 +282,34 @@ fn World.mend_overlap(edit self, who: Person, day: Int) {
   if schedule.second_week == :before_dawn { schedule.second_week = :dawn }
 }
 
+fn World.rules_on(self, day: Int) -> Rules { @rules[latest(@rules.keys(), day)] }
+
+fn World.worked(self, who: Person, day: Int) -> List<Int> {
+  employee = @employees[Int(who)]
+  midday = @rules_on(day).midday
+  employee.hours(day)
+    .filter(hour => not employee.absences.any(each => each.takes(day, hour, midday)))
+}
+
+fn each_once(notes: [Text]) -> Text { Set.of(notes).keys().filter(note => note != "").join(", ") }
+
 fn World.verdict(self, who: Person, day: Int) -> Verdict {
   employee = @employees[Int(who)]
-  rules = @rules[latest(@rules.keys(), day)]
-  (shift, cancelled_by) = employee.shift(day)
-  if cancelled_by is some(name) { return Verdict { reason: "public holiday", note: name } }
-  if shift == :off { return Verdict {} }
+  rules = @rules_on(day)
+  hours = employee.hours(day)
+  if hours.is_empty() {
+    name = employee.shift(day).1 else return Verdict {}
+    return Verdict { reason: "public holiday", note: name }
+  }
 
-  hours = List
-    .filled_by(shift.end - shift.start, n => shift.start + n)
-    .filter(hour => hour != shift.pause)
   absences =
     employee.absences.filter(each => hours.any(hour => each.takes(day, hour, rules.midday)))
-  worked = hours.filter(hour => not absences.any(each => each.takes(day, hour, rules.midday)))
-  notes = absences.map(each => "leave {each.away.text}".replace(" day", ""))
-  note = Set.of(notes).keys().join(", ")
+  worked = @worked(who, day)
+  first_notes = employee.covers(day).map(cover => "{cover.note}")
+  note = each_once(first_notes + absences.map(each => "leave {each.away.text}".replace(" day", "")))
   if worked.is_empty() { return Verdict { reason: "absent", note } }
-  if employee.meals.any(meal => employee.day_of(meal) == day) {
-    return Verdict { reason: "meal already reimbursed", note: "client" }
+  if employee.meals.any(meal => employee.is_cancelled_by(meal, day)) {
+    return Verdict { reason: "meal already reimbursed", note: each_once(first_notes + ["client"]) }
   }
 
   Verdict { ..rules.verdict(worked), note }
@@ -326,10 +406,19 @@ fn World.meals_csv(self) -> Text {
   "employee,date,time,note\n" + rows.join("")
 }
 
+fn World.extra_shifts_csv(self) -> Text {
+  rows = Person.all.flat_map(who => @employees[Int(who)].extras.map(extra => {
+    "{who.id},{date(extra.when.day)},{extra.cover.text},{extra.cover.note}\n"
+  }))
+
+  samples.extra_shifts_header + rows.join("")
+}
+
 fn World.company(self) -> Company {
   var made = Company.new(Policy.read(@rules_json()), Schedules.read(@schedules_csv()))
   made.add_absences(@absences_csv())
   made.add_meals(@meals_csv())
+  made.add_extra_shifts(@extra_shifts_csv())
   made
 }
 
@@ -413,11 +502,12 @@ fn check_ledger(take world: World, edits: [List<Edit>]) {
       world.prices[index] = :odd
     }
 
-    while world.first_overlap(month_starts[index + 1]) is some((who, day)) {
-      overlap = OverlappingShifts { id: who.id, earlier: date(day - 1), later: date(day) }
+    while world.first_overlap(month_starts[index + 1]) is some((who, day, fault)) {
+      clash = Clash.from_name(fault.name)
+      overlap = OverlappingShifts { id: who.id, earlier: date(day - 1), later: date(day), clash }
       expect ledger.order_next(world.company(), month(2 + index)) fails OverlappingShifts(found)
         and found == overlap
-      world.mend_overlap(who, day)
+      world.mend_overlap(who, day, fault)
     }
 
     order = ledger.order_next(world.company(), month(2 + index))
@@ -486,6 +576,31 @@ test "they agree for someone who leaves and comes back while prices change" (
   check_ledger(world, stories.map(story => story.as_edits()))
 }
 
+// Histories of any edits seldom bring extra shifts, a meal and an absence to the same night.
+test "they agree on a night that has extra shifts on both of its dates" (
+  rules: Rules,
+  usual: [Shift; 2],
+  covers: [Cover?; 4],
+  away: Away?,
+) {
+  var week = [Shift.off; 7]
+  week[0] = usual[0]
+  week[1] = usual[1]
+  var edits: List<Edit> = [:meal(:zoe, Meal { when: :first, receipt: each(Receipt.all) })]
+  for index, cover in covers {
+    if cover is some(known) {
+      edits.push(:extra(:zoe, Extra { when: When.all[index % 2], cover: known }))
+    }
+  }
+
+  if away is some(known) {
+    edits.push(:absence(:zoe, Absence { from: :second, until: :second, away: known }))
+  }
+
+  schedule = Schedule { ..office, week }
+  check_ledger(World.new(rules, [schedule, office, office]), [edits, [:withdraw_meal(:zoe)]])
+}
+
 // What the command should print for one employee: a row of CSV, and the calendar's sum and reasons.
 data Printout { row: Text = "", sum: List<Int> = [], reasons: List<Text> = [] }
 
@@ -542,6 +657,10 @@ fn World.write_files(self) {
   write_file("co/schedules.csv", @schedules_csv())
   write_file("co/absences.csv", @absences_csv())
   write_file("co/meals.csv", @meals_csv())
+  if @employees.any(employee => not employee.extras.is_empty())
+      or read_file("co/extra-shifts.csv") is not none {
+    write_file("co/extra-shifts.csv", @extra_shifts_csv())
+  }
 }
 
 fn reasons_in(calendar: Str) -> List<Text> {
@@ -570,12 +689,12 @@ fn check_command(take world: World, edits: [List<Edit>]) {
       world.prices[index] = :odd
     }
 
-    while world.first_overlap(month_starts[index + 1]) is some((who, day)) {
+    while world.first_overlap(month_starts[index + 1]) is some((who, day, fault)) {
       world.write_files()
-      message = "the shifts of {who.id} on {date(day - 1)} and {date(day)} overlap"
+      message = "the shifts of {who.id} on {date(day - 1)} and {date(day)} overlap{fault.ending}"
       expect run_command("order co {month(2 + index)}")
-        == CommandResult { exit_code: 1, stderr: "vouchers: schedules.csv: {message}\n" }
-      world.mend_overlap(who, day)
+        == CommandResult { exit_code: 1, stderr: "vouchers: {fault.file}: {message}\n" }
+      world.mend_overlap(who, day, fault)
     }
 
     world.write_files()
