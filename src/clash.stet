@@ -1,8 +1,9 @@
 // An extra shift may overlap the shift of the day before or after. It counts in full all the same,
 // unless the same work would earn two vouchers, or one meal would cost two.
 import time
-import ./entitlement { Facts, Rules }
-import ./records { Records }
+import ./entitlement { Facts, Rules, deserves_voucher }
+import ./presence { covers }
+import ./records { Records, is_away }
 import ./schedules { Plan }
 
 pub type Clash = same_work | same_meal
@@ -14,8 +15,50 @@ fn Shift.facts(self, records: Records) -> Facts {
   records.facts(@date, @day_before, @plan, @rules.midday)
 }
 
+spec fn Shift.is_worked(self, records: Records, minute: Int) -> Bool {
+  covers(@plan.hours, minute) and not is_away(records, @date, @rules.midday, minute)
+}
+
+// Some minute is worked in both shifts, and both earn a voucher.
+spec fn earn_by_same_work(earlier: Shift, later: Shift, records: Records) -> Bool {
+  gap = time.days_between(earlier.date, later.date) * 24 * 60
+  shares_a_minute = any minute: Int {
+    earlier.is_worked(records, gap + minute) and later.is_worked(records, minute)
+  }
+
+  shares_a_minute
+    and deserves_voucher(earlier.rules, earlier.facts(records))
+    and deserves_voucher(later.rules, later.facts(records))
+}
+
+// One meal cancels both shifts, and both would earn a voucher but for meals.
+spec fn lose_by_same_meal(earlier: Shift, later: Shift, records: Records) -> Bool {
+  shares_a_meal = any meal in records.meals {
+    meal.cancels(earlier.date, earlier.day_before, earlier.plan)
+      and meal.cancels(later.date, later.day_before, later.plan)
+  }
+
+  shares_a_meal
+    and deserves_voucher(earlier.rules, Facts { ..earlier.facts(records), is_reimbursed: false })
+    and deserves_voucher(later.rules, Facts { ..later.facts(records), is_reimbursed: false })
+}
+
+pub spec fn Clash.is_between(self, earlier: Shift, later: Shift, records: Records) -> Bool {
+  opaque
+  match self {
+    :same_work => earn_by_same_work(earlier, later, records)
+    :same_meal => lose_by_same_meal(earlier, later, records)
+  }
+}
+
 // Says why these shifts, which are on one date and the next, can't both be counted.
 pub fn between(earlier: Shift, later: Shift, records: Records) -> Clash? {
+  proved require time.days_between(earlier.date, later.date) == 1
+  proved require earlier.plan.is_possible(), later.plan.is_possible()
+  claim every clash: Clash {
+    (result == clash) == clash.is_between(earlier, later, records)
+  }
+
   (first, second) = (earlier.facts(records), later.facts(records))
   if earlier.rules.judge(first).earns and later.rules.judge(second).earns {
     return if first.presence.shares_work_with_next(second.presence) { :same_work } else { none }
@@ -29,4 +72,17 @@ pub fn between(earlier: Shift, later: Shift, records: Records) -> Clash? {
   would_both_earn = earlier.rules.judge(Facts { ..first, is_reimbursed: false }).earns
     and later.rules.judge(Facts { ..second, is_reimbursed: false }).earns
   if has_shared_meal and would_both_earn { :same_meal } else { none }
+}
+
+// Shifts clash only on neighbouring dates, and only if the first runs into the second.
+pub proof fn only_overlaps_clash(earlier: Shift, later: Shift, records: Records) {
+  spec days_apart = time.days_between(earlier.date, later.date)
+
+  require earlier.plan.is_possible(), later.plan.is_possible()
+  require days_apart > 1
+    or (days_apart == 1
+      and later.day_before == earlier.plan
+      and not earlier.plan.runs_into(later.plan))
+
+  claim every clash: Clash { not clash.is_between(earlier, later, records) }
 }

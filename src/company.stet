@@ -91,9 +91,67 @@ spec fn share_no_minute(plans: [Plan]) -> Bool {
   }
 }
 
+// The plans are the scheduled ones, which run on from `first`, with this employee's extra shifts.
+spec fn Company.are_full(
+  self,
+  plans: [Plan],
+  id: Str,
+  first: time.Date,
+  scheduled: [Plan],
+) -> Bool {
+  opaque
+  records = @records.get(id) else return false
+  plans.size == scheduled.size and every i, plan in plans {
+    records.is_full_plan(plan, time.epoch_day(first) + i, scheduled[i])
+  }
+}
+
+// The plans at these two positions, which are for these dates, clash in this way.
+spec fn Company.has_clash(
+  self,
+  kind: Clash,
+  id: Str,
+  eve: Plan,
+  plans: [Plan],
+  i: Int,
+  earlier: time.Date,
+  j: Int,
+  later: time.Date,
+) -> Bool {
+  records = @records.get(id) else return false
+  one = shift_of(@policy, earlier, eve, plans, i) else return false
+  other = shift_of(@policy, later, eve, plans, j) else return false
+  kind.is_between(one, other, records)
+}
+
+spec fn shift_of(
+  policy: Policy,
+  date: time.Date,
+  eve: Plan,
+  plans: [Plan],
+  at: Int,
+) -> clash.Shift? {
+  if not (0 <= at < plans.size) { return none }
+  rules = try policy.rules_on(date)
+  clash.Shift {
+    date,
+    rules,
+    day_before: if at == 0 { eve } else { plans[at - 1] },
+    plan: plans[at],
+  }
+}
+
+// No minute of work counts towards two of the days' vouchers, and no meal costs two of them.
+spec fn Company.never_clash(self, days: [Day], id: Str, eve: Plan, plans: [Plan]) -> Bool {
+  opaque
+  every i in 0..days.size, j in i + 1..days.size, kind: Clash {
+    not @has_clash(kind, id, eve, plans, i, days[i].date, j, days[j].date)
+  }
+}
+
 // These are all the days from `first` to `last`. Each is fair by this employee's own rows, and by
 // the hours that Python gave when it was asked about this employee, these dates and the one before.
-// No minute of those hours counts towards two of the days.
+// No minute is among Python's hours for two of the days, and their extra shifts make no clash.
 pub spec fn Company.is_count(
   self,
   days: [Day],
@@ -102,13 +160,17 @@ pub spec fn Company.is_count(
   last: time.Date,
 ) -> Bool {
   are_all_dates(days, first, last)
-    and any Schedules.expand(_, employee, from, until) returned plans {
+    and any Schedules.expand(_, employee, from, until) returned scheduled {
       employee == id
         and from == first
         and until == last
-        and share_no_minute(plans)
+        and share_no_minute(scheduled)
         and any Company.plan_before(_, whose, date) returned eve {
-          whose == id and date == first and @are_fair(days, id, first, eve, plans)
+          whose == id and date == first and any plans: List<Plan> {
+            @are_full(plans, id, first, scheduled)
+              and @are_fair(days, id, first, eve, plans)
+              and @never_clash(days, id, eve, plans)
+          }
         }
     }
 }
@@ -116,18 +178,32 @@ pub spec fn Company.is_count(
 // With a clash, it's an extra shift that overlaps. With none, it's two from schedules.csv.
 pub data OverlappingShifts { id: Text, earlier: time.Date, later: time.Date, clash: Clash? = none }
 
-// Python gave the employee hours on these neighbouring dates, both of which are being counted, and
-// some of the later date's start before some of the earlier date's end.
-pub spec fn OverlappingShifts.is_real(self, first: time.Date, last: time.Date) -> Bool {
+// These neighbouring dates are both being counted. Either some of the hours that Python gave for
+// the later one start before some of the earlier one's end, or with their extra shifts they do
+// clash.
+pub spec fn OverlappingShifts.is_real(
+  self,
+  company: Company,
+  first: time.Date,
+  last: time.Date,
+) -> Bool {
   at = time.days_between(first, @later)
   time.days_between(@earlier, @later) == 1
-    and any Schedules.expand(_, employee, from, until) returned plans {
+    and any Schedules.expand(_, employee, from, until) returned scheduled {
       employee == @id
         and from == first
         and until == last
-        and 1 <= at < plans.size
-        and any night in plans[at - 1].hours, next in plans[at].hours {
-          24 * 60 + next.start < night.end
+        and 1 <= at < scheduled.size
+        and match @clash {
+          none => any night in scheduled[at - 1].hours, next in scheduled[at].hours {
+            24 * 60 + next.start < night.end
+          }
+          some(kind) => any Company.plan_before(_, whose, date) returned eve {
+            whose == @id and date == first and any plans: List<Plan> {
+              company.are_full(plans, @id, first, scheduled)
+                and company.has_clash(kind, @id, eve, plans, at - 1, @earlier, at, @later)
+            }
+          }
         }
     }
 }
@@ -140,7 +216,9 @@ pub fn Company.days(self, id: Str, first: time.Date, last: time.Date) -> List<Da
     is_in_order(result) and result.all(day => first <= day.date <= last)
   }
 
-  claim if fails OverlappingShifts(overlap) { overlap.id == id and overlap.is_real(first, last) }
+  claim if fails OverlappingShifts(overlap) {
+    overlap.id == id and overlap.is_real(self, first, last)
+  }
 
   dates = first.through(last)
   scheduled = @schedules.expand(id, first, last)
@@ -149,28 +227,43 @@ pub fn Company.days(self, id: Str, first: time.Date, last: time.Date) -> List<Da
   }
 
   records = @records_of(id)
-  eve = records.with_extra_hours(first.day_number() - 1, @plan_before(id, first))
+  eve = @plan_before(id, first)
   plans =
     List.filled_by(dates.size, i => records.with_extra_hours(dates[i].day_number(), scheduled[i]))
-  if find_clash(@policy, records, dates, eve, plans) is some((at, found)) {
+  prove @are_full(plans, id, first, scheduled)
+
+  days = judge_days(@policy, records, dates, eve, plans)
+  if @find_clash(days, id, eve, plans) is some((at, found)) {
     fail OverlappingShifts { id, earlier: dates[at - 1], later: dates[at], clash: found }
   }
 
-  days = judge_days(@policy, records, dates, eve, plans)
-  prove share_no_minute(plans)
+  prove share_no_minute(scheduled)
   prove @are_fair(days, id, first, eve, plans)
   days
 }
 
+// The plan for the day before, with its extra hours.
 fn Company.plan_before(self, id: Str, date: time.Date) -> Plan {
-  claim (result.hours.is_empty() and date <= first_python_date)
-    or any Schedules.expand(_, employee, from, _) returned plans {
-      employee == id and time.days_between(from, date) == 1 and plans.first() == result
-    }
+  spec eve_number = time.epoch_day(date) - 1
 
-  if date <= first_python_date { return Plan { hours: [], holiday: none } }
-  eve = date.plus_days(-1) else panic("it's after the first date")
-  @schedules.expand(id, eve, eve)[0]
+  claim if date <= first_python_date {
+    @records_of(id).is_full_plan(result, eve_number, Plan { hours: [], holiday: none })
+  } else {
+    any Schedules.expand(_, employee, from, _) returned plans {
+      employee == id
+        and time.days_between(from, date) == 1
+        and plans.first() is some(scheduled)
+        and @records_of(id).is_full_plan(result, eve_number, scheduled)
+    }
+  }
+
+  var scheduled = Plan { hours: [], holiday: none }
+  if date > first_python_date {
+    eve = date.plus_days(-1) else panic("it's after the first date")
+    scheduled = @schedules.expand(id, eve, eve)[0]
+  }
+
+  @records_of(id).with_extra_hours(date.day_number() - 1, scheduled)
 }
 
 // The position of the first shift that starts before the one of the day before has ended.
@@ -189,29 +282,48 @@ fn find_overlap(plans: [Plan]) -> Int? {
 }
 
 // The position of the first shift that clashes with the one of the day before, and how.
-fn find_clash(
-  policy: Policy,
-  records: Records,
-  dates: [time.Date],
-  eve: Plan,
-  plans: [Plan],
-) -> (Int, Clash)? {
-  require dates.size == plans.size
+fn Company.find_clash(self, days: [Day], id: Str, eve: Plan, plans: [Plan]) -> (Int, Clash)? {
+  require days.size == plans.size
+  proved require every i, day in days { time.days_between(days[0].date, day.date) == i }
+  proved require plans.all(plan => plan.is_possible())
+  claim if result is none { @never_clash(days, id, eve, plans) }
+  claim if result is some((at, kind)) {
+    1 <= at < days.size
+      and @has_clash(kind, id, eve, plans, at - 1, days[at - 1].date, at, days[at].date)
+  }
 
   for at in 1..plans.size {
+    invariant every j in 1..at, kind: Clash {
+      not plans[j - 1].runs_into(plans[j])
+        or not @has_clash(kind, id, eve, plans, j - 1, days[j - 1].date, j, days[j].date)
+    }
+
     if not plans[at - 1].runs_into(plans[at]) { continue }
-    earlier = shift_at(policy, dates, eve, plans, at - 1)
-    later = shift_at(policy, dates, eve, plans, at)
-    if clash.between(earlier, later, records) is some(found) { return (at, found) }
+    earlier = @shift_at(days[at - 1].date, eve, plans, at - 1)
+    later = @shift_at(days[at].date, eve, plans, at)
+    if clash.between(earlier, later, @records_of(id)) is some(found) { return (at, found) }
+  }
+
+  prove every i in 0..days.size, j in i + 1..days.size, kind: Clash {
+    not @has_clash(kind, id, eve, plans, i, days[i].date, j, days[j].date)
+  } by {
+    if @records.get(id) is some(records)
+        and shift_of(@policy, days[i].date, eve, plans, i) is some(earlier)
+        and shift_of(@policy, days[j].date, eve, plans, j) is some(later)
+        and (j > i + 1 or not plans[i].runs_into(plans[j])) {
+      clash.only_overlaps_clash(earlier, later, records)
+    }
   }
 
   none
 }
 
-fn shift_at(policy: Policy, dates: [time.Date], eve: Plan, plans: [Plan], at: Int) -> clash.Shift {
+fn Company.shift_at(self, date: time.Date, eve: Plan, plans: [Plan], at: Int) -> clash.Shift {
+  claim result == shift_of(@policy, date, eve, plans, at)
+
   clash.Shift {
-    date: dates[at],
-    rules: policy.rules_on(dates[at]) else panic("the caller checked that some rules apply"),
+    date,
+    rules: @policy.rules_on(date) else panic("the caller checked that some rules apply"),
     day_before: if at == 0 { eve } else { plans[at - 1] },
     plan: plans[at],
   }
@@ -227,7 +339,7 @@ fn judge_days(
 ) -> List<Day> {
   require dates.size == plans.size
   proved require every i, date in dates { time.days_between(dates[0], date) == i }
-  proved require are_apart(plans), plans.all(plan => plan.is_possible())
+  proved require plans.all(plan => plan.is_possible())
   claim result.size == dates.size and every i, day in result { day.date == dates[i] }
   claim every i, day in result {
     is_fair(day, policy, records, if i == 0 { eve } else { plans[i - 1] }, plans[i])
@@ -241,9 +353,10 @@ fn judge_days(
     }
   }
 
-  // No meal cancels two of the days.
+  // No meal cancels two of the days, unless one's shift runs into the next.
   claim every meal in records.meals, i in 0..dates.size, j in i + 1..dates.size {
-    not meal.cancels(dates[i], if i == 0 { eve } else { plans[i - 1] }, plans[i])
+    (j == i + 1 and plans[i].runs_into(plans[j]))
+      or not meal.cancels(dates[i], if i == 0 { eve } else { plans[i - 1] }, plans[i])
       or not meal.cancels(dates[j], plans[j - 1], plans[j])
   }
 

@@ -133,9 +133,10 @@ pub fn Ledger.draft(self, company: Company, month: time.YearMonth) -> Order {
     (fails MissingPrice(_)) == (@first_price is not none and company.policy.price_in(month) is none)
   }
 
-  // The only other refusal is of two shifts that do overlap.
+  // The only other refusal is of two shifts that do overlap or clash.
   claim if fails and not fails MissingEmployee(_) and not fails MissingPrice(_) {
-    fails OverlappingShifts(overlap) and overlap.is_real(@first_month.first_day(), month.last_day())
+    fails OverlappingShifts(overlap)
+      and overlap.is_real(company, @first_month.first_day(), month.last_day())
   }
 
   // `post` will accept it, and its lines are all for employees who have something to be told.

@@ -52,6 +52,9 @@ pub fn Presence.minutes_worked(self, within_span: Span) -> Int {
 
 // Whether some minute is worked both in this day's shift and in the next day's.
 pub fn Presence.shares_work_with_next(self, next: Presence) -> Bool {
+  claim result
+    == any minute in 0..1440 { is_worked(self, 1440 + minute) and is_worked(next, minute) }
+
   for minute in 0..1440 {
     if @works_at(1440 + minute) and next.works_at(minute) { return true }
   }

@@ -118,14 +118,29 @@ pub data Records {
   extra_shifts: List<ExtraShift> = [],
 }
 
+// The plan has the scheduled hours and those of the date's extra shifts, and no others. It's a
+// holiday only if that was scheduled and there's no extra shift.
+pub spec fn Records.is_full_plan(self, plan: Plan, day_number: Int, scheduled: Plan) -> Bool {
+  has_extra = any row in @extra_shifts { time.epoch_day(row.date) == day_number }
+  (if has_extra { plan.holiday is none } else { plan == scheduled }) and every span: Span {
+    plan.hours.has(span)
+      == (scheduled.hours.has(span) or any row in @extra_shifts {
+        time.epoch_day(row.date) == day_number and span == row.hours.on_day(0)
+      })
+  }
+}
+
 // The plan for the date with this day number, once its extra hours are added to those scheduled.
 pub fn Records.with_extra_hours(self, day_number: Int, scheduled: Plan) -> Plan {
+  claim @is_full_plan(result, day_number, scheduled)
+  claim if scheduled.is_possible() { result.is_possible() }
+
   extra = @extra_shifts.filter(row => row.date.day_number() == day_number)
   if extra.is_empty() { return scheduled }
   Plan { hours: scheduled.hours + extra.map(row => row.hours.on_day(0)), holiday: none }
 }
 
-spec fn is_away(records: Records, date: time.Date, midday: ClockTime, minute: Int) -> Bool {
+pub spec fn is_away(records: Records, date: time.Date, midday: ClockTime, minute: Int) -> Bool {
   any absence in records.absences { takes(absence, date, midday, minute) }
 }
 
