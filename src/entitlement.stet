@@ -127,11 +127,10 @@ fn Rules.any_meal_break(self, passes: fn(Span) -> Bool) -> Bool {
 
 // Whether `more` is the same day as `less`, with at least the same minutes of absence.
 spec fn has_more_absence(more: Facts, less: Facts) -> Bool {
-  more.presence.scheduled == less.presence.scheduled
-    and more.is_reimbursed == less.is_reimbursed
-    and every minute: Int {
-      if covers(less.presence.absent, minute) { covers(more.presence.absent, minute) }
-    }
+  more.is_reimbursed == less.is_reimbursed and every minute: Int {
+    covers(more.presence.scheduled, minute) == covers(less.presence.scheduled, minute)
+      and if covers(less.presence.absent, minute) { covers(more.presence.absent, minute) }
+  }
 }
 
 pub proof fn absence_never_earns_a_voucher(rules: Rules, more: Facts, less: Facts) {
@@ -148,7 +147,7 @@ pub proof fn absence_never_earns_a_voucher(rules: Rules, more: Facts, less: Fact
   }
 }
 
-// So it makes no difference how absences are repeated, split, ordered or overlapped.
+// So it makes no difference how absences or hours are repeated, split, ordered or overlapped.
 pub proof fn only_the_absent_minutes_matter(rules: Rules, one: Facts, other: Facts) {
   require has_more_absence(one, other), has_more_absence(other, one)
   claim rules.judge(one).earns == rules.judge(other).earns

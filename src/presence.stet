@@ -105,7 +105,10 @@ proof fn uniform_stretch(presence: Presence, start: Int, at: Int, next: Int) {
 }
 
 pub proof fn more_absence_means_less_work(more: Presence, less: Presence, start: Int, end: Int) {
-  require more.scheduled == less.scheduled
+  require every minute: Int {
+    covers(more.scheduled, minute) == covers(less.scheduled, minute)
+  }
+
   require every minute: Int {
     if covers(less.absent, minute) { covers(more.absent, minute) }
   }
