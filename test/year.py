@@ -1,7 +1,7 @@
 #!/usr/bin/env python3
 """Orders a year for 500 people with the built program, reporting every absence a month late.
 
-Then it settles with them all.
+Extra Saturdays come in late too. Then it settles with them all.
 """
 import csv
 import json
@@ -33,9 +33,11 @@ append("schedules.csv", ["employee name from until holidays mon tue wed thu fri 
 append("schedules.csv", [[e, e, "2020-01-01", "", "worked", *["09:00-17:00"] * 5, "", ""] for e in EMPLOYEES])
 append("absences.csv", [["employee", "from", "until", "part", "reason"]])
 append("meals.csv", [["employee", "date", "note"]])
+append("extra-shifts.csv", [["employee", "date", "hours", "note"]])
 
 random.seed(1)
 lost = {employee: set() for employee in EMPLOYEES}
+saturdays = {employee: set() for employee in EMPLOYEES}
 ordered, months_with_debt = Counter(), 0
 for month in MONTHS:
     working_days = {day for day in DAYS if day.weekday() < 5 and f"{day:%Y-%m}" <= month}
@@ -43,13 +45,13 @@ for month in MONTHS:
     assert len(rows) == len(EMPLOYEES)
     for row in rows:
         employee = row["employee"]
-        balance = len(working_days - lost[employee]) - ordered[employee]
+        balance = len((working_days | saturdays[employee]) - lost[employee]) - ordered[employee]
         assert (int(row["order"]), int(row["carried_out"])) == (max(balance, 0), max(-balance, 0)), row
         ordered[employee] += int(row["order"])
         months_with_debt += balance < 0
 
     this_month = [day for day in DAYS if f"{day:%Y-%m}" == month]
-    absences, meals = [], []
+    absences, meals, extra_shifts = [], [], []
     for employee in EMPLOYEES:
         for length in random.choices([1, 3, 45], weights=[20, 10, 1], k=2):
             first = random.choice(this_month)
@@ -57,14 +59,19 @@ for month in MONTHS:
             lost[employee].update(first + timedelta(offset) for offset in range(length))
         meals.append([employee, random.choice(this_month), "client"])
         lost[employee].add(meals[-1][1])
+        for day in random.choices([day for day in this_month if day.weekday() == 5], k=2):
+            extra_shifts.append([employee, day, "09:00-17:00", "stocktaking"])
+            saturdays[employee].add(day)
     append("absences.csv", absences)
     append("meals.csv", meals)
+    append("extra-shifts.csv", extra_shifts)
 
 assert months_with_debt > 0
 assert run("calendar", ".", MONTHS[-1]).count(" in this order\n") == len(EMPLOYEES)
 assert "\nTotal " in run("compare", ".", MONTHS[-1])
 
-# Prices come in, and it turns out that everyone left after their first day.
+# Prices come in, and it turns out that everyone left after their first day, and only came
+# back for those Saturdays.
 rules = json.loads(Path("rules.json").read_text())
 rules["prices"] = [{"from": "2028-02", "value": "99.99", "employer": "59.99"}]
 Path("rules.json").write_text(json.dumps(rules))
@@ -73,6 +80,7 @@ run("order", ".", "2028-02")
 rows = list(csv.DictReader(run("payroll", ".", "2028-02", "--csv").splitlines()))
 assert len(rows) == len(EMPLOYEES)
 for row in rows:
-    excess = ordered[row["employee"]] - (DAYS[0] not in lost[row["employee"]])
+    employee = row["employee"]
+    excess = ordered[employee] - len(({DAYS[0]} | saturdays[employee]) - lost[employee])
     assert (int(row["settled"]), row["deduction"]) == (excess, str(excess * Decimal("59.99"))), row
 assert len(run("show", ".", "2028-03", "--csv").splitlines()) == 1
