@@ -47,9 +47,9 @@ command line. The calendar above begins like this:
       - Tue 16 Feb: meal already reimbursed (client lunch)
 
 ## The company's folder
-example/ has all four files. The CSV files are UTF-8, with commas or semicolons. Dates are written as
-2027-02-08, and a range includes both ends. **Keep old rows.** Every order recounts all the days since
-the first month, so deleting an absence gives its vouchers back.
+example/ has the four files that are needed. The CSV files are UTF-8, with commas or semicolons. Dates
+are written as 2027-02-08, and a range includes both ends. **Keep old rows.** Every order recounts all
+the days since the first month, so deleting an absence gives its vouchers back.
 
 - **rules.json** has `first_month`, the first month that this command orders, and a list of `rules`,
   each in force `from` its date. To change a rule, add an entry. Editing an old one corrects the past.
@@ -70,13 +70,24 @@ the first month, so deleting an absence gives its vouchers back.
   date. Pauses and absences don't change that, and a holiday that's off has no shift. Without a time,
   the meal belongs to `date`, so for a night shift give the date on which it starts. If a receipt falls
   both in a count's first shift and in the uncounted night before it, it cancels the counted shift.
+- **extra-shifts.csv** may be missing. It has `employee`, `date`, `hours` and `note`, as in
+  `E2,2027-02-13,09:00-17:00,stocktaking`. The hours are one period that starts on `date`, and are added
+  to that date's shift. A date may have several rows, and hours that it already has count once. It may be
+  a day off, or outside the employee's schedule rows, and on a holiday that's off only the extra hours
+  are worked. The notes come first in a calendar's brackets. Alternating weeks, who has left and the old
+  count go by schedules.csv alone.
+
+  An extra shift may overlap the shift of the day before or after, and a receipt that falls in both
+  cancels both. But the two dates *clash* if both earn a voucher and some minute is worked in both, or if
+  one receipt cancels both and both would earn a voucher but for meals. Any command that counts both
+  dates is then refused, until the hours are corrected.
 
 `order` saves each month twice, in **orders/** and **order-copies/**. Keep both. An order that's missing
 from orders/, or differs from its copy, is refused until it's put back. A missing copy is made by the
 next `order`. If `order` fails, the month may still have been recorded, so run it again to get the order.
 
 ## What a day earns
-The time worked is the scheduled hours that no absence covers. The first line that fits decides.
+The time worked is the scheduled and extra hours that no absence covers. The first line that fits decides.
 1. With no time worked, or with a reimbursed meal, the day earns nothing.
 2. With `minutes_each_side` of work before one of the `meal_breaks`, and as much after it, it earns
    one voucher.
@@ -118,11 +129,14 @@ negative for a refund. `deduction` is the employee's share plus the repayment.
 The proofs start from the rules and rows as they were read, and from the hours that Python gives.
 
 **Proved of a day**
-- It earns a voucher exactly as the three lines above say, by that employee's own hours, absences and
-  meals, and by the latest rules that had begun on its date.
+- It earns a voucher exactly as the three lines above say, by that employee's own hours, extra shifts,
+  absences and meals, and by the latest rules that had begun on its date. Nobody else's rows play a part.
+- Its hours are those that Python gives and those of its date's extra shifts, and no others. Repeating
+  or reordering the rows of extra-shifts.csv doesn't change whether it earns a voucher.
 - It earns nothing if a reimbursed meal belongs to it as meals.csv is described above, if a receipt's
   time falls between its shift's start and end, or if it has a `day` absence. No other meal cancels
-  it, and no meal cancels two dates of the same count.
+  it. A meal cancels two dates of the same count only where an extra shift makes them overlap, and then
+  at most one of them would have earned a voucher.
 - Only which minutes the rows of absences.csv take matters, and not how the rows overlap or repeat.
   Adding a row never earns a voucher. A row takes nothing from other dates, except that hours may
   reach the shift of the day before or after.
@@ -133,16 +147,16 @@ The proofs start from the rules and rows as they were read, and from the hours t
 - A new order counts each date since the first month once for each employee, so no day earns two
   vouchers. Their line lists exactly the days that gained or lost one, and the month's working days
   and holidays that earn none.
-- No shift in that count starts before the employee's shift of the day before has ended, if that date
-  is counted too. So no minute of work counts towards two dates.
+- No minute is among an employee's hours from schedules.csv on two dates of that count. With their extra
+  shifts added, no minute is worked on two dates that both earn a voucher.
 - An order is never negative. The changed days and the excess carried in add up to the order, less the
   excess carried out and what's settled. Whoever still owes is on the order, with all that they owe.
 - After a new order, all that an employee was ever ordered, less what they still owe and what stands
   settled, is the number of days that they earned. A line changes nobody else's account.
 - Working out the next order fails only if someone who was ordered a voucher is missing from
-  schedules.csv, if it has no price and an earlier order had one, or if someone's shifts overlap on two
-  neighbouring dates of the count. That the command refuses no good folder for some other reason is
-  only tested.
+  schedules.csv, if it has no price and an earlier order had one, or if on two neighbouring dates of the
+  count someone's shifts from schedules.csv overlap, or clash once their extra shifts are added. That the
+  command refuses no good folder for some other reason is only tested.
 - A saved order is accepted only if it's for the next month, has a price if an earlier one had, lists
   nobody twice, leaves out nobody who owes, and has real changes that add up to its numbers and its
   repayments. Reading it fails if its copy holds another.
@@ -169,12 +183,14 @@ add up and its copy is missing or has the same edit.
 
 **Only tested:** the Python module, reading the files without losing a row, the names of the orders'
 files, making and finding their copies, `compare`, and the tables and calendars that are printed. So
-are the limits on a price, and that later edits leave a recorded month's amounts as they were.
+are the limits on a price, that later edits leave a recorded month's amounts as they were, and that a
+missing extra-shifts.csv is the same as one with only its header.
 Nothing proves that the command can't crash. It's compared with a plain model on generated histories
-of three employees over four months, with changing schedules, rules and prices, overlapping shifts, night
-meals, holidays and leavers. There each order is saved and read back, and its payroll and each
-calendar's sum and reasons are compared too. Ordering is tested against kills, power cuts, disk faults
-and a second run at the same time.
+of three employees over four months, with changing schedules, rules and prices, overlapping and extra
+shifts, night meals, holidays and leavers. There each order is saved and read back, and its payroll and
+each calendar's sum and reasons are compared too. Ordering is tested against kills, power cuts, disk
+faults and a second run at the same time.
 
 An order for 1,000 employees with five years to recount took about 12 seconds and under 400 MB. Settling
-all five years with every one of them in one order took no longer, and about 520 MB.
+all five years with every one of them in one order took no longer, and about 520 MB. An extra shift
+for each of them on every Saturday doubles a draft's time.
