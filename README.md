@@ -126,20 +126,20 @@ The value and the two shares are for the vouchers ordered. `repayment` is for th
 negative for a refund. `deduction` is the employee's share plus the repayment.
 
 ## What's proved, and what's only tested
-The proofs start from the rules and rows as they were read, and from the hours that Python gives.
+The proofs start from the rules, rows and saved orders as they were read. They take Python's word for
+who the employees are, their scheduled hours, the public holidays and when each schedule ends.
 
 **Proved of a day**
 - It earns a voucher exactly as the three lines above say, by that employee's own hours, extra shifts,
   absences and meals, and by the latest rules that had begun on its date. Nobody else's rows play a part.
-- Its hours are those that Python gives and those of its date's extra shifts, and no others. Repeating
-  or reordering the rows of extra-shifts.csv doesn't change whether it earns a voucher.
-- It earns nothing if a reimbursed meal belongs to it as meals.csv is described above, if a receipt's
-  time falls between its shift's start and end, or if it has a `day` absence. No other meal cancels
-  it. A meal cancels two dates of the same count only where an extra shift makes them overlap, and then
-  at most one of them would have earned a voucher.
-- Only which minutes the rows of absences.csv take matters, and not how the rows overlap or repeat.
-  Adding a row never earns a voucher. A row takes nothing from other dates, except that hours may
-  reach the shift of the day before or after.
+- Its hours are the scheduled ones and those of that date's extra shifts, and no others. Repeating or
+  reordering the rows of extra-shifts.csv doesn't change whether it earns a voucher.
+- It earns nothing if a reimbursed meal belongs to it (see meals.csv above), or if a receipt's time falls
+  between its shift's start and end. No other meal cancels it.
+- It earns nothing if it has a `day` absence.
+- Absences that overlap or repeat take each minute just once, and adding one never earns a voucher. An
+  absence takes nothing from other dates, except that one given in hours may reach the shift of the day
+  before or after.
 - Its reason, such as "absent" or "public holiday", is the true one. The note in brackets after it,
   and the earlier reason after "was", are only tested.
 
@@ -147,19 +147,18 @@ The proofs start from the rules and rows as they were read, and from the hours t
 - A new order counts each date since the first month once for each employee, so no day earns two
   vouchers. Their line lists exactly the days that gained or lost one, and the month's working days
   and holidays that earn none.
-- No minute is among an employee's hours from schedules.csv on two dates of that count. With their extra
-  shifts added, no minute is worked on two dates that both earn a voucher.
-- An order is never negative. The changed days and the excess carried in add up to the order, less the
-  excess carried out and what's settled. Whoever still owes is on the order, with all that they owe.
+- An order is never negative, and each line adds up: days gained - days lost - carried in = order -
+  carried out - settled. Whoever still owes is on the order, with all that they owe.
 - After a new order, all that an employee was ever ordered, less what they still owe and what stands
   settled, is the number of days that they earned. A line changes nobody else's account.
-- Working out the next order fails only if someone who was ordered a voucher is missing from
-  schedules.csv, if it has no price and an earlier order had one, or if on two neighbouring dates of the
-  count someone's shifts from schedules.csv overlap, or clash once their extra shifts are added. That the
-  command refuses no good folder for some other reason is only tested.
-- A saved order is accepted only if it's for the next month, has a price if an earlier one had, lists
-  nobody twice, leaves out nobody who owes, and has real changes that add up to its numbers and its
-  repayments. Reading it fails if its copy holds another.
+- Working out the next order fails for just three reasons: someone who was ordered a voucher is missing
+  from schedules.csv; it has no price and an earlier order had one; or someone's shifts on neighbouring
+  dates overlap in schedules.csv, or clash through an extra shift. That a good folder isn't refused
+  while it's being read is only tested.
+- A saved order is accepted only if it follows from those before it. It has to be for the next month,
+  have a price if an earlier one had, list nobody twice and leave out nobody who owes. It can't give a
+  day a second voucher or take back one that wasn't given, and its numbers and repayments have to add
+  up. It's refused if its copy holds a different order.
 - The text that's saved for an order reads back as that order. `order` prints only after the order has
   been recorded or found, and prints that same order. Laying it out is only tested.
 - The command never overwrites, renames or removes a file, and only `order` writes one.
@@ -167,13 +166,23 @@ The proofs start from the rules and rows as they were read, and from the hours t
 **Proved of the money**
 - A new order has the latest price that had begun by its month.
 - It settles and refunds just the vouchers that the rules above name, at the prices that they name, and
-  only for leavers. Python gives the date on which someone's rows end, and that's only tested.
+  only for leavers.
 - An employee's repayments less their refunds are, to the cent, the employer's share of their vouchers
   that stand settled, and are never below zero. No voucher is repaid again while it stands settled.
 - Given a price, a number of vouchers and a repayment, payroll's value, shares and deduction are right.
   That each row is given its own line's numbers and the order's price is only tested.
 
-**Checked on every run:** no month is missing between the saved orders. Python has to list each
+**Checked on every new order and draft:** the files can break these three rules, and the command then
+refuses to go on. It's proved that the check misses no case.
+- No minute is among an employee's hours from schedules.csv on two dates.
+- No minute of work, including extra shifts, counts towards two dates' vouchers.
+- No meal cancels two dates that would both earn a voucher but for meals.
+
+The check covers the dates from the start of the first month to the end of the order's, so it leaves out
+the night before the first month. And a meal cancels a date, not its hours: if an extra shift repeats
+part of a cancelled night under the next date, that date can still earn a voucher.
+
+**Also checked as it runs:** no month is missing between the saved orders. Python has to list each
 employee once and give one answer for each day, with hours that end by the second midnight, and none
 on a holiday that's off.
 
