@@ -49,3 +49,65 @@ Each of these follows the written rules, but could hurt someone. The inputs are 
    - With the latest order and its copy both lost, that month is ordered again as new.
    - With its copy missing, an order whose employer's share was edited from 6.00 to 5.00 is accepted, and
      `payroll` takes 95.00 € from Amélie in place of 76.00 €.
+
+## 2027-01-08, a second review, at 46a94b2
+**One bug, of speed. No wrong count or amount was found.** This looked where the first review didn't, on
+the built program.
+- 2,400 random employee-months against a separate model, with rotations of up to five weeks and meal
+  breaks across midnight. The old count, the days that `compare` marks, and each calendar's grid, reasons
+  and notes for absences and meals all agreed.
+- About 80 odd versions of rules.json, schedules.csv, absences.csv and meals.csv, such as huge prices,
+  repeated keys and headings, other encodings, and invisible characters in ids and names.
+- Odd folder names, command lines and locales, stray files in orders/, a changed `first_month`, output
+  that's full or closed, and Python missing or killed during an order. No order was lost or half saved.
+- Long histories made of many schedule rows, and five years taken back from 1,000 employees at once.
+
+### Bug
+**A rota that's kept as short rows in schedules.csv makes a draft take minutes.**
+- **Input.** Take example/'s rules, with a price of 10.00 and 6.00, and no absences or meals. Employees E0
+  to E999 work 09:00-17:00 from Monday to Friday. Order the 59 months from 2027-02, which is quickest with
+  one row each. Then write the same hours as a rota's export would, with a row for each weekday up to
+  2032-01-30, such as `E0,N0,2027-02-02,2027-02-02,off,,09:00-17:00,,,,,`. That's 1,305 rows each, and
+  70 MB. Run `show DIR 2032-01 --csv`.
+- **Right answer.** The same order, in seconds. README.md gives about 12 s for 1,000 employees over five
+  years, sets no limit on an employee's rows, and says to keep the old ones. The same days take 10 s with
+  one row each, and 28 s with a row for each in extra-shifts.csv.
+- **What it did.** It printed the right order after **329 s**. With a row for each week, it took 60 s.
+  A smaller company meets this too, since twice the history takes about three times as long. These are
+  drafts for 100 employees:
+
+  | Month | One row each | A row a week | A row a weekday |
+  |-|-|-|-|
+  | 30th | 0.5 s | 1.7 s | 8 s |
+  | 60th | 0.8 s | 5 s | 30 s |
+  | 120th | 1.5 s | 14 s | 101 s |
+
+### For the owner to decide
+These follow the written rules too, and are numbered on from the first review's. The inputs are added to
+example/, and any price is 10.00 € with an employer's share of 6.00 €.
+
+8. **Someone who was marked as a leaver by mistake is never refunded.** Order February with a price, set
+   Amélie's `until` to 2027-02-14, and order March, which takes 54.00 € from her pay. Then clear `until`,
+   as when a renewed contract is entered late. April refunds nothing. It orders those nine vouchers again,
+   and charges her share again, so she has had to buy nine more vouchers for the full 90.00 €. Should
+   days that were settled be refunded, even for someone who no longer counts as having left?
+9. **An id that's used again passes one person's debt to another.** Order February with a price, end
+   Amélie's row on 2027-02-07, and add a row for `E1,Nina Girard` from 2027-03-01, working 09:00-17:00 on
+   weekdays. Nina gets 8 vouchers in place of 22, and Amélie repays nothing. A row for a later holder also
+   puts their name on the payroll of earlier months that aren't ordered yet. Should a change of name give
+   a warning, or README.md say never to use an id again?
+10. **A reason that was corrected comes back in a new order.** Order February with
+    `E1,2027-02-08,2027-02-08,day,disciplinary suspension`, correct the reason to `sick leave`, order March,
+    and withdraw the row. April's calendar says "was absent (disciplinary suspension)". Should a wrong or
+    private reason be repeated once it has left the files?
+11. **A row that falls on no working day is dropped with no warning,** so a reimbursed meal can keep its
+    voucher. None of these changes February. Should a draft list such rows?
+    - `E1,2026-02-16,lunch`, or an absence, typed with last year's date.
+    - `E3,2027-02-04,night meal`, which is Wednesday night's receipt with its time left out.
+12. **A dinner that's paid for after midnight cancels the wrong day.** Amélie's receipt of 2027-02-09 at
+    00:20 takes Tuesday's voucher, and leaves Monday's. One of 2027-02-06 at 00:20, for Friday's dinner,
+    takes none.
+13. **The same work earns differently by how its extra shift is dated.** If Zoé stays on after Wednesday
+    night, `E3,2027-02-04,06:00-13:00,stayed on` gives her 13 vouchers, and
+    `E3,2027-02-03,22:00-13:00,stayed on` gives her 12. Amélie's extra Saturday of `22:00-02:00` earns one,
+    but none if it's split at midnight into two rows. Should unbroken work be one shift?
