@@ -1,4 +1,5 @@
 // These tests run the real main, and the real Python, on a simulated machine.
+import file_details
 import json
 import server/scenarios {
   CommandResult, check_all_or_nothing, check_concurrent, read_file, run_command, write_file,
@@ -1099,5 +1100,48 @@ test "a clash stops only the commands that count both of its dates" with scenari
     expect run_command("compare co 2027-03").exit_code == 0
     expect run_command("order co 2027-03")
       == clash_of("E2", "2027-02-28", "2027-03-01", counted_twice)
+  })
+}
+
+const stocktaking = "E2,2027-02-13,09:00-17:00,stocktaking\n"
+
+const lost_extra_shifts = "extra-shifts.csv: it's missing, though it had rows at the latest order, "
+  + "so put it back, or leave just its header if no extra shift should count"
+
+test "an extra Saturday isn't taken back when its file is lost" with scenarios {
+  with_shifts(karim, () => {
+    set_prices([ten_euros])
+    set_extra_shifts(stocktaking)
+    ordered = run_command("order co 2027-02")
+    remove_file("co/extra-shifts.csv")
+    for command in ["order", "show", "payroll", "calendar"] {
+      expect run_command("{command} co 2027-03") == refused(lost_extra_shifts)
+      expect run_command("{command} co 2027-02").exit_code == 0
+    }
+
+    expect read_file("co/orders/2027-03.json") is none
+    expect run_command("show co 2027-02") == ordered
+    expect run_command("compare co 2027-03").exit_code == 0
+
+    set_extra_shifts(stocktaking)
+    expect order_rows("show co 2027-03") == ["2027-03,E2,Karim Benali,15,0,0,0,15,0,0"]
+    set_extra_shifts("")
+    expect order_rows("order co 2027-03") == ["2027-03,E2,Karim Benali,15,0,1,0,14,0,0"]
+  })
+}
+
+// Leaves a link at `path`, to a file that isn't there.
+fn link_to_nothing(path: Path) {
+  with FileControl = scenarios.SceneFileControl {}, Disk = scenarios.SceneDisk {} {
+    file_details.make_symlink("moved", path)
+  }
+}
+
+test "a link to nothing isn't taken to mean that there are no extra shifts" with scenarios {
+  with_shifts(karim, () => {
+    expect order_rows("show co 2027-02") == ["2027-02,E2,Karim Benali,14,0,0,0,14,0"]
+    link_to_nothing("co/extra-shifts.csv")
+    expect run_command("{each("order", "show", "payroll", "calendar", "compare")} co 2027-02")
+      == refused("extra-shifts.csv: it's a link to a file that isn't there")
   })
 }
