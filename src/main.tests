@@ -1145,3 +1145,38 @@ test "a link to nothing isn't taken to mean that there are no extra shifts" with
       == refused("extra-shifts.csv: it's a link to a file that isn't there")
   })
 }
+
+// What's below the header of extra-shifts.csv when a month is ordered.
+table ExtraRows | text: Str                      | has_any: Bool {
+  nothing       | ""                             | false
+  blank         | ",,,\n\n"                      | false
+  counted       | "E2,2027-02-13,09:00-17:00,\n" | true
+  too_short     | "E1,2027-02-13,09:00-10:00,\n" | true
+  still_to_come | "E1,2027-04-10,09:00-17:00,\n" | true
+}
+
+test "a file that's lost stops the next order, unless it's one that had nothing to lose"
+    with scenarios {
+  with_company(() => {
+    earlier = each(ExtraRows.nothing, ExtraRows.counted)
+    latest = each(ExtraRows.all)
+    for (month, rows) in [("2027-02", earlier), ("2027-03", latest)] {
+      set_extra_shifts(rows.text)
+      expect run_command("order co {month}").exit_code == 0
+    }
+
+    expected = run_command("show co 2027-04").stdout
+    lost = each("rules.json", "schedules.csv", "absences.csv", "meals.csv", "extra-shifts.csv")
+    is_link = each(false, true)
+    remove_file("co/{lost}")
+    if is_link { link_to_nothing("co/{lost}") }
+
+    answer = run_command("order co 2027-04")
+    if lost == "extra-shifts.csv" and not latest.has_any and not is_link {
+      expect answer == CommandResult { stdout: expected }
+    } else {
+      expect answer.exit_code == 1 and answer.stdout == "" and answer.stderr.contains(lost)
+      expect read_file("co/orders/2027-04.json") is none
+    }
+  })
+}
