@@ -23,9 +23,11 @@
 9. One reimbursed meal never costs me more than one voucher.
 10. My repayments less my refunds are, to the cent, the employer's share of my vouchers that stand
     settled. So I never repay one twice, or get back more than I paid.
-11. Without extra-shifts.csv, or with only its header, every answer is as it was before that file.
+11. Without extra-shifts.csv, or with only its header, every answer is as it was before that file,
+    unless rule 14 calls for a refusal.
 12. An extra shift never moves my alternating weeks, or changes anyone else's vouchers.
 13. Entering an extra shift twice gives the same vouchers as entering it once.
+14. A lost file never takes back my extra shifts' vouchers, once an order has recorded that it had them.
 
 ## Other rules
 - The meal breaks, the work needed on each side of one, and what a half day earns are the company's
@@ -68,7 +70,8 @@
   `prices` stops every command, like any other in rules.json.
 - An employee who has ever been ordered a voucher has to stay in schedules.csv.
 - A row for an unknown employee, or a file that's missing or has no header, stops the command. Only
-  extra-shifts.csv may be missing, and it may not be empty.
+  extra-shifts.csv may be missing, if it had no rows at the latest order, and it may not be empty. Any
+  row counts for that, whatever its date or what it earns, but a blank one doesn't.
 - Columns may be in any order, and extra ones are ignored. Headings are in lower case, so `Time` is an
   extra one.
 - Every CSV file ignores the same spaces around an id or a heading, including no-break ones.

@@ -70,12 +70,17 @@ the days since the first month, so deleting an absence gives its vouchers back.
   date. Pauses and absences don't change that, and a holiday that's off has no shift. Without a time,
   the meal belongs to `date`, so for a night shift give the date on which it starts. If a receipt falls
   both in a count's first shift and in the uncounted night before it, it cancels the counted shift.
-- **extra-shifts.csv** may be missing. It has `employee`, `date`, `hours` and `note`, as in
+- **extra-shifts.csv** is optional. It has `employee`, `date`, `hours` and `note`, as in
   `E2,2027-02-13,09:00-17:00,stocktaking`. The hours are one period that starts on `date`, and are added
   to that date's shift. A date may have several rows, and hours that it already has count once. It may be
   a day off, or outside the employee's schedule rows, and on a holiday that's off only the extra hours
   are worked. The notes come first in a calendar's brackets. Alternating weeks, who has left and the old
   count go by schedules.csv alone.
+
+  If the file had any row when the latest order was recorded, the next month can't be drafted or ordered
+  without it. Put it back, or leave just its header if no extra shift should count. Orders from older
+  versions, which have no `had_extra_shifts` in their files, don't cause that refusal. A link to nothing
+  is refused by every command that would read the file.
 
   An extra shift may overlap the shift of the day before or after, and a receipt that falls in both
   cancels both. But the two dates *clash* if both earn a voucher and some minute is worked in both, or if
@@ -188,12 +193,13 @@ on a holiday that's off.
 
 **Not noticed:** if the latest order and its copy are both lost, as when the whole folder is restored
 from an older backup, that month can be ordered again. An edit to any order passes if the orders still
-add up and its copy is missing or has the same edit.
+add up and its copy is missing or has the same edit. A lost extra-shifts.csv passes if the latest order
+is from a version that didn't record whether it had rows.
 
 **Only tested:** the Python module, reading the files without losing a row, the names of the orders'
 files, making and finding their copies, `compare`, and the tables and calendars that are printed. So
 are the limits on a price, that later edits leave a recorded month's amounts as they were, and that a
-missing extra-shifts.csv is the same as one with only its header.
+missing extra-shifts.csv is either refused or the same as one with only its header.
 Nothing proves that the command can't crash. It's compared with a plain model on generated histories
 of three employees over four months, with changing schedules, rules and prices, overlapping and extra
 shifts, night meals, holidays and leavers. There each order is saved and read back, and its payroll and

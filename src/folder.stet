@@ -21,7 +21,11 @@ pub fn read_policy(dir: Path) -> Policy {
   Policy.read(text) catch e { fail problem_in("rules.json", "{e}") }
 }
 
-pub fn read_company(dir: Path, policy: Policy) -> Company {
+const put_it_back = "put it back, or leave just its header if no extra shift should count"
+
+pub fn read_company(dir: Path, policy: Policy, needs_extra_shifts: Bool) -> Company {
+  claim if succeeds and needs_extra_shifts { Company.add_extra_shifts returned _ }
+
   schedules_text = io.read_text("{dir}/schedules.csv")
   schedules = Schedules.read(schedules_text) catch e {
     fail problem_in("schedules.csv", "line {e.line}: {e.message}")
@@ -35,7 +39,18 @@ pub fn read_company(dir: Path, policy: Policy) -> Company {
   company.add_meals(meals) catch e { fail problem_in("meals.csv", "{e}") }
 
   extra_shifts = io.read_text("{dir}/extra-shifts.csv") catch io.Error { reason: :missing, .. } {
-    return company
+    if io.exists("{dir}/extra-shifts.csv") {
+      fail problem_in(
+        "extra-shifts.csv",
+        "it's a link to a file that isn't there, so {put_it_back}",
+      )
+    }
+
+    if not needs_extra_shifts { return company }
+    fail problem_in(
+      "extra-shifts.csv",
+      "it's missing, though it had rows at the latest order, so {put_it_back}",
+    )
   }
 
   company.add_extra_shifts(extra_shifts) catch e { fail problem_in("extra-shifts.csv", "{e}") }
@@ -84,6 +99,11 @@ pub fn find_order(dir: Path, month: time.YearMonth) -> Found {
     ledger.first_month == company.policy.first_month and Ledger.post never failed
   }
 
+  // After an order with extra shifts, no draft is made without their file.
+  claim before Ledger.order_next(ledger, _, _) {
+    last read_company(_, _, needs) returned _ and needs == ledger.had_extra_shifts
+  }
+
   // The order is the one that the ledger drafted, or else the last that it accepted.
   claim if succeeds and not result.is_recorded {
     last Ledger.order_next returned order and result.order == order
@@ -111,7 +131,7 @@ pub fn find_order(dir: Path, month: time.YearMonth) -> Found {
     fail Problem { message: "{next} has to be ordered before {month}" }
   }
 
-  company = read_company(dir, policy)
+  company = read_company(dir, policy, needs_extra_shifts: ledger.had_extra_shifts)
   order = ledger.order_next(company, month) catch e {
     match e {
       MissingEmployee { id } => fail problem_in(

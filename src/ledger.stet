@@ -10,7 +10,13 @@ import ./company { Company, OverlappingShifts }
 import ./price { Price }
 import ./schedules { Employee }
 
-pub data Order { month: time.YearMonth, price: Price? = none, lines: List<Line> }
+pub data Order {
+  month: time.YearMonth,
+  price: Price? = none,
+  lines: List<Line>,
+  had_extra_shifts: Bool = false,  // extra-shifts.csv had a row, for any date
+}
+
 pub Order is Json { is_saved = true }
 
 pub data Line {
@@ -41,7 +47,8 @@ fn Line.is_idle(self) -> Bool {
 pub type Ledger {
   pub readonly first_month: time.YearMonth,
   pub readonly months_ordered: Size = 0,
-  pub readonly first_price: Price? = none,  // of the first order that had one
+  pub readonly first_price: Price? = none,      // of the first order that had one
+  pub readonly had_extra_shifts: Bool = false,  // at the latest order
   accounts: Map<Text, Account> = Map(),
   refusals: Map<(Text, time.Date), Day> = Map(),
 }
@@ -143,6 +150,10 @@ pub fn Ledger.draft(self, company: Company, month: time.YearMonth) -> Order {
   claim if succeeds { result.month == month and result.follows(self) }
   claim if succeeds { result.price == company.policy.price_in(month) }
   claim if succeeds {
+    result.had_extra_shifts == any _, records in company.records { records.extra_shifts.size > 0 }
+  }
+
+  claim if succeeds {
     result.lines.all(line => company.records.has(line.employee) and not line.is_idle())
   }
 
@@ -200,7 +211,8 @@ pub fn Ledger.draft(self, company: Company, month: time.YearMonth) -> Order {
     prove are_right_for(lines, employee, self, days, month, price)
   }
 
-  Order { month, price, lines }
+  had_extra_shifts = company.records.any((_, records) => not records.extra_shifts.is_empty())
+  Order { month, price, lines, had_extra_shifts }
 }
 
 fn Ledger.draft_line(
@@ -276,6 +288,7 @@ pub fn Ledger.post(edit self, order: Order) {
   claim @first_month == old @first_month
   claim if succeeds { @months_ordered == old @months_ordered + 1 }
   claim if succeeds { @first_price == (old @first_price else order.price) }
+  claim if succeeds { @had_extra_shifts == order.had_extra_shifts }
   claim if succeeds { order.leads(old self, self) }
 
   if not @is_next(order.month) { fail Mismatch.wrong_month }
@@ -305,6 +318,7 @@ pub fn Ledger.post(edit self, order: Order) {
   }
 
   @first_price = @first_price else order.price
+  @had_extra_shifts = order.had_extra_shifts
   @months_ordered += 1
 }
 

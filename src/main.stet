@@ -109,7 +109,7 @@ fn compare(dir: Path, month: time.YearMonth, selection: Selection) {
     fail folder.Problem { message: "rules.json: no rules apply at the start of {month}" }
   }
 
-  company = folder.read_company(dir, policy)
+  company = folder.read_company(dir, policy, needs_extra_shifts: false)
   employees = company.employees.filter(employee => selection.has(employee.id))
   if employees.is_empty() and selection.employee is some(id) {
     fail folder.Problem { message: "{id} isn't an employee in schedules.csv" }

@@ -1142,7 +1142,10 @@ test "a link to nothing isn't taken to mean that there are no extra shifts" with
     expect order_rows("show co 2027-02") == ["2027-02,E2,Karim Benali,14,0,0,0,14,0"]
     link_to_nothing("co/extra-shifts.csv")
     expect run_command("{each("order", "show", "payroll", "calendar", "compare")} co 2027-02")
-      == refused("extra-shifts.csv: it's a link to a file that isn't there")
+      == refused(
+        "extra-shifts.csv: it's a link to a file that isn't there, "
+          + "so put it back, or leave just its header if no extra shift should count"
+      )
   })
 }
 
