@@ -1183,3 +1183,49 @@ test "a file that's lost stops the next order, unless it's one that had nothing 
     }
   })
 }
+
+const day_off = absences_header + "E1,2027-02-26,2027-02-26,day,paid leave\n"
+
+// Amélie is ordered February, and repays nine vouchers in March. Then it turns out that she stayed.
+fn with_mistaken_leaver(scene: fn()) {
+  with_shifts(amelie, () => {
+    set_prices([ten_euros])
+    write_file("co/absences.csv", day_off)
+    expect order_rows("order co 2027-02") == ["2027-02,E1,Amélie Roux,19,0,0,0,19,0,0"]
+    write_file("co/schedules.csv", schedules_header + amelie.replace(",,off", ",2027-02-14,off"))
+    expect order_rows("order co 2027-03") == ["2027-03,E1,Amélie Roux,0,0,9,0,0,0,9"]
+    write_file("co/schedules.csv", schedules_header + amelie)
+    scene()
+  })
+}
+
+test "someone who was marked as a leaver by mistake gets back what they repaid" with scenarios {
+  with_mistaken_leaver(() => {
+    expect order_rows("payroll co 2027-04")
+      == ["2027-04,E1,Amélie Roux,44,440.00,264.00,176.00,-9,-54.00,122.00"]
+
+    set_prices([ten_euros, samples.price("2027-04", "11.00", "6.50")])
+    expect order_rows("order co 2027-04") == ["2027-04,E1,Amélie Roux,22,31,0,0,44,0,-9"]
+    expect order_rows("payroll co 2027-04")
+      == ["2027-04,E1,Amélie Roux,44,484.00,286.00,198.00,-9,-54.00,144.00"]
+    expect run_command("calendar co 2027-04").stdout
+      .contains("\n  -   9 refunded on the payslip (54.00 €)\n  =  44 in this order\n")
+  })
+}
+
+test "someone who comes back is refunded only for the days that are given back" with scenarios {
+  with_mistaken_leaver(() => {
+    rows = amelie.replace(",,off", ",2027-02-17,off") + amelie.replace("2024-09-02", "2027-04-01")
+    write_file("co/schedules.csv", schedules_header + rows)
+    expect order_rows("order co 2027-04") == ["2027-04,E1,Amélie Roux,22,3,0,0,22,0,-3"]
+    expect order_rows("show co 2027-05") == ["2027-05,E1,Amélie Roux,19,0,0,0,19,0,0"]
+  })
+}
+
+test "a refund is never more than what would have been ordered" with scenarios {
+  with_mistaken_leaver(() => {
+    sick = "E1,2027-02-01,2027-02-05,day,sick leave\nE1,2027-03-01,2027-04-30,day,sick leave\n"
+    write_file("co/absences.csv", day_off + sick)
+    expect order_rows("order co 2027-04") == ["2027-04,E1,Amélie Roux,0,9,5,0,0,0,-4"]
+  })
+}
