@@ -366,6 +366,13 @@ pub fn Ledger.order_next(edit self, company: Company, month: time.YearMonth) -> 
     }
   }
 
+  // While vouchers of mine stand settled, I'm sold no more than the month itself earns.
+  claim if succeeds and result.price is not none {
+    every line in result.lines {
+      @account(line.employee).settled == 0 or line.settlement.vouchers <= line.earned(month).size
+    }
+  }
+
   order = @draft(company, month)
   spec before = self
   @post(order) catch _ { panic("a draft follows from the orders before it") }

@@ -494,7 +494,7 @@ fn Books.settle_with_leaver(edit self, edit statement: Statement) {
 
 fn check_ledger(take world: World, edits: [List<Edit>]) {
   var books = List.filled(3, Books {})
-  var ledger = Ledger.new(month(2))
+  var ledger = Ledger.new(month(2)), standing = [0; 3]
   for index, changes in edits {
     for change in changes { world.apply(change) }
     if books[0].first_price() is not none and world.price(index) is none {
@@ -527,6 +527,11 @@ fn check_ledger(take world: World, edits: [List<Edit>]) {
       expect settlements.sum(each => Int(each.carried_out)) == expected.carried_out
       expect settlements.sum(each => each.settled) == expected.settled
       expect settlements.sum(each => each.repayment).units == expected.repayment
+
+      // Whatever the model says, nobody is sold an earlier month's day while some stand settled.
+      standing[Int(who)] += settlements.sum(each => each.settled)
+      earned = expected.verdicts[month_starts[index]..].count(verdict => verdict.earns)
+      expect standing[Int(who)] == 0 or settlements.all(each => each.vouchers <= earned)
     }
   }
 }
