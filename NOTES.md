@@ -28,6 +28,8 @@
 12. An extra shift never moves my alternating weeks, or changes anyone else's vouchers.
 13. Entering an extra shift twice gives the same vouchers as entering it once.
 14. A lost file never takes back my extra shifts' vouchers, once an order has recorded that it had them.
+15. While vouchers of mine stand settled after a new order, it gives me no more vouchers than its own
+    month earns.
 
 ## Other rules
 - The meal breaks, the work needed on each side of one, and what a half day earns are the company's
@@ -65,6 +67,8 @@
   and the order has a price. In orders with no price, a leaver's stays on each one. Nothing writes it off.
 - Leaving goes by the rows' dates alone. Someone with a later row, however far off or empty of hours,
   hasn't left. Nor has someone whose last day is in the order's month, so they settle in the next.
+- Days that an older version gave back with no refund aren't refunded now. Their vouchers stand settled
+  until other days are given back, or the employee leaves and is due some.
 - The first order that has a price is the company's first, whether or not the employee is on it.
 - An amount in rules.json is in quotes, with digits before the dot and no sign or spaces. A mistake in
   `prices` stops every command, like any other in rules.json.

@@ -119,7 +119,10 @@ has a price:
   from an order with no price counts at the price of the first order that has one.
 - What a leaver would be ordered first undoes their settled vouchers, earliest ordered first. Each is
   refunded at what they repaid, and only the rest is ordered.
-- Someone who has come back is treated like anyone else, and what they settled stays settled.
+- Someone who hasn't left, as after a return or a leaving date that was a mistake, has as many vouchers
+  refunded as the smallest of these: their days given back, what they would otherwise be ordered, and
+  what stands settled. They're chosen and priced like a leaver's, and only the rest is ordered. Any day
+  given back counts, whatever the cause, such as a withdrawn absence or a late extra shift.
 - A last column, `Settled`, counts those vouchers, and is negative for refunds. The calendar's sum has
   a line for them, with the amount.
 
@@ -163,15 +166,18 @@ who the employees are, their scheduled hours, the public holidays and when each 
 - A saved order is accepted only if it follows from those before it. It has to be for the next month,
   have a price if an earlier one had, list nobody twice and leave out nobody who owes. It can't give a
   day a second voucher or take back one that wasn't given, and its numbers and repayments have to add
-  up. It's refused if its copy holds a different order.
+  up, though a line may lack a settlement or a refund that a new order would have. It's refused if its
+  copy holds a different order.
 - The text that's saved for an order reads back as that order. `order` prints only after the order has
   been recorded or found, and prints that same order. Laying it out is only tested.
 - The command never overwrites, renames or removes a file, and only `order` writes one.
 
 **Proved of the money**
 - A new order has the latest price that had begun by its month.
-- It settles and refunds just the vouchers that the rules above name, at the prices that they name, and
-  only for leavers.
+- It settles and refunds just the vouchers that the rules above name, at the prices that they name. Only
+  leavers settle.
+- While an employee's vouchers stand settled after a new order with a price, it gives them no more
+  vouchers than its own month earns.
 - An employee's repayments less their refunds are, to the cent, the employer's share of their vouchers
   that stand settled, and are never below zero. No voucher is repaid again while it stands settled.
 - Given a price, a number of vouchers and a repayment, payroll's value, shares and deduction are right.

@@ -20,15 +20,26 @@ pub data Settlement {
   carried_in: Size,      // still to be recovered before this order
   vouchers: Size,        // to be ordered
   carried_out: Size,     // still to be recovered after it
-  settled: Int = 0,      // settled on a leaver's payslip, or if negative, refunded there
+  settled: Int = 0,      // settled on the payslip, or if negative, refunded there
   repayment: Euros = 0,  // for those, and negative for a refund
 }
+
+// How many of these changes grant a day from before the order's month.
+pub fn count_given_back(changes: [Day], month: time.YearMonth) -> Int {
+  changes.count(day => day.date < month.first_day() and day.outcome.earns)
+}
+
+// Which rule an employee's payslip follows.
+pub type Standing =
+  | left                            // they settle what they owe, or are refunded what they're due
+  | staying(month: time.YearMonth)  // they're refunded for the days that this month gives back
+  | off_payslip                     // a saved line that neither settles nor refunds
 
 // What an order that has a price means for one employee.
 pub data Terms {
   price: Price,
   first_price: Price,  // at which the vouchers from orders with no price count
-  has_left: Bool,
+  standing: Standing,
 }
 
 pub type Account {
@@ -78,13 +89,23 @@ spec fn Account.after_payslip(self, first_price: Price, settled: Int) -> [Vouche
 }
 
 // A leaver carries nothing out, and is ordered nothing while a voucher stands settled. Nobody else
-// settles or is refunded.
+// settles, and their refund is the least of their days given back, what they would otherwise be
+// ordered, and what stands settled.
 spec fn Settlement.is_right_payslip(self, account: Account, terms: Terms?) -> Bool {
   known = terms else return @settled == 0 and @repayment == 0
-  if not known.has_left { return @settled == 0 and @repayment == 0 }
-  @carried_out == 0
-    and account.settled + @settled >= 0
-    and (@vouchers == 0 or account.settled + @settled == 0)
+  is_right_number = match known.standing {
+    :left => @carried_out == 0
+      and account.settled + @settled >= 0
+      and (@vouchers == 0 or account.settled + @settled == 0)
+    :staying(month) => {
+      given_back = @changes.count(day => day.date < month.first_day() and day.outcome.earns)
+      otherwise = max(@changes.sum(day => day.change()) - @carried_in, 0)
+      @settled == -min(min(given_back, otherwise), account.settled)
+    }
+    :off_payslip => return @settled == 0 and @repayment == 0
+  }
+
+  is_right_number
     and account.repaid.units + @repayment.units
       == cents_settled(account.after_payslip(known.first_price, @settled))
 }
@@ -165,8 +186,12 @@ pub fn Account.settle(edit self, days: [Day], terms: Terms? = none) -> Settlemen
   carried_in = @to_recover
   due = @granted.size - @ordered + @settled
 
-  // A leaver settles all that they owe, and what they're due is refunded as far as it can be.
-  settled = if terms?.has_left == true { max(-due, -@settled) } else { 0 }
+  settled = match terms?.standing {
+    some(:left) => max(-due, -@settled)
+    some(:staying(month)) => -min(min(count_given_back(changes, month), max(due, 0)), @settled)
+    some(:off_payslip) | none => 0
+  }
+
   balance = due + settled
   vouchers = max(balance, 0)
 

@@ -42,10 +42,17 @@ test "days that offset each other are both listed" {
 }
 
 // The vouchers ordered and settled, and the repayment, when the employer pays `share` of each. The
-// first price's share was 1.00.
-fn Account.order_at(edit self, share: Euros, has_left: Bool, pattern: Str) -> (Int, Int, Euros) {
+// first price's share was 1.00. In an order for February, the days that are granted are given back.
+fn Account.order_at(
+  edit self,
+  share: Euros,
+  has_left: Bool,
+  pattern: Str,
+  month: time.Month = 1,
+) -> (Int, Int, Euros) {
+  standing: Standing = if has_left { :left } else { :staying(time.YearMonth { year: 2027, month }) }
   price = Price { value: share * 2, employer: share }
-  terms = Terms { price, first_price: Price { value: 2, employer: 1 }, has_left }
+  terms = Terms { price, first_price: Price { value: 2, employer: 1 }, standing }
   settlement = @settle(days(pattern), terms)
   (settlement.vouchers, settlement.settled, settlement.repayment)
 }
@@ -70,7 +77,7 @@ test "a leaver is refunded their earliest vouchers, and only the rest is ordered
   expect account.order_at(9, has_left: true, "xx..") == (0, 2, 8 + 6)
 }
 
-test "what was settled stays settled after a return, and isn't repaid on leaving again" {
+test "a return's own days undo nothing that was settled, and it isn't repaid on leaving again" {
   var account = Account.new()
   _ = account.order_at(4, has_left: false, "x")
   _ = account.order_at(5, has_left: false, "xxx")
@@ -79,4 +86,14 @@ test "what was settled stays settled after a return, and isn't repaid on leaving
   expect account.order_at(8, has_left: true, "xx..") == (0, 1, 7)
   expect account.order_at(8, has_left: true, "xxx.") == (0, -1, -5)
   expect account.order_at(9, has_left: true, "....") == (0, 3, 7 + 5 + 4)
+}
+
+test "days that are given back refund the earliest vouchers, once any excess is recovered" {
+  var account = Account.new()
+  _ = account.order_at(4, has_left: false, "xxx")
+  _ = account.order_at(5, has_left: false, "xxxxx")
+  expect account.order_at(6, has_left: true, "xx...") == (0, 3, 5 + 5 + 4)
+  expect account.order_at(7, has_left: false, "..x..", month: 2) == (0, 0, 0)
+  expect account.order_at(7, has_left: false, "..xxx", month: 2) == (0, -1, -4)
+  expect account.order_at(7, has_left: false, "xxxxxx", month: 2) == (1, -2, -10)
 }

@@ -5,7 +5,9 @@ part proofs/ledger
 
 import json { Json }
 import time
-import ./account { Account, Day, Settlement, Terms, are_all_dates, is_in_order }
+import ./account {
+  Account, Day, Settlement, Standing, Terms, are_all_dates, count_given_back, is_in_order,
+}
 import ./company { Company, OverlappingShifts }
 import ./price { Price }
 import ./schedules { Employee }
@@ -36,9 +38,14 @@ pub fn Line.earned(self, month: time.YearMonth) -> List<Day> {
   @settlement.changes.filter(day => day.date >= month.first_day())
 }
 
-// Today's schedules can't say who had left when an order was saved, so its own line has to. A
-// leaver who neither settles nor is refunded has the same line as anyone else.
-fn Line.is_on_payslip(self) -> Bool { @settlement.settled != 0 }
+// Today's schedules can't say who had left when an order was saved, so its own line has to. Only
+// a leaver settles, or is refunded more than their days given back. A line with no refund needs
+// none, since older versions refunded only leavers.
+fn Line.standing(self, month: time.YearMonth) -> Standing {
+  if @settlement.settled == 0 { return :off_payslip }
+  given_back = count_given_back(@settlement.changes, month)
+  if -given_back <= @settlement.settled < 0 { :staying(month) } else { :left }
+}
 
 fn Line.is_idle(self) -> Bool {
   @settlement.changes.is_empty() and @settlement.carried_in == 0 and @missed.is_empty()
@@ -68,13 +75,13 @@ pub fn Ledger.is_next(self, month: time.YearMonth) -> Bool {
 spec fn Ledger.account(self, id: Str) -> Account { @accounts.get(id) else Account.new() }
 
 // The terms for one employee in the next order, if it has this price.
-fn Ledger.terms(self, price: Price?, has_left: Bool) -> Terms? {
+fn Ledger.terms(self, price: Price?, standing: Standing) -> Terms? {
   claim result?.price == price
   claim if result is some(terms) {
-    terms.has_left == has_left and terms.first_price == (@first_price else terms.price)
+    terms.standing == standing and terms.first_price == (@first_price else terms.price)
   }
 
-  price.map(known => Terms { price: known, first_price: @first_price else known, has_left })
+  price.map(known => Terms { price: known, first_price: @first_price else known, standing })
 }
 
 // What an order last said when it gave this day no voucher.
@@ -103,12 +110,21 @@ spec fn Line.is_due(
     })
 }
 
+// It leaves none of this account's vouchers settled, or else orders no more than its month earns.
+spec fn Line.refunds_first(self, account: Account, month: time.YearMonth) -> Bool {
+  account.settled + @settlement.settled == 0 or @settlement.vouchers <= @earned(month).size
+}
+
 spec fn has_nothing_to_tell(account: Account, days: [Day], month: time.YearMonth) -> Bool {
   opaque
   account.to_recover == 0 and every day in days {
     day.outcome.earns == account.granted.has(day.date)
       and (day.date < month.first_day() or day.outcome.earns or day.outcome == :not_scheduled)
   }
+}
+
+spec fn standing_of(employee: Employee, month: time.YearMonth) -> Standing {
+  if employee.until < month.first_day() { :left } else { :staying(month) }
 }
 
 // The employee has the line that their days call for, or else there's nothing to tell them.
@@ -121,7 +137,7 @@ spec fn are_right_for(
   price: Price?,
 ) -> Bool {
   account = ledger.account(employee.id)
-  terms = ledger.terms(price, employee.until < month.first_day())
+  terms = ledger.terms(price, standing_of(employee, month))
   is_idle = has_nothing_to_tell(account, days, month)
   (is_idle or lines.any(line => line.employee == employee.id)) and every line in lines {
     if line.employee == employee.id {
@@ -167,6 +183,10 @@ pub fn Ledger.draft(self, company: Company, month: time.YearMonth) -> Order {
     }
   }
 
+  claim if succeeds and result.price is not none {
+    every line in result.lines { line.refunds_first(@account(line.employee), month) }
+  }
+
   // Someone who still owes stays on the order, with all that they owe.
   claim if succeeds {
     every id, account in @accounts {
@@ -205,6 +225,9 @@ pub fn Ledger.draft(self, company: Company, month: time.YearMonth) -> Order {
       }
     }
 
+    invariant price is none
+      or every line in lines { line.refunds_first(@account(line.employee), month) }
+
     days = company.days(employee.id, @first_month.first_day(), month.last_day())
     line = @draft_line(employee, days, month, price)
     if not line.is_idle() { lines.push(line) }
@@ -227,8 +250,9 @@ fn Ledger.draft_line(
     @account(employee.id),
     days,
     month,
-    @terms(price, employee.until < month.first_day()),
+    @terms(price, standing_of(employee, month)),
   )
+  claim price is none or result.refunds_first(@account(employee.id), month)
   claim if result.is_idle() { has_nothing_to_tell(@account(employee.id), days, month) }
   claim if days.all(day => @first_month <= day.date.year_month() <= month) {
     result.follows(self, month, price)
@@ -239,8 +263,15 @@ fn Ledger.draft_line(
     day.date >= month.first_day() and not day.outcome.earns and day.outcome != :not_scheduled
   })
 
-  settlement = account.settle(days, @terms(price, employee.has_left_before(month)))
-  Line { employee: employee.id, name: employee.name, settlement, missed }
+  standing: Standing = if employee.has_left_before(month) { :left } else { :staying(month) }
+  settlement = account.settle(days, @terms(price, standing))
+  line = Line { employee: employee.id, name: employee.name, settlement, missed }
+  proof if @terms(price, standing) is some(terms) {
+    refunds_come_before_vouchers(line, @account(employee.id), days, month, terms)
+    a_line_explains_its_payslip(line, @account(employee.id), days, month, terms)
+  }
+
+  line
 }
 
 pub type Mismatch = wrong_month | no_price | wrong_line(employee: Text)
@@ -254,12 +285,12 @@ spec fn Line.follows(self, ledger: Ledger, month: time.YearMonth, price: Price?)
     and @settlement.is_due(
       ledger.account(@employee),
       changes,
-      ledger.terms(price, @is_on_payslip()),
+      ledger.terms(price, @standing(month)),
     )
 }
 
-spec fn Line.leads(self, from: Ledger, to: Ledger, price: Price?) -> Bool {
-  terms = from.terms(price, @is_on_payslip())
+spec fn Line.leads(self, from: Ledger, to: Ledger, month: time.YearMonth, price: Price?) -> Bool {
+  terms = from.terms(price, @standing(month))
   @settlement.leads(from.account(@employee), to.account(@employee), terms)
 }
 
@@ -277,7 +308,7 @@ spec fn Order.follows(self, ledger: Ledger) -> Bool {
 
 // Each line moves its own employee's account, and no other account moves.
 spec fn Order.leads(self, from: Ledger, to: Ledger) -> Bool {
-  @lines.all(line => line.leads(from, to, @price)) and every id: Text {
+  @lines.all(line => line.leads(from, to, @month, @price)) and every id: Text {
     @lists(id) or identical(to.accounts.get(id), from.accounts.get(id))
   }
 }
@@ -306,7 +337,9 @@ pub fn Ledger.post(edit self, order: Order) {
     }
 
     invariant every done in order.lines[..at] { done.follows(old self, order.month, order.price) }
-    invariant every done in order.lines[..at] { done.leads(old self, self, order.price) }
+    invariant every done in order.lines[..at] {
+      done.leads(old self, self, order.month, order.price)
+    }
 
     if not listed.add(line.employee) or not @post_line(line, order.month, order.price) {
       fail Mismatch.wrong_line(line.employee)
@@ -327,7 +360,7 @@ pub fn Ledger.post(edit self, order: Order) {
 fn Ledger.post_line(edit self, line: Line, month: time.YearMonth, price: Price?) -> Bool {
   require @is_next(month)
   claim result == line.follows(old self, month, price)
-  claim if result { line.leads(old self, self, price) }
+  claim if result { line.leads(old self, self, month, price) }
   claim every id: Text {
     id == line.employee or identical(@accounts.get(id), (old @accounts).get(id))
   }
@@ -341,7 +374,7 @@ fn Ledger.post_line(edit self, line: Line, month: time.YearMonth, price: Price?)
     @refusals[(copy line.employee, day.date)] = day
   }
 
-  terms = @terms(price, line.is_on_payslip())
+  terms = @terms(price, line.standing(month))
   @accounts.get_or_insert(line.employee, Account.new()).settle(changes, terms) == line.settlement
 }
 

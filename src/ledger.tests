@@ -1,3 +1,4 @@
+import ./price { Euros }
 import ./samples { ana, luc, month }
 
 fn Ledger.order(edit self, company: Company) -> Order {
@@ -115,4 +116,25 @@ test "a saved line is refused if its repayment is wrong, or it has no price to s
   }
 
   expect ledger.post(march) fails Mismatch(:wrong_line("E1"))
+}
+
+test "a saved refund has to be a leaver's, or else for just the days that were given back" {
+  var ledger = Ledger.new(month(2))
+  _ = ledger.order(priced(ana))
+  _ = ledger.order(priced(ana.replace(",,off", ",2027-02-14,off")))
+  back = ana.replace(",,off", ",2027-02-17,off") + ana.replace("2027-01-01", "2027-04-01")
+  var april = ledger.draft(priced(back), month(4))
+  edit settlement = april.lines[0].settlement
+  expect (settlement.vouchers, settlement.settled) == (22, -3)
+
+  settled = each(-2, -4, -11)
+  share: Euros = 6
+  settlement = Settlement {
+    ..settlement,
+    vouchers: 25 + settled,
+    settled,
+    repayment: share * settled,
+  }
+
+  expect ledger.post(april) fails Mismatch(:wrong_line("E1"))
 }

@@ -5,6 +5,7 @@ import server/scenarios {
   CommandResult, check_all_or_nothing, check_concurrent, read_file, run_command, write_file,
 }
 import ./samples { absences_header, ana, luc, meals_header, schedules_header }
+import ./account
 
 const schedules = schedules_header + ana + luc
 
@@ -1227,5 +1228,26 @@ test "a refund is never more than what would have been ordered" with scenarios {
     sick = "E1,2027-02-01,2027-02-05,day,sick leave\nE1,2027-03-01,2027-04-30,day,sick leave\n"
     write_file("co/absences.csv", day_off + sick)
     expect order_rows("order co 2027-04") == ["2027-04,E1,Amélie Roux,0,9,5,0,0,0,-4"]
+  })
+}
+
+test "an order from when only leavers were refunded still opens, and prints as it did"
+    with scenarios {
+  with_mistaken_leaver(() => {
+    _ = run_command("order co 2027-04")
+    var april = saved_order("2027-04")
+    edit settlement = april.lines[0].settlement
+    settlement = account.Settlement { ..settlement, vouchers: 53, settled: 0, repayment: 0 }
+    older = json.encode(april).replace(`,"had_extra_shifts":false`, "")
+    write_file("co/orders/2027-04.json", older)
+    write_file("co/order-copies/2027-04.json", older)
+    expect order_rows("payroll co 2027-04")
+      == ["2027-04,E1,Amélie Roux,53,530.00,318.00,212.00,0,0.00,212.00"]
+
+    // The nine stand settled until other days are given back, whatever their cause.
+    expect order_rows("show co 2027-05") == ["2027-05,E1,Amélie Roux,19,0,0,0,19,0,0"]
+    write_file("co/absences.csv", absences_header)
+    set_extra_shifts("E1,2027-04-10,09:00-17:00,fair\n")
+    expect order_rows("show co 2027-05") == ["2027-05,E1,Amélie Roux,19,2,0,0,19,0,-2"]
   })
 }

@@ -463,7 +463,11 @@ fn Books.recount(edit self, world: World, who: Person, index: Int) -> Statement 
 
   @prices.push(statement.price)
   if statement.price is not none and world.employees[Int(who)].has_left(month_starts[index]) {
-    @settle_with_leaver(edit statement)
+    @settle(edit statement)
+    @refund(edit statement, at_most: @settled.size)
+  } else if statement.price is not none {
+    given_back = statement.changed.count(day => day < month_starts[index] and verdicts[day].earns)
+    @refund(edit statement, at_most: given_back)
   }
 
   @held.grow_by(statement.vouchers, index)
@@ -471,7 +475,7 @@ fn Books.recount(edit self, world: World, who: Person, index: Int) -> Statement 
   statement
 }
 
-fn Books.settle_with_leaver(edit self, edit statement: Statement) {
+fn Books.settle(edit self, edit statement: Statement) {
   while statement.carried_out > 0 {
     @held.sort()
     latest_order = @held.pop() else panic("nobody owes more than they hold")
@@ -481,8 +485,10 @@ fn Books.settle_with_leaver(edit self, edit statement: Statement) {
     statement.settled += 1
     statement.repayment += price.employer
   }
+}
 
-  while statement.vouchers > 0 and not @settled.is_empty() {
+fn Books.refund(edit self, edit statement: Statement, at_most: Int) {
+  while -statement.settled < at_most and statement.vouchers > 0 and not @settled.is_empty() {
     @settled.sort()
     (earliest_order, repaid) = @settled.remove(0)
     @held.push(earliest_order)

@@ -1,4 +1,4 @@
-// Why posting a draft leaves every account square.
+// Why a draft can be posted, leaves every account square, and sells nobody a voucher too many.
 part of ledger
 
 proof fn posting_squares_an_account(
@@ -19,7 +19,7 @@ proof fn posting_squares_an_account(
   // The recount covers every day that had a voucher, so none is left over from before.
   prove every date in was.granted { days.any(day => day.date == date) }
   if order.lines.first_where(line => line.employee == employee.id) is some(line) {
-    terms = before.terms(order.price, employee.until < order.month.first_day())
+    terms = before.terms(order.price, standing_of(employee, order.month))
     settling_squares_an_account(line.settlement, was, now, days, terms)
   } else {
     one_voucher_for_each_day(now, days)
@@ -51,4 +51,37 @@ proof fn one_voucher_for_each_day(account: Account, days: [Day]) {
   earned = days.filter(day => day.outcome.earns)
   pigeonhole(earned, day => day.date, account.granted.keys())
   pigeonhole(account.granted.keys(), date => date, earned.map(day => day.date))
+}
+
+proof fn refunds_come_before_vouchers(
+  line: Line,
+  was: Account,
+  days: [Day],
+  month: time.YearMonth,
+  terms: Terms,
+) {
+  require terms.standing == :left or terms.standing == :staying(month)
+  require line.settlement.is_due(was, days, terms)
+  claim line.refunds_first(was, month)
+
+  // Only the days that are given back can raise an order above its own month's.
+  changes = line.settlement.changes
+  prove changes.sum(day => day.change())
+    <= count_given_back(changes, month) + line.earned(month).size
+}
+
+// What a line says of its employee's standing calls for the same payslip as their real standing.
+proof fn a_line_explains_its_payslip(
+  line: Line,
+  was: Account,
+  days: [Day],
+  month: time.YearMonth,
+  terms: Terms,
+) {
+  require terms.standing == :left or terms.standing == :staying(month)
+  require line.settlement.is_due(was, days, terms)
+  claim line.settlement.is_due(was, line.settlement.changes, Terms {
+    ..terms,
+    standing: line.standing(month),
+  })
 }
