@@ -1251,3 +1251,22 @@ test "an order from when only leavers were refunded still opens, and prints as i
     expect order_rows("show co 2027-05") == ["2027-05,E1,Amélie Roux,19,2,0,0,19,0,-2"]
   })
 }
+
+test "a night whose meal was reimbursed doesn't earn a voucher under the next date" with scenarios {
+  with_shifts(zoe, () => {
+    write_file("co/meals.csv", meals_header + "E3,2027-02-03,night meal\n")
+    expect order_rows("show co 2027-02") == ["2027-02,E3,Zoé Martin,11,0,0,0,11,0"]
+    set_extra_shifts("E3,2027-02-04,00:00-06:00,cover\n")
+    expect run_command("{each("order", "show", "calendar", "compare")} co 2027-02")
+      == clash_of("E3", "2027-02-03", "2027-02-04", counted_twice)
+  })
+}
+
+test "such a night may still be followed by a short handover, or by more work" with scenarios {
+  with_shifts(zoe, () => {
+    meals = "E3,2027-02-03,night meal,14.50\nE3,2027-02-10,night meal,12.00\n"
+    write_file("co/meals.csv", "employee,date,note,Amount\n" + meals)
+    set_extra_shifts("E3,2027-02-04,05:00-07:00,handover\nE3,2027-02-11,06:00-13:00,stayed on\n")
+    expect order_rows("show co 2027-02") == ["2027-02,E3,Zoé Martin,11,0,0,0,11,0"]
+  })
+}
