@@ -19,16 +19,24 @@ spec fn Shift.is_worked(self, records: Records, minute: Int) -> Bool {
   covers(@plan.hours, minute) and not is_away(records, @date, @rules.midday, minute)
 }
 
+spec fn Shift.earns(self, records: Records) -> Bool { deserves_voucher(@rules, @facts(records)) }
+
+spec fn Shift.earns_but_for_meals(self, records: Records) -> Bool {
+  deserves_voucher(@rules, Facts { ..@facts(records), is_reimbursed: false })
+}
+
+spec fn Shift.is_cancelled(self, records: Records) -> Bool {
+  @earns_but_for_meals(records) and not @earns(records)
+}
+
+spec fn share_work(earlier: Shift, later: Shift, records: Records) -> Bool {
+  gap = time.days_between(earlier.date, later.date) * 24 * 60
+  any minute: Int { earlier.is_worked(records, gap + minute) and later.is_worked(records, minute) }
+}
+
 // Some minute is worked in both shifts, and both earn a voucher.
 spec fn earn_by_same_work(earlier: Shift, later: Shift, records: Records) -> Bool {
-  gap = time.days_between(earlier.date, later.date) * 24 * 60
-  shares_a_minute = any minute: Int {
-    earlier.is_worked(records, gap + minute) and later.is_worked(records, minute)
-  }
-
-  shares_a_minute
-    and deserves_voucher(earlier.rules, earlier.facts(records))
-    and deserves_voucher(later.rules, later.facts(records))
+  share_work(earlier, later, records) and earlier.earns(records) and later.earns(records)
 }
 
 // One meal cancels both shifts, and both would earn a voucher but for meals.
@@ -38,9 +46,7 @@ spec fn lose_by_same_meal(earlier: Shift, later: Shift, records: Records) -> Boo
       and meal.cancels(later.date, later.day_before, later.plan)
   }
 
-  shares_a_meal
-    and deserves_voucher(earlier.rules, Facts { ..earlier.facts(records), is_reimbursed: false })
-    and deserves_voucher(later.rules, Facts { ..later.facts(records), is_reimbursed: false })
+  shares_a_meal and earlier.earns_but_for_meals(records) and later.earns_but_for_meals(records)
 }
 
 pub spec fn Clash.is_between(self, earlier: Shift, later: Shift, records: Records) -> Bool {
@@ -57,6 +63,12 @@ pub fn between(earlier: Shift, later: Shift, records: Records) -> Clash? {
   proved require earlier.plan.is_possible(), later.plan.is_possible()
   claim every clash: Clash {
     (result == clash) == clash.is_between(earlier, later, records)
+  }
+
+  // Work whose voucher a meal cancelled doesn't earn one under the other date.
+  claim if result is none and share_work(earlier, later, records) {
+    not (earlier.is_cancelled(records) and later.earns(records))
+      and not (later.is_cancelled(records) and earlier.earns(records))
   }
 
   (first, second) = (earlier.facts(records), later.facts(records))

@@ -187,3 +187,24 @@ test "a space after the heading `time` doesn't make it an extra column" {
   company.add_meals("employee,date,time\u{a0},note\nE1,2027-05-03,01:15,depot")
   expect company.records_of("E1").meals[0].time is not none
 }
+
+// A shift on Monday 10 or Tuesday 11 May, and an extra one that repeats it under the other date.
+table Repeat      | usual: Str                 | extra: Str {
+  after_midnight  | "22:00-06:00,"             | "2027-05-11,00:00-06:00"
+  after_the_pause | "21:00-01:00 02:00-06:00," | "2027-05-11,02:00-06:00"
+  with_more_work  | "22:00-06:00,"             | "2027-05-11,05:59-14:00"
+  small_hours     | ",00:00-06:00"             | "2027-05-10,23:59-06:00"
+  morning         | ",06:00-14:00"             | "2027-05-10,22:00-14:00"
+}
+
+test "a shift that a meal cancelled doesn't regain its voucher by being repeated" {
+  repeat = each(Repeat.all)
+  var company = samples.company("E1,Ana,2027-01-01,,off,{repeat.usual},,,,,", rules_json: two_rules)
+  clock = each("", "00:00", "01:30", "05:59", "06:00", "12:00", "23:00", "23:59")
+  company.add_meals("employee,date,time,note\nE1,{may(each(10, 11))},{clock},depot")
+  is_cancelled = company.days("E1", may(10), may(11)).all(day => not day.outcome.earns)
+  if not is_cancelled { return }
+
+  company.add_extra_shifts(samples.extra_shifts_header + "E1,{repeat.extra},cover")
+  expect company.days("E1", may(10), may(11)) fails OverlappingShifts { clash: some(_), .. }
+}
