@@ -1,12 +1,11 @@
 # Notes
 
 ## Open questions
-- Should an extra shift that clashes with a neighbouring date be refused, or cut short? The ticket says
-  that every well-formed row counts in full, but `00:00-06:00` on Tuesday after a Monday night of
-  `22:00-06:00` would earn two vouchers for the same hours, against rule 7. And a receipt that falls in
-  both shifts would have to cancel both by rule 8, and only one by rule 9. The rules are kept: a command
-  that counts both dates is refused, but only if both earn a voucher and share a minute of work, or if
-  one receipt cancels both and both would earn one but for meals. Any other overlap counts in full.
+- Should an extra shift that earns nothing be able to take over a receipt? A receipt of 05:30 cancels
+  Tuesday's `06:00-14:00`. Add an extra `23:00-14:00` on Monday, when Monday has a `day` absence, and the
+  receipt belongs to Monday's shift, so Tuesday earns again. The dates don't clash, since Monday would
+  earn nothing. It's taken to be outside rule 16, since it's the hours around the receipt that move the
+  meal, and not the repeated ones: `23:00-06:00` does the same.
 
 ## Rules that must always hold
 1. A day earns at most one voucher.
@@ -30,6 +29,7 @@
 14. A lost file never takes back my extra shifts' vouchers, once an order has recorded that it had them.
 15. While vouchers of mine stand settled after a new order, it gives me no more vouchers than its own
     month earns.
+16. A counted shift that a meal cancelled never regains its voucher by being repeated under another date.
 
 ## Other rules
 - The meal breaks, the work needed on each side of one, and what a half day earns are the company's

@@ -83,9 +83,9 @@ the days since the first month, so deleting an absence gives its vouchers back.
   is refused by every command that would read the file.
 
   An extra shift may overlap the shift of the day before or after, and a receipt that falls in both
-  cancels both. But the two dates *clash* if both earn a voucher and some minute is worked in both, or if
-  one receipt cancels both and both would earn a voucher but for meals. Any command that counts both
-  dates is then refused, until the hours are corrected.
+  cancels both. But the two dates *clash* if both would earn a voucher but for meals, and either some
+  minute is worked in both or one receipt cancels both. The extra shift isn't cut short: any command that
+  counts both dates is refused, until the hours are corrected.
 
 `order` saves each month twice, in **orders/** and **order-copies/**. Keep both. An order that's missing
 from orders/, or differs from its copy, is refused until it's put back. A missing copy is made by the
@@ -183,15 +183,15 @@ who the employees are, their scheduled hours, the public holidays and when each 
 - Given a price, a number of vouchers and a repayment, payroll's value, shares and deduction are right.
   That each row is given its own line's numbers and the order's price is only tested.
 
-**Checked on every new order and draft:** the files can break these three rules, and the command then
+**Checked on every new order and draft:** the files can break these four rules, and the command then
 refuses to go on. It's proved that the check misses no case.
 - No minute is among an employee's hours from schedules.csv on two dates.
 - No minute of work, including extra shifts, counts towards two dates' vouchers.
+- No minute of work whose voucher a meal cancelled counts towards another date's.
 - No meal cancels two dates that would both earn a voucher but for meals.
 
 The check covers the dates from the start of the first month to the end of the order's, so it leaves out
-the night before the first month. And a meal cancels a date, not its hours: if an extra shift repeats
-part of a cancelled night under the next date, that date can still earn a voucher.
+the night before the first month.
 
 **Also checked as it runs:** no month is missing between the saved orders. Python has to list each
 employee once and give one answer for each day, with hours that end by the second midnight, and none

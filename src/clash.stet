@@ -1,5 +1,5 @@
 // An extra shift may overlap the shift of the day before or after. It counts in full all the same,
-// unless the same work would earn two vouchers, or one meal would cost two.
+// unless both would earn a voucher but for meals, and they share some work or a meal.
 import time
 import ./entitlement { Facts, Rules, deserves_voucher }
 import ./presence { covers }
@@ -31,12 +31,16 @@ spec fn Shift.is_cancelled(self, records: Records) -> Bool {
 
 spec fn share_work(earlier: Shift, later: Shift, records: Records) -> Bool {
   gap = time.days_between(earlier.date, later.date) * 24 * 60
-  any minute: Int { earlier.is_worked(records, gap + minute) and later.is_worked(records, minute) }
+  any minute: Int {
+    earlier.is_worked(records, gap + minute) and later.is_worked(records, minute)
+  }
 }
 
-// Some minute is worked in both shifts, and both earn a voucher.
+// Some minute is worked in both shifts, and both would earn a voucher but for meals.
 spec fn earn_by_same_work(earlier: Shift, later: Shift, records: Records) -> Bool {
-  share_work(earlier, later, records) and earlier.earns(records) and later.earns(records)
+  share_work(earlier, later, records)
+    and earlier.earns_but_for_meals(records)
+    and later.earns_but_for_meals(records)
 }
 
 // One meal cancels both shifts, and both would earn a voucher but for meals.
@@ -61,9 +65,11 @@ pub spec fn Clash.is_between(self, earlier: Shift, later: Shift, records: Record
 pub fn between(earlier: Shift, later: Shift, records: Records) -> Clash? {
   proved require time.days_between(earlier.date, later.date) == 1
   proved require earlier.plan.is_possible(), later.plan.is_possible()
-  claim every clash: Clash {
-    (result == clash) == clash.is_between(earlier, later, records)
-  }
+  claim if Clash.same_work.is_between(earlier, later, records) { result is not none }
+  claim if result is some(clash) { clash.is_between(earlier, later, records) }
+
+  // If they clash in both ways, it's the meal that's named.
+  claim if Clash.same_meal.is_between(earlier, later, records) { result == :same_meal }
 
   // Work whose voucher a meal cancelled doesn't earn one under the other date.
   claim if result is none and share_work(earlier, later, records) {
@@ -72,18 +78,17 @@ pub fn between(earlier: Shift, later: Shift, records: Records) -> Clash? {
   }
 
   (first, second) = (earlier.facts(records), later.facts(records))
-  if earlier.rules.judge(first).earns and later.rules.judge(second).earns {
-    return if first.presence.shares_work_with_next(second.presence) { :same_work } else { none }
-  }
+  would_both_earn = earlier.rules.judge(Facts { ..first, is_reimbursed: false }).earns
+    and later.rules.judge(Facts { ..second, is_reimbursed: false }).earns
+  if not would_both_earn { return none }
 
   has_shared_meal = records.meals.any(meal => {
     meal.cancels(earlier.date, earlier.day_before, earlier.plan)
       and meal.cancels(later.date, later.day_before, later.plan)
   })
 
-  would_both_earn = earlier.rules.judge(Facts { ..first, is_reimbursed: false }).earns
-    and later.rules.judge(Facts { ..second, is_reimbursed: false }).earns
-  if has_shared_meal and would_both_earn { :same_meal } else { none }
+  if has_shared_meal { return :same_meal }
+  if first.presence.shares_work_with_next(second.presence) { :same_work } else { none }
 }
 
 // Shifts clash only on neighbouring dates, and only if the first runs into the second.

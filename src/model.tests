@@ -249,17 +249,13 @@ fn World.harm(self, who: Person, day: Int) -> Fault? {
   employee = @employees[Int(who)]
   both = [day - 1, day]
   if both.all(each => employee.covers(each).is_empty()) { return none }
-
-  night = @worked(who, day - 1)
-  shares_an_hour = @worked(who, day).any(hour => night.has(24 + hour))
-  if shares_an_hour and both.all(each => @verdict(who, each).earns) { return :same_work }
+  if not both.all(each => @rules_on(each).verdict(@worked(who, each)).earns) { return none }
 
   shares_a_meal = employee.meals.any(meal => both.all(each => employee.is_cancelled_by(meal, each)))
-  if shares_a_meal and both.all(each => @rules_on(each).verdict(@worked(who, each)).earns) {
-    return :same_meal
-  }
+  if shares_a_meal { return :same_meal }
 
-  none
+  night = @worked(who, day - 1)
+  if @worked(who, day).any(hour => night.has(24 + hour)) { :same_work } else { none }
 }
 
 // After a refusal, the company mends that day's schedule or drops an extra shift, so that the
