@@ -1270,3 +1270,12 @@ test "such a night may still be followed by a short handover, or by more work" w
     expect order_rows("show co 2027-02") == ["2027-02,E3,Zoé Martin,11,0,0,0,11,0"]
   })
 }
+
+test "a heading of Time is refused, since its receipts would cancel the wrong dates"
+    with scenarios {
+  with_shifts(zoe, () => {
+    write_file("co/meals.csv", "employee,date,Time,note\nE3,2027-02-04,01:15,night meal\n")
+    expect run_command("{each("order", "show", "compare")} co 2027-02")
+      == refused("meals.csv: line 1: the heading Time has capitals, so write time")
+  })
+}
