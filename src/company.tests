@@ -208,3 +208,31 @@ test "a shift that a meal cancelled doesn't regain its voucher by being repeated
   company.add_extra_shifts(samples.extra_shifts_header + "E1,{repeat.extra},cover")
   expect company.days("E1", may(10), may(11)) fails OverlappingShifts { clash: some(_), .. }
 }
+
+test "however `time` is capitalized, a receipt keeps its time or the file is refused" {
+  heading = "{each("t", "T")}{each("i", "I")}{each("m", "M")}{each("e", "E")}"
+  cell = each("{heading}", " {heading}\u{a0}", "\"{heading}\"")
+  blank_lines = each(0, 2)
+  text = "\n".repeat(blank_lines) + each(
+    "employee,date,{cell},note\nE1,2027-05-03,01:15,depot",
+    "{cell};employee;date;note\n01:15;E1;2027-05-03;depot",
+  )
+
+  var company = samples.company(samples.ana)
+  company.add_meals(text) catch e {
+    expect heading != "time"
+    expect "{e}" == "line {blank_lines + 1}: the heading {heading} has capitals, so write time"
+    return
+  }
+
+  expect company.records_of("E1").meals.map(meal => meal.time?.minute) == [75]
+}
+
+test "other extra columns are ignored, and so is `Time` in the other files" {
+  sheet = each(Sheet.all)
+  heading = each("Times", "Time paid", "Note", "Employee", "Time")
+  text =
+    sheet.header().replace("\n", ",time,{heading}\n") + sheet.row(1, "Lyon").replace("\n", ",,x\n")
+  count: Int? = count_rows(sheet, text) catch _ { none }
+  expect count == if sheet == :meals and heading == "Time" { none } else { some(1) }
+}
