@@ -76,8 +76,7 @@
 - A row for an unknown employee, or a file that's missing or has no header, stops the command. Only
   extra-shifts.csv may be missing, if it had no rows at the latest order, and it may not be empty. Any
   row counts for that, whatever its date or what it earns, but a blank one doesn't.
-- Columns may be in any order, and extra ones are ignored. Headings are in lower case, so `Time` is an
-  extra one.
+- Columns may be in any order. A `Time` in meals.csv is refused even if there's a `time` too.
 - Every CSV file ignores the same spaces around an id or a heading, including no-break ones.
 - A quoted cell may hold the separator or a line break. One with both stops the command, since that's
   how rows look when they lie between two stray quotes.

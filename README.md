@@ -49,7 +49,8 @@ command line. The calendar above begins like this:
 ## The company's folder
 example/ has the four files that are needed. The CSV files are UTF-8, with commas or semicolons. Dates
 are written as 2027-02-08, and a range includes both ends. **Keep old rows.** Every order recounts all
-the days since the first month, so deleting an absence gives its vouchers back.
+the days since the first month, so deleting an absence gives its vouchers back. Headings are in lower
+case. One in meals.csv that differs from `time` only by capitals is refused. Other extra columns are ignored.
 
 - **rules.json** has `first_month`, the first month that this command orders, and a list of `rules`,
   each in force `from` its date. To change a rule, add an entry. Editing an old one corrects the past.

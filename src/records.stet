@@ -257,6 +257,14 @@ pub BadHeader is Shown {
   fn text(self) -> Text { "line 1: expected the columns {@columns.join(", ")}" }
 }
 
+pub data CapitalsInHeading { line: Int, heading: Text }
+
+pub CapitalsInHeading is Shown {
+  fn text(self) -> Text {
+    "line {@line}: the heading {@heading} has capitals, so write {@heading.lower_ascii()}"
+  }
+}
+
 pub data SwallowedRows { line: Int }
 
 pub SwallowedRows is Shown {
@@ -294,6 +302,14 @@ fn each_row<T: csv.Csv + Owned, E>(text: Str, add: fn(Int, T) fails E) {
   // An export that failed may be empty, and mustn't be taken to mean that nobody was away.
   columns = csv.column_names<T>().filter(name => not optional_columns.has(name))
   if not columns.all(name => reader.names.has(name)) { fail BadHeader { columns } }
+
+  // An optional column mustn't pass for an extra one, which is ignored.
+  optional = csv.column_names<T>().filter(name => optional_columns.has(name))
+  for heading in reader.names {
+    if optional.has(heading.lower_ascii()) and not optional.has(heading) {
+      fail CapitalsInHeading { line: reader.line, heading }
+    }
+  }
 
   while reader.next() {
     if reader.row.all(cell => cell.is_empty()) { continue }
