@@ -89,3 +89,47 @@ test "daytime hours in any order are refused, or read as the hours that were mea
   meant = typed.sorted_by(span => span.start)
   expect read_back(typed) == if typed == meant { some(meant) } else { none }
 }
+
+// A row for a few days of May.
+data Row { from: RowStart, more_days: RowLength }
+type RowStart = Int where 1 <= it <= 25
+type RowLength = Int where 0 <= it <= 6
+
+fn Row.has(self, day: Int) -> Bool { @from <= day <= @from + @more_days }
+fn Row.meets(self, other: Row) -> Bool { @has(other.from) or other.has(@from) }
+
+// A row's shifts start at the minute of its first day, which tells them from any other's.
+fn Row.text(self) -> Text {
+  "E1,Ana,{may(@from)},{may(@from + @more_days)},worked{",{clock(@from)}-08:00".repeat(7)}\n"
+}
+
+test "the line that's refused is the first that's wrong, or meets an earlier one" (
+  rows: List<Row>,
+) {
+  lines = rows.map(row => row.text() + row.text().replace("E1", "E2"))
+  text = header + "E2,Luc,2027-06-01,,off,,,,,,,\n" + lines.join("") + "E1,Ana,soon,,off,,,,,,,\n"
+  var good = 0
+  while good < rows.size and not rows[..good].any(row => row.meets(rows[good])) { good += 1 }
+  expect Schedules.read(text) fails BadSchedule(found)
+    and found.line == 3 + 2 * good
+    and found.message.starts_with(
+      if good < rows.size { "E1 already has" } else { "expected a date" }
+    )
+}
+
+test "each day has the hours of its own row, however the rows are sorted" (
+  drawn: List<Row>,
+  asked: Row,
+) {
+  var rows = List<Row>()
+  for row in drawn {
+    if not rows.any(other => other.meets(row)) { rows.push(row) }
+  }
+
+  text = header + "E1,Ana,2027-06-01,,off,,,,,,,\n" + rows.map(row => row.text()).join("")
+  plans = Schedules.read(text).expand("E1", may(asked.from), may(asked.from + asked.more_days))
+  for index, plan in plans {
+    own = rows.filter(row => row.has(asked.from + index))
+    expect plan.hours == own.map(row => Span { start: row.from, end: 480 })
+  }
+}
