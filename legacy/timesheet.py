@@ -8,6 +8,7 @@ import csv
 import io
 import math
 import re
+from bisect import bisect_left
 from contextlib import suppress
 from dataclasses import dataclass
 from datetime import date, timedelta
@@ -105,6 +106,11 @@ def parse_hours(text):
     return tuple(hours)
 
 
+@cache  # A rota repeats a few weeks in thousands of rows.
+def parse_week(cells):
+    return tuple(tuple(map(parse_hours, cell.split("/"))) for cell in cells)
+
+
 def parse_date(text):
     # By itself, fromisoformat takes other forms too, and reads the week 2027-W06 as its Monday.
     if re.fullmatch(r"\d{4}-\d\d-\d\d", text, re.ASCII):
@@ -122,7 +128,7 @@ def parse_schedule(row):
     last = parse_date(row["until"]) if row["until"] else date.max
     if last < first:
         raise ValueError("until is before from")
-    week = tuple(tuple(map(parse_hours, row[weekday].split("/"))) for weekday in WEEKDAYS)
+    week = parse_week(tuple(row[weekday] for weekday in WEEKDAYS))
     return Schedule(row["name"], first, last, row["holidays"] == "worked", week)
 
 
@@ -141,12 +147,11 @@ def check_quotes(cells, separator):
         raise ValueError("a quoted cell seems to hold other rows, so keep it on one line")
 
 
-def read_schedules(text):
-    """Reads the text of schedules.csv, and returns each employee's schedules, oldest first."""
+def read_rows(text):
+    """Yields (employee, schedule, line) for each row of schedules.csv."""
     text = text.removeprefix("\ufeff")
     separator = find_separator(text)
     reader = csv.reader(io.StringIO(text, newline=""), delimiter=separator, strict=True)
-    by_employee = {}
     try:
         header = [name.strip() for name in next(reader, [])]
         check_quotes(header, separator)
@@ -159,29 +164,60 @@ def read_schedules(text):
             if len(cells) != len(header):
                 raise ValueError(f"expected {len(header)} cells, but found {len(cells)}")
             row = dict(zip(header, map(str.strip, cells)))
-            new = parse_schedule(row)
-            schedules = by_employee.setdefault(row["employee"], [])
-            if any(new.first <= other.last and other.first <= new.last for other in schedules):
-                raise ValueError(f"{row['employee']} already has a schedule on some of these dates")
-            schedules.append(new)
-            schedules.sort(key=lambda schedule: schedule.first)
+            yield row["employee"], parse_schedule(row), reader.line_num
     except (ValueError, csv.Error) as error:
         raise ScheduleError(max(reader.line_num, 1), str(error)) from None
-    return by_employee
+
+
+def overlapping_lines(rows):
+    """Yields lines that share a date with one above them, of which the least is the file's first.
+
+    The rows are one employee's (schedule, line), oldest first.
+    """
+    kept, kept_line = rows[0]
+    for schedule, line in rows[1:]:
+        overlaps = schedule.first <= kept.last
+        if overlaps:
+            yield max(line, kept_line)
+        # Of two that overlap, the one that was just yielded can't lead to an earlier line.
+        if not overlaps or line < kept_line:
+            kept, kept_line = schedule, line
+
+
+def read_schedules(text):
+    """Reads the text of schedules.csv, and returns each employee's schedules, oldest first."""
+    by_employee, errors = {}, []
+    try:
+        for employee, schedule, line in read_rows(text):
+            by_employee.setdefault(employee, []).append((schedule, line))
+    except ScheduleError as error:
+        errors.append(error)  # An overlap among the rows above it comes first.
+
+    for employee, rows in by_employee.items():
+        rows.sort(key=lambda row: row[0].first)
+        if line := min(overlapping_lines(rows), default=None):
+            errors.append(ScheduleError(line, f"{employee} already has a schedule on some of these dates"))
+    if errors:
+        raise min(errors, key=lambda error: error.line)
+    return {employee: [schedule for schedule, _ in rows] for employee, rows in by_employee.items()}
 
 
 def expand(schedules, first, last):
     """Yields (day, hours, holiday) for every day from first to last, both included.
 
     The holiday is the name of a public holiday that cancelled the day's hours, or else None.
+    The schedules are oldest first and don't overlap, as read_schedules returns them.
     """
+    at = bisect_left(schedules, first, key=lambda schedule: schedule.last)
     for ordinal in range(first.toordinal(), last.toordinal() + 1):
         day, hours, holiday = date.fromordinal(ordinal), (), None
-        for schedule in schedules:
-            if schedule.first <= day <= schedule.last:
-                hours = schedule.hours_on(day)
-                if hours and not schedule.works_holidays:
-                    holiday = public_holidays(day.year).get(day)
+        if at < len(schedules) and schedules[at].first <= day:
+            schedule = schedules[at]
+            hours = schedule.hours_on(day)
+            if hours and not schedule.works_holidays:
+                holiday = public_holidays(day.year).get(day)
+            if day == schedule.last:
+                at += 1
         yield day, () if holiday else hours, holiday
 
 
