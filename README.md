@@ -214,5 +214,7 @@ each calendar's sum and reasons are compared too. Ordering is tested against kil
 faults and a second run at the same time.
 
 An order for 1,000 employees with five years to recount took about 12 seconds and under 400 MB. Settling
-all five years with every one of them in one order took no longer, and about 520 MB. An extra shift
-for each of them on every Saturday doubles a draft's time.
+all five years with every one of them in one order took no longer, and about 520 MB. Time grows in
+step with the rows and days, however the rows are sorted. That draft took about 13 seconds with an absence,
+a meal and an extra shift for everyone on every weekday, and 30 to 40 with a row in schedules.csv for each.
+For 100 employees, such a rota took about 3 seconds.

@@ -8,81 +8,73 @@ import ./schedules { Plan }
 
 pub type Clash = same_work | same_meal
 
-// One date of a count. Both plans include their extra hours.
-pub data Shift { date: time.Date, rules: Rules, day_before: Plan, plan: Plan }
+// One date of a count. Both plans include their extra hours, and `records` is the date's excerpt.
+pub data Shift { date: time.Date, rules: Rules, day_before: Plan, plan: Plan, records: Records }
 
-fn Shift.facts(self, records: Records) -> Facts {
-  records.facts(@date, @day_before, @plan, @rules.midday)
+fn Shift.facts(self) -> Facts { @records.facts(@date, @day_before, @plan, @rules.midday) }
+
+spec fn Shift.is_worked(self, minute: Int) -> Bool {
+  covers(@plan.hours, minute) and not is_away(@records, @date, @rules.midday, minute)
 }
 
-spec fn Shift.is_worked(self, records: Records, minute: Int) -> Bool {
-  covers(@plan.hours, minute) and not is_away(records, @date, @rules.midday, minute)
+spec fn Shift.earns(self) -> Bool { deserves_voucher(@rules, @facts()) }
+
+spec fn Shift.earns_but_for_meals(self) -> Bool {
+  deserves_voucher(@rules, Facts { ..@facts(), is_reimbursed: false })
 }
 
-spec fn Shift.earns(self, records: Records) -> Bool { deserves_voucher(@rules, @facts(records)) }
+spec fn Shift.is_cancelled(self) -> Bool { @earns_but_for_meals() and not @earns() }
 
-spec fn Shift.earns_but_for_meals(self, records: Records) -> Bool {
-  deserves_voucher(@rules, Facts { ..@facts(records), is_reimbursed: false })
-}
-
-spec fn Shift.is_cancelled(self, records: Records) -> Bool {
-  @earns_but_for_meals(records) and not @earns(records)
-}
-
-spec fn share_work(earlier: Shift, later: Shift, records: Records) -> Bool {
+spec fn share_work(earlier: Shift, later: Shift) -> Bool {
   gap = time.days_between(earlier.date, later.date) * 24 * 60
-  any minute: Int {
-    earlier.is_worked(records, gap + minute) and later.is_worked(records, minute)
-  }
+  any minute: Int { earlier.is_worked(gap + minute) and later.is_worked(minute) }
 }
 
 // Some minute is worked in both shifts, and both would earn a voucher but for meals.
-spec fn earn_by_same_work(earlier: Shift, later: Shift, records: Records) -> Bool {
-  share_work(earlier, later, records)
-    and earlier.earns_but_for_meals(records)
-    and later.earns_but_for_meals(records)
+spec fn earn_by_same_work(earlier: Shift, later: Shift) -> Bool {
+  share_work(earlier, later) and earlier.earns_but_for_meals() and later.earns_but_for_meals()
 }
 
 // One meal cancels both shifts, and both would earn a voucher but for meals.
-spec fn lose_by_same_meal(earlier: Shift, later: Shift, records: Records) -> Bool {
-  shares_a_meal = any meal in records.meals {
+spec fn lose_by_same_meal(earlier: Shift, later: Shift) -> Bool {
+  shares_a_meal = any meal in earlier.records.meals {
     meal.cancels(earlier.date, earlier.day_before, earlier.plan)
       and meal.cancels(later.date, later.day_before, later.plan)
   }
 
-  shares_a_meal and earlier.earns_but_for_meals(records) and later.earns_but_for_meals(records)
+  shares_a_meal and earlier.earns_but_for_meals() and later.earns_but_for_meals()
 }
 
-pub spec fn Clash.is_between(self, earlier: Shift, later: Shift, records: Records) -> Bool {
+pub spec fn Clash.is_between(self, earlier: Shift, later: Shift) -> Bool {
   opaque
   match self {
-    :same_work => earn_by_same_work(earlier, later, records)
-    :same_meal => lose_by_same_meal(earlier, later, records)
+    :same_work => earn_by_same_work(earlier, later)
+    :same_meal => lose_by_same_meal(earlier, later)
   }
 }
 
 // Says why these shifts, which are on one date and the next, can't both be counted.
-pub fn between(earlier: Shift, later: Shift, records: Records) -> Clash? {
+pub fn between(earlier: Shift, later: Shift) -> Clash? {
   proved require time.days_between(earlier.date, later.date) == 1
   proved require earlier.plan.is_possible(), later.plan.is_possible()
-  claim if Clash.same_work.is_between(earlier, later, records) { result is not none }
-  claim if result is some(clash) { clash.is_between(earlier, later, records) }
+  claim if Clash.same_work.is_between(earlier, later) { result is not none }
+  claim if result is some(clash) { clash.is_between(earlier, later) }
 
   // If they clash in both ways, it's the meal that's named.
-  claim if Clash.same_meal.is_between(earlier, later, records) { result == :same_meal }
+  claim if Clash.same_meal.is_between(earlier, later) { result == :same_meal }
 
   // Work whose voucher a meal cancelled doesn't earn one under the other date.
-  claim if result is none and share_work(earlier, later, records) {
-    not (earlier.is_cancelled(records) and later.earns(records))
-      and not (later.is_cancelled(records) and earlier.earns(records))
+  claim if result is none and share_work(earlier, later) {
+    not (earlier.is_cancelled() and later.earns())
+      and not (later.is_cancelled() and earlier.earns())
   }
 
-  (first, second) = (earlier.facts(records), later.facts(records))
+  (first, second) = (earlier.facts(), later.facts())
   would_both_earn = earlier.rules.judge(Facts { ..first, is_reimbursed: false }).earns
     and later.rules.judge(Facts { ..second, is_reimbursed: false }).earns
   if not would_both_earn { return none }
 
-  has_shared_meal = records.meals.any(meal => {
+  has_shared_meal = earlier.records.meals.any(meal => {
     meal.cancels(earlier.date, earlier.day_before, earlier.plan)
       and meal.cancels(later.date, later.day_before, later.plan)
   })
@@ -92,7 +84,7 @@ pub fn between(earlier: Shift, later: Shift, records: Records) -> Clash? {
 }
 
 // Shifts clash only on neighbouring dates, and only if the first runs into the second.
-pub proof fn only_overlaps_clash(earlier: Shift, later: Shift, records: Records) {
+pub proof fn only_overlaps_clash(earlier: Shift, later: Shift) {
   spec days_apart = time.days_between(earlier.date, later.date)
 
   require earlier.plan.is_possible(), later.plan.is_possible()
@@ -101,5 +93,5 @@ pub proof fn only_overlaps_clash(earlier: Shift, later: Shift, records: Records)
       and later.day_before == earlier.plan
       and not earlier.plan.runs_into(later.plan))
 
-  claim every clash: Clash { not clash.is_between(earlier, later, records) }
+  claim every clash: Clash { not clash.is_between(earlier, later) }
 }

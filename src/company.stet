@@ -5,7 +5,10 @@ import ./clash { Clash }
 import ./entitlement { Rules, deserves_voucher, is_true_reason }
 import ./policy { Policy }
 import ./presence { covers }
-import ./records { Records, are_filed_by_employee, is_eaten_during }
+import ./records {
+  Records, an_excerpt_has_its_meals, an_excerpt_has_the_same_hours, are_filed_by_employee,
+  is_eaten_during,
+}
 import ./schedules { Employee, Plan, Schedules }
 
 // No schedule can begin earlier.
@@ -44,7 +47,8 @@ pub fn Company.records_of(self, id: Str) -> read Records {
   @records.get(id) else panic("every employee has records")
 }
 
-// The day has the voucher and the reason that it deserves, under the rules of its own date.
+// The day has the voucher and the reason that it deserves, under the rules of its own date. By
+// `an_excerpt_has_the_same_facts`, these are the facts that all of the employee's rows give.
 pub spec fn is_fair(
   day: Day,
   policy: Policy,
@@ -53,7 +57,7 @@ pub spec fn is_fair(
   plan: Plan,
 ) -> Bool {
   rules = policy.rules_on(day.date) else return false
-  facts = records.facts(day.date, day_before, plan, rules.midday)
+  facts = records.excerpt(time.epoch_day(day.date)).facts(day.date, day_before, plan, rules.midday)
   day.outcome.earns == deserves_voucher(rules, facts) and is_true_reason(day.outcome, rules, facts)
 }
 
@@ -119,13 +123,14 @@ spec fn Company.has_clash(
   later: time.Date,
 ) -> Bool {
   records = @records.get(id) else return false
-  one = shift_of(@policy, earlier, eve, plans, i) else return false
-  other = shift_of(@policy, later, eve, plans, j) else return false
-  kind.is_between(one, other, records)
+  one = shift_of(@policy, records, earlier, eve, plans, i) else return false
+  other = shift_of(@policy, records, later, eve, plans, j) else return false
+  kind.is_between(one, other)
 }
 
 spec fn shift_of(
   policy: Policy,
+  records: Records,
   date: time.Date,
   eve: Plan,
   plans: [Plan],
@@ -138,6 +143,7 @@ spec fn shift_of(
     rules,
     day_before: if at == 0 { eve } else { plans[at - 1] },
     plan: plans[at],
+    records: records.excerpt(time.epoch_day(date)),
   }
 }
 
@@ -227,13 +233,22 @@ pub fn Company.days(self, id: Str, first: time.Date, last: time.Date) -> List<Da
   }
 
   records = @records_of(id)
+  excerpts = records.excerpts(first, dates.size)
   eve = @plan_before(id, first)
-  plans =
-    List.filled_by(dates.size, i => records.with_extra_hours(dates[i].day_number(), scheduled[i]))
+  plans = List.filled_by(
+    dates.size,
+    i => excerpts[i].with_extra_hours(dates[i].day_number(), scheduled[i]),
+  )
+  prove every i, plan in plans {
+    records.is_full_plan(plan, time.epoch_day(first) + i, scheduled[i])
+  } by {
+    an_excerpt_has_the_same_hours(records, time.epoch_day(first) + i, plan, scheduled[i])
+  }
+
   prove @are_full(plans, id, first, scheduled)
 
-  days = judge_days(@policy, records, dates, eve, plans)
-  if @find_clash(days, id, eve, plans) is some((at, found)) {
+  days = judge_days(@policy, proof_only(records), excerpts, dates, eve, plans)
+  if @find_clash(days, id, excerpts, eve, plans) is some((at, found)) {
     fail OverlappingShifts { id, earlier: dates[at - 1], later: dates[at], clash: found }
   }
 
@@ -282,8 +297,17 @@ fn find_overlap(plans: [Plan]) -> Int? {
 }
 
 // The position of the first shift that clashes with the one of the day before, and how.
-fn Company.find_clash(self, days: [Day], id: Str, eve: Plan, plans: [Plan]) -> (Int, Clash)? {
-  require days.size == plans.size
+fn Company.find_clash(
+  self,
+  days: [Day],
+  id: Str,
+  excerpts: [Records],
+  eve: Plan,
+  plans: [Plan],
+) -> (Int, Clash)? {
+  require days.size == plans.size, days.size == excerpts.size
+  proved require @records.get(id) is some(records)
+    and every i, day in days { excerpts[i] == records.excerpt(time.epoch_day(day.date)) }
   proved require every i, day in days { time.days_between(days[0].date, day.date) == i }
   proved require plans.all(plan => plan.is_possible())
   claim if result is none { @never_clash(days, id, eve, plans) }
@@ -299,45 +323,59 @@ fn Company.find_clash(self, days: [Day], id: Str, eve: Plan, plans: [Plan]) -> (
     }
 
     if not plans[at - 1].runs_into(plans[at]) { continue }
-    earlier = @shift_at(days[at - 1].date, eve, plans, at - 1)
-    later = @shift_at(days[at].date, eve, plans, at)
-    if clash.between(earlier, later, @records_of(id)) is some(found) { return (at, found) }
+    earlier = @shift_at(excerpts[at - 1], days[at - 1].date, eve, plans, at - 1)
+    later = @shift_at(excerpts[at], days[at].date, eve, plans, at)
+    if clash.between(earlier, later) is some(found) { return (at, found) }
   }
 
   prove every i in 0..days.size, j in i + 1..days.size, kind: Clash {
     not @has_clash(kind, id, eve, plans, i, days[i].date, j, days[j].date)
   } by {
     if @records.get(id) is some(records)
-        and shift_of(@policy, days[i].date, eve, plans, i) is some(earlier)
-        and shift_of(@policy, days[j].date, eve, plans, j) is some(later)
+        and shift_of(@policy, records, days[i].date, eve, plans, i) is some(earlier)
+        and shift_of(@policy, records, days[j].date, eve, plans, j) is some(later)
         and (j > i + 1 or not plans[i].runs_into(plans[j])) {
-      clash.only_overlaps_clash(earlier, later, records)
+      clash.only_overlaps_clash(earlier, later)
     }
   }
 
   none
 }
 
-fn Company.shift_at(self, date: time.Date, eve: Plan, plans: [Plan], at: Int) -> clash.Shift {
-  claim result == shift_of(@policy, date, eve, plans, at)
+fn Company.shift_at(
+  self,
+  excerpt: Records,
+  date: time.Date,
+  eve: Plan,
+  plans: [Plan],
+  at: Int,
+) -> clash.Shift {
+  claim every all: Records {
+    if excerpt == all.excerpt(time.epoch_day(date)) {
+      result == shift_of(@policy, all, date, eve, plans, at)
+    }
+  }
 
   clash.Shift {
     date,
     rules: @policy.rules_on(date) else panic("the caller checked that some rules apply"),
     day_before: if at == 0 { eve } else { plans[at - 1] },
     plan: plans[at],
+    records: excerpt,
   }
 }
 
-// `eve` is the plan for the date before the first.
+// `eve` is the plan for the date before the first. Each date is judged by its excerpt of `records`.
 fn judge_days(
   policy: Policy,
-  records: Records,
+  records: ProofOnly<Records>,
+  excerpts: [Records],
   dates: [time.Date],
   eve: Plan,
   plans: [Plan],
 ) -> List<Day> {
-  require dates.size == plans.size
+  require dates.size == plans.size, dates.size == excerpts.size
+  proved require every i, date in dates { excerpts[i] == records.excerpt(time.epoch_day(date)) }
   proved require every i, date in dates { time.days_between(dates[0], date) == i }
   proved require plans.all(plan => plan.is_possible())
   claim result.size == dates.size and every i, day in result { day.date == dates[i] }
@@ -360,9 +398,15 @@ fn judge_days(
       or not meal.cancels(dates[j], plans[j - 1], plans[j])
   }
 
+  prove every i, date in dates, meal in records.meals {
+    if 0 <= time.days_between(date, meal.date) <= 1 { excerpts[i].meals.has(meal) }
+  } by {
+    an_excerpt_has_its_meals(records, date)
+  }
+
   List.filled_by(dates.size, i => {
     rules = policy.rules_on(dates[i]) else panic("the caller checked that some rules apply")
-    judge_day(rules, records, dates[i], if i == 0 { eve } else { plans[i - 1] }, plans[i])
+    judge_day(rules, excerpts[i], dates[i], if i == 0 { eve } else { plans[i - 1] }, plans[i])
   })
 }
 
