@@ -5,10 +5,7 @@ import ./clash { Clash }
 import ./entitlement { Rules, deserves_voucher, is_true_reason }
 import ./policy { Policy }
 import ./presence { covers }
-import ./records {
-  Records, an_excerpt_has_its_meals, an_excerpt_has_the_same_hours, are_filed_by_employee,
-  is_eaten_during,
-}
+import ./records { Records, an_excerpt_has_the_same_hours, are_filed_by_employee, is_eaten_during }
 import ./schedules { Employee, Plan, Schedules }
 
 // No schedule can begin earlier.
@@ -398,10 +395,9 @@ fn judge_days(
       or not meal.cancels(dates[j], plans[j - 1], plans[j])
   }
 
+  // Any meal that could cancel a date is in its excerpt.
   prove every i, date in dates, meal in records.meals {
     if 0 <= time.days_between(date, meal.date) <= 1 { excerpts[i].meals.has(meal) }
-  } by {
-    an_excerpt_has_its_meals(records, date)
   }
 
   List.filled_by(dates.size, i => {

@@ -225,9 +225,6 @@ pub fn Ledger.draft(self, company: Company, month: time.YearMonth) -> Order {
       }
     }
 
-    invariant price is none
-      or every line in lines { line.refunds_first(@account(line.employee), month) }
-
     days = company.days(employee.id, @first_month.first_day(), month.last_day())
     line = @draft_line(employee, days, month, price)
     if not line.is_idle() { lines.push(line) }

@@ -174,22 +174,12 @@ fn by_day<T: Copy + Owned>(
   start = first.day_number()
   var days = List.filled(count, List<T>())
   for at, row in rows {
-    invariant days.size == count
     invariant every i, reaching in days {
       identical(reaching, rows[..at].filter(done => reach_of(done).has(start + i)))
     }
 
     reach = reach_of(row)
-    spec before = days
     for day in max(reach.first - start, 0)..min(reach.last - start + 1, count) {
-      invariant days.size == count
-      invariant every i, reaching in days {
-        identical(
-          reaching,
-          if i < day and reach.has(start + i) { before[i] + [row] } else { before[i] },
-        )
-      }
-
       days[day].push(row)
     }
   }

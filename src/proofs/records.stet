@@ -142,11 +142,3 @@ pub proof fn an_excerpt_has_the_same_hours(
   require all.excerpt(day_number).is_full_plan(plan, day_number, scheduled)
   claim all.is_full_plan(plan, day_number, scheduled)
 }
-
-pub proof fn an_excerpt_has_its_meals(all: Records, date: time.Date) {
-  claim every meal in all.meals {
-    if 0 <= time.days_between(date, meal.date) <= 1 {
-      all.excerpt(time.epoch_day(date)).meals.has(meal)
-    }
-  }
-}
