@@ -164,6 +164,8 @@ who the employees are, their scheduled hours, the public holidays and when each 
   from schedules.csv; it has no price and an earlier order had one; or someone's shifts on neighbouring
   dates overlap in schedules.csv, or clash through an extra shift. That a good folder isn't refused
   while it's being read is only tested.
+- A new order records whether any extra shift was read. If the latest saved order says so, no draft is
+  made until extra-shifts.csv has been read. Refusing a link to nothing is only tested.
 - A saved order is accepted only if it follows from those before it. It has to be for the next month,
   have a price if an earlier one had, list nobody twice and leave out nobody who owes. It can't give a
   day a second voucher or take back one that wasn't given, and its numbers and repayments have to add

@@ -1,4 +1,6 @@
 # Reviews
+Since these were written, gaps 1, 2 and 8, the heading in gap 6 and the slow rota have been fixed. The
+owner has decided that the other points stay as they are.
 
 ## 2027-01-08, at fb09878
 **No bug found.** All of this was tried on the built program.
