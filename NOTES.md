@@ -1,35 +1,29 @@
 # Notes
 
-## Open questions
-- Should an extra shift that earns nothing be able to take over a receipt? A receipt of 05:30 cancels
-  Tuesday's `06:00-14:00`. Add an extra `23:00-14:00` on Monday, when Monday has a `day` absence, and the
-  receipt belongs to Monday's shift, so Tuesday earns again. The dates don't clash, since Monday would
-  earn nothing. It's taken to be outside rule 16, since it's the hours around the receipt that move the
-  meal, and not the repeated ones: `23:00-06:00` does the same.
-
 ## Rules that must always hold
-1. A day earns at most one voucher.
-2. A day whose meal was reimbursed earns no voucher, and nor does a day with no work.
-3. Overlapping absences never take the same voucher away twice.
-4. An order is never negative, and what's still to be recovered carries forward exactly: all that I
+1. A day earns at most one voucher, and no minute of my work counts towards two dates' vouchers in the
+   same count.
+2. A day with no work earns no voucher, and nor does one whose meal was reimbursed. That includes any
+   shift during which I had the meal, if it's entered with its receipt's date and time.
+3. One reimbursed meal never costs me more than one voucher.
+4. A counted shift that a meal cancelled never regains its voucher by being repeated under another date.
+   The limit of this rule is that a receipt belongs to the earlier date's shift, even when that is an
+   extra shift that earns nothing. So a receipt of 05:30 cancels Tuesday's `06:00-14:00`, but Tuesday
+   earns again once Monday has an extra `23:00-14:00`, even if Monday has a `day` absence.
+5. Overlapping absences never take the same voucher away twice.
+6. Entering an extra shift twice gives the same vouchers as entering it once.
+7. An extra shift never moves my alternating weeks, or changes anyone else's vouchers.
+8. A lost file never takes back my extra shifts' vouchers, once an order has recorded that it had them.
+   A missing extra-shifts.csv is either refused, or the same as one with only its header.
+9. An order is never negative, and what's still to be recovered carries forward exactly: all that I
    was ever ordered, less what I still owe and what stands settled, is the number of days that I earned.
-5. Every correction names its day and its reason.
-6. A month is ordered once, and an order that's recorded never changes. Later edits to prices,
-   schedules, absences or meals never change its amounts.
-7. No minute of my work counts towards two dates' vouchers in the same count.
-8. A shift during which I had a reimbursed meal, entered with its receipt's date and time, earns no
-   voucher.
-9. One reimbursed meal never costs me more than one voucher.
-10. My repayments less my refunds are, to the cent, the employer's share of my vouchers that stand
+10. Every correction names its day and its reason.
+11. A month is ordered once, and an order that's recorded never changes. Later edits to prices,
+    schedules, absences or meals never change its amounts.
+12. My repayments less my refunds are, to the cent, the employer's share of my vouchers that stand
     settled. So I never repay one twice, or get back more than I paid.
-11. Without extra-shifts.csv, or with only its header, every answer is as it was before that file,
-    unless rule 14 calls for a refusal.
-12. An extra shift never moves my alternating weeks, or changes anyone else's vouchers.
-13. Entering an extra shift twice gives the same vouchers as entering it once.
-14. A lost file never takes back my extra shifts' vouchers, once an order has recorded that it had them.
-15. While vouchers of mine stand settled after a new order, it gives me no more vouchers than its own
+13. While vouchers of mine stand settled after a new order, it gives me no more vouchers than its own
     month earns.
-16. A counted shift that a meal cancelled never regains its voucher by being repeated under another date.
 
 ## Other rules
 - The meal breaks, the work needed on each side of one, and what a half day earns are the company's
