@@ -1,24 +1,23 @@
-import ./samples
+import ./samples {
+  RulesEntry, absences_header, extra_shifts_header, luc, may, meals_header, receipts_header,
+  schedules_header,
+}
 
-const two_rules = `
-  {"first_month": "2027-05", "rules": [
-  {"from": "2027-05-01", "meal_breaks": ["12:30-13:30"], "minutes_each_side": 30,
-   "midday": "13:00", "half_days": "no_voucher", "half_day_minutes": 180},
-  {"from": "2027-05-04", "meal_breaks": ["12:30-13:30"], "minutes_each_side": 30,
-   "midday": "13:00", "half_days": "voucher", "half_day_minutes": 180}]}
-  `
+// A half day earns a voucher from 4 May.
+const two_rules = samples.rules_file("2027-05", [
+  RulesEntry { from: "2027-05-01" },
+  RulesEntry { from: "2027-05-04", half_days: "voucher" },
+])
 
-const office = """
-  employee,name,from,until,holidays,mon,tue,wed,thu,fri,sat,sun
-  E1,Ana,2027-01-01,,off,09:00-17:00,09:00-17:00,09:00-17:00,09:00-17:00,09:00-17:00,,
-  """
-
-fn may(day: time.Day) -> time.Date { time.Date { year: 2027, month: 5, day } }
+const office = "E1,Ana,2027-01-01,,off" + ",09:00-17:00".repeat(5) + ",,\n"
 
 test "each day is judged by the rules of its date, and says why" {
-  var company = Company.new(Policy.read(two_rules), Schedules.read(office))
-  company.add_absences("employee,from,until,part,reason\nE1,2027-05-03,2027-05-04,morning,RTT")
-  company.add_meals("employee,date,note\nE1,2027-05-05,client lunch")
+  company = samples.company(
+    office,
+    absences: "E1,2027-05-03,2027-05-04,morning,RTT",
+    meals: "E1,2027-05-05,client lunch",
+    rules_json: two_rules,
+  )
 
   expect company.days("E1", may(2), may(7)) == [
     Day { date: may(2), outcome: :not_scheduled },
@@ -31,10 +30,11 @@ test "each day is judged by the rules of its date, and says why" {
 }
 
 test "every row reaches its own employee" {
-  schedules = Schedules.read(office + "\nE2,Luc,2027-01-01,,off,09:00-17:00,,,,,,")
-  var company = Company.new(Policy.read(two_rules), schedules)
-  company.add_absences("employee,from,until,part,reason\nE2,2027-05-03,2027-05-03,day,RTT")
-  company.add_meals("employee,date,note\nE1,2027-05-04,a\nE2,2027-05-04,b\nE1,2027-05-03,c")
+  company = samples.company(
+    office + luc,
+    absences: "E2,2027-05-03,2027-05-03,day,RTT",
+    meals: "E1,2027-05-04,a\nE2,2027-05-04,b\nE1,2027-05-03,c",
+  )
 
   expect company.records_of("E1").absences.is_empty()
   expect company.records_of("E2").absences.map(row => row.reason) == ["RTT"]
@@ -58,10 +58,10 @@ type Sheet = schedules | absences | meals | extra_shifts
 
 fn Sheet.header(self) -> Text {
   match self {
-    :schedules => samples.schedules_header
-    :absences => samples.absences_header
-    :meals => samples.meals_header
-    :extra_shifts => samples.extra_shifts_header
+    :schedules => schedules_header
+    :absences => absences_header
+    :meals => meals_header
+    :extra_shifts => extra_shifts_header
   }
 }
 
@@ -124,8 +124,8 @@ table Shift   | text: Str                 | start: Int | end: Int {
 // Which of Monday 10 and Tuesday 11 May earn a voucher. The shifts are Sunday's, and theirs.
 fn vouchers_after(shifts: [Shift; 3], receipts: Str) -> List<Bool> {
   row = "E1,Ana,2027-01-01,,off,{shifts[1].text},{shifts[2].text},,,,,{shifts[0].text}"
-  var company = Company.new(Policy.read(two_rules), Schedules.read(samples.schedules_header + row))
-  company.add_meals("employee,date,time,note\n{receipts}")
+  var company = samples.company(row, rules_json: two_rules)
+  company.add_meals(receipts_header + receipts)
   company.days("E1", may(10), may(11)).map(day => day.outcome.earns)
 }
 
@@ -165,7 +165,7 @@ test "whatever character is around an id, the same cell is the same employee in 
   }
 
   var company = samples.company(schedules, absences, meals)
-  company.add_extra_shifts(samples.extra_shifts_header + extra_shifts)
+  company.add_extra_shifts(extra_shifts_header + extra_shifts)
   expect company.employees.size == codes.size
   for employee in company.employees {
     expect company.records_of(employee.id).absences.map(row => row.reason) == [employee.name]
@@ -201,11 +201,11 @@ test "a shift that a meal cancelled doesn't regain its voucher by being repeated
   repeat = each(Repeat.all)
   var company = samples.company("E1,Ana,2027-01-01,,off,{repeat.usual},,,,,", rules_json: two_rules)
   clock = each("", "00:00", "01:30", "05:59", "06:00", "12:00", "23:00", "23:59")
-  company.add_meals("employee,date,time,note\nE1,{may(each(10, 11))},{clock},depot")
+  company.add_meals(receipts_header + "E1,{may(each(10, 11))},{clock},depot")
   is_cancelled = company.days("E1", may(10), may(11)).all(day => not day.outcome.earns)
   if not is_cancelled { return }
 
-  company.add_extra_shifts(samples.extra_shifts_header + "E1,{repeat.extra},cover")
+  company.add_extra_shifts(extra_shifts_header + "E1,{repeat.extra},cover")
   expect company.days("E1", may(10), may(11)) fails OverlappingShifts { clash: some(_), .. }
 }
 

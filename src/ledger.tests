@@ -85,7 +85,7 @@ test "an order that doesn't follow from the earlier ones is refused" {
 }
 
 fn priced(schedules: Str, absences: Str = "") -> Company {
-  rules = samples.with_prices(samples.rules, [samples.price("2027-02", "10.00", "6.00")])
+  rules = samples.with_prices(samples.rules, [samples.ten_euros])
   samples.company(schedules, absences, rules_json: rules)
 }
 

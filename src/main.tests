@@ -4,7 +4,10 @@ import json
 import server/scenarios {
   CommandResult, check_all_or_nothing, check_concurrent, read_file, run_command, write_file,
 }
-import ./samples { absences_header, ana, luc, meals_header, schedules_header }
+import ./samples {
+  absences_header, amelie, ana, example_rules, karim, luc, meals_header, receipts_header,
+  schedules_header, ten_euros, zoe,
+}
 import ./account
 
 const schedules = schedules_header + ana + luc
@@ -398,16 +401,9 @@ test "a reason can't forge a line of the calendar" with scenarios {
   })
 }
 
-// The example's rules, which have a meal break at night too.
-const round_the_clock = `
-  {"first_month": "2027-02", "rules": [
-    {"from": "2027-01-01", "meal_breaks": ["12:30-13:30", "01:00-02:00"], "minutes_each_side": 30,
-     "midday": "12:30", "half_days": "if_into_meal_break", "half_day_minutes": 180}]}
-  `
-
 fn with_shifts(rows: Str, scene: fn()) {
   with_company(() => {
-    write_file("co/rules.json", round_the_clock)
+    write_file("co/rules.json", example_rules)
     write_file("co/schedules.csv", schedules_header + rows)
     scene()
   })
@@ -493,9 +489,6 @@ test "an overlap stops only the commands that count both of its dates" with scen
     expect run_command("calendar co 2027-02") == calendars
   })
 }
-
-const zoe = "E3,Zoé Martin,2025-03-03,,worked,22:00-06:00,22:00-06:00,22:00-06:00,,,,\n"
-const receipts_header = "employee,date,time,note\n"
 
 const night_calendar = """
   == Zoé Martin (E3): 8 vouchers for February 2027 ==
@@ -584,7 +577,7 @@ test "a meal in the first shift cancels it, even if the night before overlaps it
 
 test "receipts are counted at both ends of the calendar" with scenarios {
   with_shifts("E3,Zoé,0001-01-01,,worked{",22:00-06:00".repeat(7)}\n", () => {
-    write_file("co/rules.json", round_the_clock.replace("2027-01-01", "0001-01-01"))
+    write_file("co/rules.json", example_rules.replace("2027-01-01", "0001-01-01"))
     meals = "E3,0000-01-01,01:00,a\nE3,0001-01-01,01:00,b\nE3,9999-12-31,01:00,c\n"
     write_file("co/meals.csv", receipts_header + meals)
     expect reasons_compared("0001-01")
@@ -602,10 +595,8 @@ test "an id with a no-break space is the same employee in every file" with scena
   })
 }
 
-const ten_euros = samples.price("2027-02", "10.00", "6.00")
-
 fn set_prices(prices: [Text]) {
-  write_file("co/rules.json", samples.with_prices(round_the_clock, prices))
+  write_file("co/rules.json", samples.with_prices(example_rules, prices))
 }
 
 fn saved_order(month: Str) -> Order {
@@ -654,9 +645,6 @@ test "a saved order that has lost its price is refused" with scenarios {
       == refused("orders/2027-03.json: it has no price, though an earlier order has one")
   })
 }
-
-const amelie = "E1,Amélie Roux,2024-09-02,,off" + ",09:00-12:30 13:30-17:00".repeat(5) + ",,\n"
-const karim = "E2,Karim Benali,2026-01-05,,off,09:00-17:00,09:00-17:00,08:00-12:00,09:00-17:00,08:00-13:00/off,,\n"
 
 const priced_header =
   "month,employee,name,earned,given_back,taken_back,carried_in,order,carried_out,settled\n"
@@ -938,7 +926,7 @@ test "a date is judged by all its hours together, each counted once" with scenar
 
 test "extra hours count on a holiday that's off, and before a schedule begins" with scenarios {
   with_shifts(amelie + karim + "E5,Nina Girard,2027-03-15,,off,09:00-17:00,,,,,,\n", () => {
-    write_file("co/rules.json", round_the_clock.replace("2027-02", "2027-03"))
+    write_file("co/rules.json", example_rules.replace("2027-02", "2027-03"))
     rows = """
       E1,2027-03-29,14:00-16:00,call-out
       E2,2027-03-29,09:00-17:00,Easter opening

@@ -349,19 +349,21 @@ fn euros(cents: Int) -> Text {
 fn World.rules_json(self) -> Text {
   entries = @rules.keys().sorted().map(day => {
     rules = @rules[day]
-    """
-      \{"from": "{date(day)}", "midday": "{rules.midday}:00",
-      "meal_breaks": ["{rules.lunch}:00-{rules.lunch + 1}:00", "02:00-03:00"],
-      "minutes_each_side": {rules.each_side * 60},
-      "half_days": "{rules.half_days.name}", "half_day_minutes": {rules.half_day * 60}}
-      """
+    samples.RulesEntry {
+      from: "{date(day)}",
+      meal_breaks: ["{rules.lunch}:00-{rules.lunch + 1}:00", "02:00-03:00"],
+      minutes_each_side: rules.each_side * 60,
+      midday: "{rules.midday}:00",
+      half_days: rules.half_days.name,
+      half_day_minutes: rules.half_day * 60,
+    }
   })
 
   prices = @prices.keys().sorted().map(index => {
     samples.price("{month(2 + index)}", euros(@prices[index].value), euros(@prices[index].employer))
   })
 
-  text = "\{\"first_month\": \"2027-02\", \"rules\": [{entries.join(",")}]}"
+  text = samples.rules_file("2027-02", entries)
   if prices.is_empty() { text } else { samples.with_prices(text, prices) }
 }
 
@@ -399,7 +401,7 @@ fn World.meals_csv(self) -> Text {
     })
   })
 
-  "employee,date,time,note\n" + rows.join("")
+  samples.receipts_header + rows.join("")
 }
 
 fn World.extra_shifts_csv(self) -> Text {

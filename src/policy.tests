@@ -1,11 +1,7 @@
-import ./samples { month, with_prices }
+import ./samples { RulesEntry, month, with_prices }
 
 fn policy(first_month: Str, dates: [Str]) -> Text {
-  rules = dates.map(date => """
-    \{"from": "{date}", "meal_breaks": ["12:30-13:30"], "minutes_each_side": 30,
-    "midday": "13:00", "half_days": "no_voucher", "half_day_minutes": 180}
-    """)
-  "\{\"first_month\": \"{first_month}\", \"rules\": [{rules.join(",")}]}"
+  samples.rules_file(first_month, dates.map(from => RulesEntry { from }))
 }
 
 test "the latest rules that have begun apply" {

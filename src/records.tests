@@ -1,4 +1,5 @@
-const header = "employee,from,until,part,reason\n"
+import ./samples { absences_header, meals_header, receipts_header }
+
 const midday = ClockTime { minute: 780 }
 const off = Plan { hours: [], holiday: none }
 const office = Plan { hours: [Span { start: 540, end: 1020 }], holiday: none }
@@ -6,7 +7,7 @@ const night = Plan { hours: [Span { start: 1320, end: 1800 }], holiday: none }
 
 fn january(day: time.Day) -> time.Date { time.Date { year: 2027, month: 1, day } }
 
-fn read(absences: Str, meals: Str = "employee,date,note\n") -> Records {
+fn read(absences: Str, meals: Str = meals_header) -> Records {
   var by_employee = Map<Text, Records>()
   by_employee["E1"] = Records {}
   add_absences(edit by_employee, absences)
@@ -15,7 +16,9 @@ fn read(absences: Str, meals: Str = "employee,date,note\n") -> Records {
 }
 
 fn minutes_left(row: Str, day: time.Day, plan: Plan) -> Int {
-  read(header + row).facts(january(day), off, plan, midday).presence.minutes_worked(whole_day)
+  read(absences_header + row)
+    .facts(january(day), off, plan, midday).presence
+    .minutes_worked(whole_day)
 }
 
 test "an absence covers its first and last dates, and no others" {
@@ -43,25 +46,27 @@ test "a note gives each reason once, and only if it took scheduled time" {
     E1,2027-01-05,2027-01-05,morning,RTT
     E1,2027-01-05,2027-01-05,18:00-19:00,dentist
     """
-  expect read(header + rows).absence_note(january(5), office, midday) == "sick leave, RTT morning"
+  expect read(absences_header + rows).absence_note(january(5), office, midday)
+    == "sick leave, RTT morning"
 }
 
 test "a French spreadsheet's meals are read" {
-  records = read(header, "\u{feff}employee;date;note\r\nE1; 2027-01-05 ;client, Lyon\r\n;;\r\n")
+  records =
+    read(absences_header, "\u{feff}employee;date;note\r\nE1; 2027-01-05 ;client, Lyon\r\n;;\r\n")
   expect records.facts(january(5), off, office, midday).is_reimbursed
   expect not records.facts(january(6), off, office, midday).is_reimbursed
   expect records.meal_note(january(5), off, office) == "client, Lyon"
 }
 
 test "the rows after a blank one still count, each on its own date" {
-  records = read(header, "employee,date,note\nE1,2027-01-05,Lyon\n,,\n\nE1,2027-01-06,Lille\n")
+  records = read(absences_header, meals_header + "E1,2027-01-05,Lyon\n,,\n\nE1,2027-01-06,Lille\n")
   expect records.meal_note(january(5), off, office) == "Lyon"
   expect records.meal_note(january(6), off, office) == "Lille"
 }
 
 test "a stray quote or a lost line ending can't hide a reimbursed meal" {
   first = each("E1,2027-01-05,\"Lyon\n", "E1,2027-01-05,Lyon", "E1,2027-01-05,Lyon\r")
-  expect read(header, "employee,date,note\n{first}E1,2027-01-06,Lille\n") fails csv.ParseError {
+  expect read(absences_header, meals_header + "{first}E1,2027-01-06,Lille\n") fails csv.ParseError {
     line: 2,
     ..,
   }
@@ -69,25 +74,34 @@ test "a stray quote or a lost line ending can't hide a reimbursed meal" {
 
 test "a stray quote in the header can't hide the first row" {
   meals = "employee,date,note,\"town\nE1,2027-01-05,client,Lyon\"\n"
-  expect read(header, meals) fails SwallowedRows { line: 1 }
+  expect read(absences_header, meals) fails SwallowedRows { line: 1 }
 }
 
 test "mistakes are refused" {
   expect read(each("", "E1,2027-01-05,2027-01-06,day,\n")) fails BadHeader { .. }
   expect read("E1,2027-01-05,2027-01-05,day,\n") fails csv.ParseError { line: 1, .. }
-  expect read(header + "E2,2027-01-05,2027-01-05,day,") fails UnknownEmployee { line: 2, .. }
-  expect read(header + "E1,2027-01-05,2027-01-04,day,") fails csv.RecordError { line: 2, .. }
-  expect read(header + "E1,2027-01-05,,day,") fails csv.RecordError { column: "until", .. }
-  expect read(header + "E1,2027-01-05,2027-01-05,noon,") fails csv.RecordError {
+  expect read(absences_header + "E2,2027-01-05,2027-01-05,day,") fails UnknownEmployee {
+    line: 2,
+    ..,
+  }
+
+  expect read(absences_header + "E1,2027-01-05,2027-01-04,day,") fails csv.RecordError {
+    line: 2,
+    ..,
+  }
+
+  expect read(absences_header + "E1,2027-01-05,,day,") fails csv.RecordError { column: "until", .. }
+  expect read(absences_header + "E1,2027-01-05,2027-01-05,noon,") fails csv.RecordError {
     column: "part",
     ..,
   }
 }
 
 test "a meal's time may be left blank, and its column is the only one that may be left out" {
-  meals = "employee,date,time,note\nE1,2027-01-05,{each("", " ", `""`)},\nE1,2027-01-05, 00:00 ,"
-  expect read(header, meals).meals.map(meal => meal.time) == [none, ClockTime { minute: 0 }]
-  expect read(header, "employee,date,time\n") fails BadHeader {
+  meals = receipts_header + "E1,2027-01-05,{each("", " ", `""`)},\nE1,2027-01-05, 00:00 ,"
+  expect read(absences_header, meals).meals.map(meal => meal.time)
+    == [none, ClockTime { minute: 0 }]
+  expect read(absences_header, "employee,date,time\n") fails BadHeader {
     columns: ["employee", "date", "note"],
   }
 }

@@ -1,35 +1,74 @@
-// A small company for the tests. February and March 2027 both start on a Monday.
+// The files of a small company, for all the tests. February and March 2027 both start on a Monday.
+import json { Json }
 import time
 import ./company { Company }
 import ./policy { Policy }
 import ./schedules { Schedules }
 
-pub const rules = `
-  {"first_month": "2027-02", "rules": [
-    {"from": "2027-01-01", "meal_breaks": ["12:30-13:30"], "minutes_each_side": 30,
-     "midday": "13:00", "half_days": "no_voucher", "half_day_minutes": 180}]}
-  `
+pub fn month(number: time.Month) -> time.YearMonth { time.YearMonth { year: 2027, month: number } }
+pub fn may(day: time.Day) -> time.Date { time.Date { year: 2027, month: 5, day } }
+
+// An entry for `rules`, as it's typed, so that it can hold a mistake.
+pub data RulesEntry {
+  from: Text = "2027-01-01",
+  meal_breaks: List<Text> = ["12:30-13:30"],
+  minutes_each_side: Int = 30,
+  midday: Text = "13:00",
+  half_days: Text = "no_voucher",
+  half_day_minutes: Int = 180,
+}
+
+RulesEntry is Json
+
+pub fn rules_file(first_month: Str, entries: [RulesEntry]) -> Text {
+  listed = entries.map(entry => json.encode(entry)).join(", ")
+  "\{\"first_month\": \"{first_month}\", \"rules\": [{listed}]}"
+}
+
+pub const rules = rules_file("2027-02", [RulesEntry {}])
+
+// The rules of example/, which have a meal break at night too.
+pub const example_entry = RulesEntry {
+  meal_breaks: ["12:30-13:30", "01:00-02:00"],
+  midday: "12:30",
+  half_days: "if_into_meal_break",
+}
+
+pub const example_rules = rules_file("2027-02", [example_entry])
 
 // An entry for `prices`.
 pub fn price(from: Str, value: Str, employer: Str) -> Text {
   "\{\"from\": \"{from}\", \"value\": \"{value}\", \"employer\": \"{employer}\"}"
 }
 
+pub const ten_euros = price("2027-02", "10.00", "6.00")
+
+// The same first month and rules, with these prices in place of any that the file had.
 pub fn with_prices(rules_json: Str, prices: [Text]) -> Text {
-  rules_json.replace(`"rules":`, "\"prices\": [{prices.join(", ")}], \"rules\":")
+  (before, some(after)) = rules_json.cut_text(`"rules":`) else panic("the file has rules")
+  (first_month, _) = before.cut_text(`"prices":`)
+  "{first_month}\"prices\": [{prices.join(", ")}], \"rules\":{after}"
 }
 
 pub const schedules_header = "employee,name,from,until,holidays,mon,tue,wed,thu,fri,sat,sun\n"
 pub const absences_header = "employee,from,until,part,reason\n"
 pub const meals_header = "employee,date,note\n"
+pub const receipts_header = "employee,date,time,note\n"  // for a meals.csv that has times
 pub const extra_shifts_header = "employee,date,hours,note\n"
 
 // Ana works from Monday to Friday, and Luc on Mondays.
 pub const ana = "E1,Ana,2027-01-01,,off" + ",09:00-12:30 13:30-17:00".repeat(5) + ",,\n"
 pub const luc = "E2,Luc,2027-01-01,,off,09:00-17:00,,,,,,\n"
 
-pub fn month(number: time.Month) -> time.YearMonth { time.YearMonth { year: 2027, month: number } }
+// The people of example/. Karim works every other Friday, and Zoé three nights a week.
+pub const amelie = "E1,Amélie Roux,2024-09-02,,off" + ",09:00-12:30 13:30-17:00".repeat(5) + ",,\n"
 
+pub const karim = "E2,Karim Benali,2026-01-05,,off,"
+  + "09:00-17:00,09:00-17:00,08:00-12:00,09:00-17:00,08:00-13:00/off,,\n"
+
+pub const zoe = "E3,Zoé Martin,2025-03-03,,worked,22:00-06:00,22:00-06:00,22:00-06:00,,,,\n"
+
+// The rows are given without their headers.
 pub fn company(
   schedules: Str,
   absences: Str = "",

@@ -1,12 +1,11 @@
-const header = "employee,name,from,until,holidays,mon,tue,wed,thu,fri,sat,sun\n"
-
-fn may(day: time.Day) -> time.Date { time.Date { year: 2027, month: 5, day } }
+import ./samples { may, schedules_header }
 
 const no_end = time.Date { year: 9999, month: 12, day: 31 }
 
 test "Python expands a schedule, with its holidays and night shifts" {
-  schedules =
-    Schedules.read(header + "E1,Ana,2027-01-01,,off,,,09:00-17:00,09:00-17:00,22:00-06:00,,\n")
+  schedules = Schedules.read(
+    schedules_header + "E1,Ana,2027-01-01,,off,,,09:00-17:00,09:00-17:00,22:00-06:00,,\n"
+  )
   expect schedules.expand("E1", may(5), may(8)) == [
     Plan { hours: [Span { start: 540, end: 1020 }], holiday: none },
     Plan { hours: [], holiday: "Ascension" },
@@ -17,19 +16,24 @@ test "Python expands a schedule, with its holidays and night shifts" {
 
 test "an employee has the name and the end of their latest schedule" {
   rows = "E1,Zoé Roy,2027-06-01,,off,,,,,,,\nE1,Zoé Petit,2027-01-01,2027-05-31,off,,,,,,,\n"
-  expect Schedules.read(header + rows).employees()
+  expect Schedules.read(schedules_header + rows).employees()
     == [Employee { id: "E1", name: "Zoé Roy", until: no_end }]
   expect Schedules.read(
-    header + rows.replace("06-01,", "05-01,2027-05-09").replace("05-31", "04-30")
+    schedules_header + rows.replace("06-01,", "05-01,2027-05-09").replace("05-31", "04-30")
   ).employees()[0].until == may(9)
 }
 
 test "a mistake comes back with its line" {
-  expect Schedules.read(header + "E1,Ana,soon,,off,,,,,,,\n") fails BadSchedule { line: 2, .. }
+  expect Schedules.read(schedules_header + "E1,Ana,soon,,off,,,,,,,\n") fails BadSchedule {
+    line: 2,
+    ..,
+  }
 }
 
 test "a week isn't taken for its Monday" {
-  expect Schedules.read(header + "E1,Ana,2027-01-01,2027-W06,off,,,,,,,\n") fails BadSchedule { .. }
+  expect Schedules.read(
+    schedules_header + "E1,Ana,2027-01-01,2027-W06,off,,,,,,,\n"
+  ) fails BadSchedule { .. }
 }
 
 test "schedules.csv takes just the dates that the other files do" {
@@ -38,18 +42,21 @@ test "schedules.csv takes just the dates that the other files do" {
   day = each("", "{dash}08", "{dash}1", "{dash}30")
   date = "2027{dash}{month}{day}{each("", "12", "T12:00")}"
   range = each("{date},", "2027-01-01,{date}")
-  employees = Schedules.read(header + "E1,Ana,{range},off,,,,,,,\n").employees() catch _ { [] }
+  employees = Schedules.read(schedules_header + "E1,Ana,{range},off,,,,,,,\n").employees() catch _ {
+    []
+  }
+
   expect employees.is_empty() == (time.Date.read(date) is none)
 }
 
 test "a semicolon in an extra column's heading isn't taken for the separator" {
-  text = header.replace("\n", ",team; site\n") + "E1,Ana,2027-01-01,,off,,,,,,,,Lyon\n"
+  text = schedules_header.replace("\n", ",team; site\n") + "E1,Ana,2027-01-01,,off,,,,,,,,Lyon\n"
   expect Schedules.read(text).employees() == [Employee { id: "E1", name: "Ana", until: no_end }]
 }
 
 test "the latest and longest shifts end before the second midnight" {
   hours = each("23:59-23:58", "23:59-00:00 00:01-23:58")
-  schedules = Schedules.read(header + "E1,Ana,2027-01-01,,off,{hours},,,,,,\n")
+  schedules = Schedules.read(schedules_header + "E1,Ana,2027-01-01,,off,{hours},,,,,,\n")
   expect schedules.expand("E1", may(3), may(3))[0].hours.last()?.end == 2878
 }
 
@@ -60,7 +67,7 @@ fn clock(minute: Int) -> Text {
 // Types these periods as a Monday's hours, and returns what's read, or none if they're refused.
 fn read_back(periods: [Span]) -> List<Span>? {
   hours = periods.map(span => "{clock(span.start)}-{clock(span.end)}").join(" ")
-  schedules = Schedules.read(header + "E1,Ana,2027-01-01,,off,{hours},,,,,,\n") catch e {
+  schedules = Schedules.read(schedules_header + "E1,Ana,2027-01-01,,off,{hours},,,,,,\n") catch e {
     expect e.line == 2 and e.message.contains("seem out of order")
     return none
   }
@@ -107,7 +114,10 @@ test "the line that's refused is the first that's wrong, or meets an earlier one
   rows: List<Row>,
 ) {
   lines = rows.map(row => row.text() + row.text().replace("E1", "E2"))
-  text = header + "E2,Luc,2027-06-01,,off,,,,,,,\n" + lines.join("") + "E1,Ana,soon,,off,,,,,,,\n"
+  text = schedules_header
+    + "E2,Luc,2027-06-01,,off,,,,,,,\n"
+    + lines.join("")
+    + "E1,Ana,soon,,off,,,,,,,\n"
   var good = 0
   while good < rows.size and not rows[..good].any(row => row.meets(rows[good])) { good += 1 }
   expect Schedules.read(text) fails BadSchedule(found)
@@ -126,7 +136,7 @@ test "each day has the hours of its own row, however the rows are sorted" (
     if not rows.any(other => other.meets(row)) { rows.push(row) }
   }
 
-  text = header + "E1,Ana,2027-06-01,,off,,,,,,,\n" + rows.map(row => row.text()).join("")
+  text = schedules_header + "E1,Ana,2027-06-01,,off,,,,,,,\n" + rows.map(row => row.text()).join("")
   plans = Schedules.read(text).expand("E1", may(asked.from), may(asked.from + asked.more_days))
   for index, plan in plans {
     own = rows.filter(row => row.has(asked.from + index))
