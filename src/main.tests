@@ -9,40 +9,10 @@ import ./samples {
   schedules_header, ten_euros, zoe,
 }
 import ./account
-
-const schedules = schedules_header + ana + luc
-
-fn with_company(scene: fn()) {
-  scenarios.run(
-    main,
-    autostart: false,
-    files: [
-      ("co/rules.json", samples.rules),
-      ("co/schedules.csv", schedules),
-      ("co/absences.csv", absences_header),
-      ("co/meals.csv", meals_header),
-    ],
-    scene,
-  )
+import ./commands/helpers {
+  february, late_absences, march, order_rows, refused, remove_file, saved_order, set_extra_shifts,
+  set_prices, with_company, with_shifts,
 }
-
-fn refused(message: Str) -> CommandResult {
-  CommandResult { exit_code: 1, stderr: "vouchers: {message}\n" }
-}
-
-fn remove_file(path: Str) {
-  scenarios.main_host().edit_disk(disk => _ = disk.files.swap_remove(path))
-}
-
-const february = """
-  Meal vouchers for February 2027
-
-  Employee  Name  Earned  Given back  Taken back  Carried in  Order  Carried out
-  E1        Ana       20           0           0           0     20            0
-  E2        Luc        4           0           0           0      4            0
-  Total               24           0           0           0     24            0
-
-  """
 
 test "the first order is drafted" with scenarios {
   with_company(() => {
@@ -69,7 +39,7 @@ test "a mistake in a file is refused, and says where it is" with scenarios {
     write_file("co/absences.csv", "")
     expect run_command("show co 2027-02")
       == refused("absences.csv: line 1: expected the columns employee, from, until, part, reason")
-    write_file("co/schedules.csv", schedules + ana)
+    write_file("co/schedules.csv", schedules_header + ana + luc + ana)
     expect run_command("show co 2027-02")
       == refused("schedules.csv: line 4: E1 already has a schedule on some of these dates")
     write_file("co/rules.json", samples.rules.replace("\"13:00\"", "\"13h\""))
@@ -93,22 +63,6 @@ test "two ditto marks don't hide a reimbursed meal" with scenarios {
     )
   })
 }
-
-const late_absences = absences_header + """
-  E1,2027-02-08,2027-02-09,day,paid leave
-  E1,2027-02-09,2027-02-09,afternoon,sick leave
-  E2,2027-02-15,2027-03-22,day,sick leave
-  """
-
-const march = """
-  Meal vouchers for March 2027
-
-  Employee  Name  Earned  Given back  Taken back  Carried in  Order  Carried out
-  E1        Ana       22           0           2           0     20            0
-  E2        Luc        0           0           2           0      0            2
-  Total               22           0           4           0     20            2
-
-  """
 
 test "a recorded order stays as it was, and the next one corrects it" with scenarios {
   with_company(() => {
@@ -269,7 +223,7 @@ test "whatever fails, an order is recorded whole or not at all" with scenarios {
 
 test "an order can be printed as CSV" with scenarios {
   with_company(() => {
-    write_file("co/schedules.csv", schedules.replace("Luc", `"Roy, Luc"`))
+    write_file("co/schedules.csv", schedules_header + ana + luc.replace("Luc", `"Roy, Luc"`))
     expected = """
       month,employee,name,earned,given_back,taken_back,carried_in,order,carried_out
       2027-02,E1,Ana,20,0,0,0,20,0
@@ -399,21 +353,6 @@ test "a reason can't forge a line of the calendar" with scenarios {
     printed = run_command("calendar co 2027-02 --employee E2").stdout
     expect printed.lines().count(line => line.starts_with("  x ")) == 1
   })
-}
-
-fn with_shifts(rows: Str, scene: fn()) {
-  with_company(() => {
-    write_file("co/rules.json", example_rules)
-    write_file("co/schedules.csv", schedules_header + rows)
-    scene()
-  })
-}
-
-// The rows of the order, without their header.
-fn order_rows(command: Str) -> List<Text> {
-  answer = run_command("{command} --csv")
-  expect answer.exit_code == 0
-  answer.stdout.lines()[1..].map(line => copy line)
 }
 
 test "hours that are typed out of order are refused" with scenarios {
@@ -593,14 +532,6 @@ test "an id with a no-break space is the same employee in every file" with scena
     write_file("co/meals.csv", meals_header + "\u{a0}E4,2027-02-08,client\n")
     expect order_rows("show co 2027-02") == ["2027-02,E4,Léa Blanc,2,0,0,0,2,0"]
   })
-}
-
-fn set_prices(prices: [Text]) {
-  write_file("co/rules.json", samples.with_prices(example_rules, prices))
-}
-
-fn saved_order(month: Str) -> Order {
-  json.decode_saved<Order>(read_file("co/orders/{month}.json") else panic("it was ordered"))
 }
 
 test "a price that's out of bounds is refused, and says where it is" with scenarios {
@@ -824,10 +755,6 @@ test "that first price holds for someone who wasn't on its order, whatever price
     write_file("co/meals.csv", meals_header)
     expect order_rows("payroll co 2027-05") == ["2027-05,E2,Luc,0,0.00,0.00,0.00,-1,-0.05,-0.05"]
   })
-}
-
-fn set_extra_shifts(rows: Str) {
-  write_file("co/extra-shifts.csv", samples.extra_shifts_header + rows)
 }
 
 test "a mistake in extra-shifts.csv is refused, and says where it is" with scenarios {
