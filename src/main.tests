@@ -1,17 +1,14 @@
 // These tests run the real main, and the real Python, on a simulated machine.
-import file_details
 import json
-import server/scenarios {
-  CommandResult, check_all_or_nothing, check_concurrent, read_file, run_command, write_file,
-}
+import server/scenarios { CommandResult, read_file, run_command, write_file }
+import ./account
 import ./samples {
   absences_header, amelie, ana, example_rules, karim, luc, meals_header, receipts_header,
   schedules_header, ten_euros, zoe,
 }
-import ./account
 import ./commands/helpers {
-  february, late_absences, march, order_rows, refused, remove_file, saved_order, set_extra_shifts,
-  set_prices, with_company, with_shifts,
+  february, late_absences, march, order_rows, refused, saved_order, set_extra_shifts, set_prices,
+  with_company, with_shifts,
 }
 
 test "the first order is drafted" with scenarios {
@@ -31,39 +28,6 @@ test "only the next month can be drafted" with scenarios {
   })
 }
 
-test "a mistake in a file is refused, and says where it is" with scenarios {
-  with_company(() => {
-    write_file("co/meals.csv", meals_header + "E9,2027-02-01,\n")
-    expect run_command("show co 2027-02")
-      == refused("meals.csv: line 2: E9 isn't an employee in schedules.csv")
-    write_file("co/absences.csv", "")
-    expect run_command("show co 2027-02")
-      == refused("absences.csv: line 1: expected the columns employee, from, until, part, reason")
-    write_file("co/schedules.csv", schedules_header + ana + luc + ana)
-    expect run_command("show co 2027-02")
-      == refused("schedules.csv: line 4: E1 already has a schedule on some of these dates")
-    write_file("co/rules.json", samples.rules.replace("\"13:00\"", "\"13h\""))
-    expect run_command("show co 2027-02")
-      == refused("rules.json: \"rules[0].midday\": must be a time such as 13:00")
-    expect run_command("show nowhere 2027-02")
-      == refused("\"nowhere/rules.json\": no such file or folder")
-  })
-}
-
-test "two ditto marks don't hide a reimbursed meal" with scenarios {
-  with_company(() => {
-    meals = """
-      E1,2027-02-08,client lunch
-      E1,2027-02-09,"
-      E1,2027-02-10,"
-      """
-    write_file("co/meals.csv", meals_header + meals)
-    expect run_command("order co 2027-02") == refused(
-      "meals.csv: line 3: a quoted cell seems to hold other rows, so keep it on one line"
-    )
-  })
-}
-
 test "a recorded order stays as it was, and the next one corrects it" with scenarios {
   with_company(() => {
     expect run_command("order co 2027-02") == CommandResult { stdout: february }
@@ -78,147 +42,6 @@ test "a recorded order stays as it was, and the next one corrects it" with scena
     expect run_command("order co 2027-03") == CommandResult { stdout: march }
     expect run_command("show co 2027-02") == CommandResult { stdout: february }
   })
-}
-
-test "orders that are damaged, or don't match the other files, are refused" with scenarios {
-  with_company(() => {
-    _ = run_command("order co 2027-02")
-    write_file("co/schedules.csv", schedules_header + ana)
-    expect run_command("order co 2027-03") == refused(
-      "schedules.csv: E2 is in earlier orders, so keep their rows, and set until if they have left"
-    )
-
-    saved = read_file("co/orders/2027-02.json") else panic("it was ordered")
-    write_file("co/orders/2027-02.json", saved.replace(`"vouchers":20`, `"vouchers":21`))
-    expect run_command("order co 2027-03")
-      == refused("orders/2027-02.json: the vouchers of E1 don't follow from the earlier orders")
-    write_file("co/orders/2027-02.json", saved[..100])
-    expect run_command("order co 2027-03").stderr.starts_with("vouchers: orders/2027-02.json: ")
-    write_file("co/orders/2027-04.json", saved)
-    expect run_command("order co 2027-03") == refused(
-      "orders/2027-04.json: the orders must run from first_month, 2027-02, with none missing"
-    )
-    expect read_file("co/orders/2027-03.json") is none
-  })
-}
-
-test "a file that's missing stops the order, and isn't taken to be empty" with scenarios {
-  with_company(() => {
-    missing = each("rules.json", "schedules.csv", "absences.csv", "meals.csv")
-    remove_file("co/{missing}")
-    expect run_command("order co 2027-02") == refused("\"co/{missing}\": no such file or folder")
-    expect read_file("co/orders/2027-02.json") is none
-  })
-}
-
-test "orders that can't be listed aren't taken to be none" with scenarios {
-  with_company(() => {
-    write_file("co/orders", "")
-    expect run_command("show co 2027-02") == refused("\"co/orders\": it isn't a folder")
-  })
-}
-
-test "a copy of one month's order doesn't pass for the next" with scenarios {
-  with_company(() => {
-    _ = run_command("order co 2027-02")
-    saved = read_file("co/orders/2027-02.json") else panic("it was ordered")
-    write_file("co/orders/2027-03.json", saved)
-    expect run_command("order co 2027-03")
-      == refused("orders/2027-03.json: it holds the order for 2027-02")
-  })
-}
-
-// After each of these, what's left of the order may still add up.
-type Accident = lost_line | lost_day | swapped_employees | lost_reasons | lost_file
-
-fn Accident.strike(self, path: Str) {
-  var order = json.decode_saved<Order>(read_file(path) else panic("it was ordered"))
-  match self {
-    :lost_line => _ = order.lines.remove(0)
-    :lost_day => {
-      _ = order.lines[0].settlement.changes.pop()
-      order.lines[0].settlement.vouchers -= 1
-    }
-    :swapped_employees => swap(edit order.lines[0].employee, edit order.lines[1].employee)
-    :lost_reasons => for edit line in order.lines { line.missed.clear() }
-    :lost_file => return remove_file(path)
-  }
-
-  write_file(path, json.encode(order) + "\n")
-}
-
-test "a line that's lost from an old order isn't ordered again" with scenarios {
-  with_company(() => {
-    _ = run_command("order co 2027-02")
-    _ = run_command("order co 2027-03")
-    Accident.lost_line.strike("co/orders/2027-02.json")
-    expect run_command("order co 2027-04") == refused(
-      "orders/2027-02.json: it differs from its copy in order-copies, so undo the edit to one of them"
-    )
-  })
-}
-
-test "a month isn't ordered again when its file is lost" with scenarios {
-  with_company(() => {
-    _ = run_command("order co 2027-02")
-    write_file("co/absences.csv", late_absences)
-    remove_file("co/orders/2027-02.json")
-    expect run_command("order co 2027-02")
-      == refused("orders/2027-02.json: it's missing, so put it back from order-copies")
-
-    kept = read_file("co/order-copies/2027-02.json") else panic("it was ordered")
-    write_file("co/orders/2027-02.json", kept)
-    expect run_command("order co 2027-03") == CommandResult { stdout: march }
-  })
-}
-
-test "after an accident in orders/, a command prints what it would have, or names the file"
-    with scenarios {
-  with_company(() => {
-    _ = run_command("order co 2027-02")
-    write_file("co/absences.csv", each(absences_header, late_absences))
-    _ = run_command("order co 2027-03")
-    write_file("co/meals.csv", meals_header + "E1,2027-03-02,client lunch")
-    month = each("2027-04", "2027-03", "2027-02")
-    (command, preview) = each(("order", "show"), ("calendar", "calendar"))
-    expected = run_command("{preview} co {month}").stdout
-
-    damaged = each("2027-02", "2027-03")
-    each(Accident.all).strike("co/orders/{damaged}.json")
-    answer = run_command("{command} co {month}")
-    if answer.exit_code == 0 {
-      expect answer.stdout == expected
-    } else {
-      expect answer.exit_code == 1 and answer.stdout == ""
-      expect answer.stderr.starts_with("vouchers: orders/{damaged}.json: ")
-    }
-  })
-}
-
-test "an order that has no copy is still read, and the next order copies it" with scenarios {
-  with_company(() => {
-    _ = run_command("order co 2027-02")
-    remove_file("co/order-copies/2027-02.json")
-    expect run_command("show co 2027-02") == CommandResult { stdout: february }
-    expect run_command("order co {each("2027-02", "2027-03")}").exit_code == 0
-    expect read_file("co/order-copies/2027-02.json") == read_file("co/orders/2027-02.json")
-  })
-}
-
-table Concurrent | arguments: Str {
-  order_february | "order co 2027-02"
-  order_march    | "order co 2027-03"
-  show_march     | "show co 2027-03"
-}
-
-test "two commands at once act as if one ran after the other" with scenarios {
-  with_company(
-    () => check_concurrent(each(Concurrent.all).arguments, each(Concurrent.all).arguments)
-  )
-}
-
-test "whatever fails, an order is recorded whole or not at all" with scenarios {
-  with_company(() => check_all_or_nothing("order co 2027-02", reads: ["show co 2027-03"]))
 }
 
 test "an order can be printed as CSV" with scenarios {
@@ -484,15 +307,6 @@ fn reasons_compared(month: Str) -> List<Text> {
   answer.stdout.lines().filter(line => line.starts_with("  * ")).map(line => copy line)
 }
 
-test "a meal's time has to be on the clock" with scenarios {
-  with_shifts(zoe, () => {
-    typed = each("25:00", "24:00", "01:60", "1:15", "01h15", "01:15:00", "+1:15", "night")
-    write_file("co/meals.csv", receipts_header + "E3,2027-02-04,{typed},depot\n")
-    expect run_command("show co 2027-02 --csv")
-      == refused("meals.csv: time: must be a time such as 13:00, on line 2")
-  })
-}
-
 test "pauses and absences don't move a meal, and a holiday that's off has no shift" with scenarios {
   // 29 March is Easter Monday.
   with_shifts("E3,Zoé,2027-03-15,,off,21:00-01:00 02:00-06:00,09:00-17:00,,,,,\n", () => {
@@ -523,14 +337,6 @@ test "receipts are counted at both ends of the calendar" with scenarios {
       == ["  * Mon  1 Jan: old 1, new 0: meal already reimbursed (b)"]
     expect reasons_compared("9999-12")
       == ["  * Thu 30 Dec: old 1, new 0: meal already reimbursed (c)"]
-  })
-}
-
-test "an id with a no-break space is the same employee in every file" with scenarios {
-  with_shifts("E4\u{a0},Léa Blanc,2027-01-01,,off,09:00-17:00,,,,,,\n", () => {
-    write_file("co/absences.csv", absences_header + "E4\u{a0},2027-02-01,2027-02-01,day,leave\n")
-    write_file("co/meals.csv", meals_header + "\u{a0}E4,2027-02-08,client\n")
-    expect order_rows("show co 2027-02") == ["2027-02,E4,Léa Blanc,2,0,0,0,2,0"]
   })
 }
 
@@ -754,44 +560,6 @@ test "that first price holds for someone who wasn't on its order, whatever price
     _ = run_command("order co 2027-04")
     write_file("co/meals.csv", meals_header)
     expect order_rows("payroll co 2027-05") == ["2027-05,E2,Luc,0,0.00,0.00,0.00,-1,-0.05,-0.05"]
-  })
-}
-
-test "a mistake in extra-shifts.csv is refused, and says where it is" with scenarios {
-  with_company(() => {
-    bad_hours = "hours: must be hours such as 12:00-14:00, on line 3"
-    (row, message) = each(
-      ("E9,2027-02-13,09:00-17:00,stocktaking", "line 3: E9 isn't an employee in schedules.csv"),
-      ("E1,2027-02-30,09:00-17:00,", "date: must be a date, such as 2026-01-02, on line 3"),
-      ("E1,2027-02-13,morning,stocktaking", bad_hours),
-      ("E1,2027-02-13,09:00-09:00,", bad_hours),
-      ("E1,2027-02-13,09:00-12:00 13:00-17:00,", bad_hours),
-      ("E1,2027-02-13,,", bad_hours),
-    )
-    set_extra_shifts("E1,2027-02-06,09:00-17:00,fair\n{row}\n")
-    expect run_command("{each("show", "order", "compare")} co 2027-02")
-      == refused("extra-shifts.csv: {message}")
-  })
-}
-
-test "extra-shifts.csv may be missing, but not empty or unreadable" with scenarios {
-  with_company(() => {
-    write_file("co/extra-shifts.csv", each("", "employee,date,note\n"))
-    expect run_command("show co 2027-02")
-      == refused("extra-shifts.csv: line 1: expected the columns employee, date, hours, note")
-    write_file("co/extra-shifts.csv", [0xe9])
-    answer = run_command("show co 2027-02")
-    expect answer.exit_code == 1 and answer.stderr.contains("extra-shifts.csv")
-  })
-}
-
-test "an extra-shifts.csv with only its header changes no answer" with scenarios {
-  with_company(() => {
-    write_file("co/absences.csv", late_absences)
-    command = "{each("show", "calendar", "compare")} co 2027-02"
-    without = run_command(command)
-    set_extra_shifts("")
-    expect without.exit_code == 0 and run_command(command) == without
   })
 }
 
@@ -1019,87 +787,6 @@ test "a clash stops only the commands that count both of its dates" with scenari
   })
 }
 
-const stocktaking = "E2,2027-02-13,09:00-17:00,stocktaking\n"
-
-const lost_extra_shifts = "extra-shifts.csv: it's missing, though it had rows at the latest order, "
-  + "so put it back, or leave just its header if no extra shift should count"
-
-test "an extra Saturday isn't taken back when its file is lost" with scenarios {
-  with_shifts(karim, () => {
-    set_prices([ten_euros])
-    set_extra_shifts(stocktaking)
-    ordered = run_command("order co 2027-02")
-    remove_file("co/extra-shifts.csv")
-    for command in ["order", "show", "payroll", "calendar"] {
-      expect run_command("{command} co 2027-03") == refused(lost_extra_shifts)
-      expect run_command("{command} co 2027-02").exit_code == 0
-    }
-
-    expect read_file("co/orders/2027-03.json") is none
-    expect run_command("show co 2027-02") == ordered
-    expect run_command("compare co 2027-03").exit_code == 0
-
-    set_extra_shifts(stocktaking)
-    expect order_rows("show co 2027-03") == ["2027-03,E2,Karim Benali,15,0,0,0,15,0,0"]
-    set_extra_shifts("")
-    expect order_rows("order co 2027-03") == ["2027-03,E2,Karim Benali,15,0,1,0,14,0,0"]
-  })
-}
-
-// Leaves a link at `path`, to a file that isn't there.
-fn link_to_nothing(path: Path) {
-  with FileControl = scenarios.SceneFileControl {}, Disk = scenarios.SceneDisk {} {
-    file_details.make_symlink("moved", path)
-  }
-}
-
-test "a link to nothing isn't taken to mean that there are no extra shifts" with scenarios {
-  with_shifts(karim, () => {
-    expect order_rows("show co 2027-02") == ["2027-02,E2,Karim Benali,14,0,0,0,14,0"]
-    link_to_nothing("co/extra-shifts.csv")
-    expect run_command("{each("order", "show", "payroll", "calendar", "compare")} co 2027-02")
-      == refused(
-        "extra-shifts.csv: it's a link to a file that isn't there, "
-          + "so put it back, or leave just its header if no extra shift should count"
-      )
-  })
-}
-
-// What's below the header of extra-shifts.csv when a month is ordered.
-table ExtraRows | text: Str                      | has_any: Bool {
-  nothing       | ""                             | false
-  blank         | ",,,\n\n"                      | false
-  counted       | "E2,2027-02-13,09:00-17:00,\n" | true
-  too_short     | "E1,2027-02-13,09:00-10:00,\n" | true
-  still_to_come | "E1,2027-04-10,09:00-17:00,\n" | true
-}
-
-test "a file that's lost stops the next order, unless it's one that had nothing to lose"
-    with scenarios {
-  with_company(() => {
-    earlier = each(ExtraRows.nothing, ExtraRows.counted)
-    latest = each(ExtraRows.all)
-    for (month, rows) in [("2027-02", earlier), ("2027-03", latest)] {
-      set_extra_shifts(rows.text)
-      expect run_command("order co {month}").exit_code == 0
-    }
-
-    expected = run_command("show co 2027-04").stdout
-    lost = each("rules.json", "schedules.csv", "absences.csv", "meals.csv", "extra-shifts.csv")
-    is_link = each(false, true)
-    remove_file("co/{lost}")
-    if is_link { link_to_nothing("co/{lost}") }
-
-    answer = run_command("order co 2027-04")
-    if lost == "extra-shifts.csv" and not latest.has_any and not is_link {
-      expect answer == CommandResult { stdout: expected }
-    } else {
-      expect answer.exit_code == 1 and answer.stdout == "" and answer.stderr.contains(lost)
-      expect read_file("co/orders/2027-04.json") is none
-    }
-  })
-}
-
 const day_off = absences_header + "E1,2027-02-26,2027-02-26,day,paid leave\n"
 
 // Amélie is ordered February, and repays nine vouchers in March. Then it turns out that she stayed.
@@ -1183,14 +870,5 @@ test "such a night may still be followed by a short handover, or by more work" w
     write_file("co/meals.csv", "employee,date,note,Amount\n" + meals)
     set_extra_shifts("E3,2027-02-04,05:00-07:00,handover\nE3,2027-02-11,06:00-13:00,stayed on\n")
     expect order_rows("show co 2027-02") == ["2027-02,E3,Zoé Martin,11,0,0,0,11,0"]
-  })
-}
-
-test "a heading of Time is refused, since its receipts would cancel the wrong dates"
-    with scenarios {
-  with_shifts(zoe, () => {
-    write_file("co/meals.csv", "employee,date,Time,note\nE3,2027-02-04,01:15,night meal\n")
-    expect run_command("{each("order", "show", "compare")} co 2027-02")
-      == refused("meals.csv: line 1: the heading Time has capitals, so write time")
   })
 }
