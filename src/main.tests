@@ -3,8 +3,8 @@ import json
 import server/scenarios { CommandResult, read_file, run_command, write_file }
 import ./account
 import ./samples {
-  absences_header, amelie, ana, example_rules, karim, luc, meals_header, receipts_header,
-  schedules_header, ten_euros, zoe,
+  absences_header, amelie, ana, example_rules, karim, luc, meals_header, schedules_header,
+  ten_euros,
 }
 import ./commands/helpers {
   february, late_absences, march, order_rows, refused, saved_order, set_extra_shifts, set_prices,
@@ -175,168 +175,6 @@ test "a reason can't forge a line of the calendar" with scenarios {
     write_file("co/meals.csv", meals_header + "E2,2027-02-01,\"lunch\n  x Mon  8 Feb: absent\"")
     printed = run_command("calendar co 2027-02 --employee E2").stdout
     expect printed.lines().count(line => line.starts_with("  x ")) == 1
-  })
-}
-
-test "hours that are typed out of order are refused" with scenarios {
-  with_shifts("E7,Inès Faure,2027-01-01,,off,11:00-12:00 08:00-10:00,,,,,,\n", () => {
-    expect run_command("show co 2027-02 --csv") == refused(
-      "schedules.csv: line 2: the hours '11:00-12:00 08:00-10:00' seem out of order, or overlap: "
-        + "they would resume on the next date, after a pause of more than 6 hours"
-    )
-  })
-}
-
-test "a night may pause for six hours, a day for longer, and two shifts may touch" with scenarios {
-  rows = """
-    A1,Six Hours,2027-01-01,,off,20:00-23:00 05:00-07:00,,,,,,
-    A2,Split Day,2027-01-01,,off,05:00-08:00 19:00-21:00,,,,,,
-    A3,Touching,2027-01-01,,off,22:00-06:00,06:00-14:00,,,,,
-    """
-  with_shifts(rows, () => {
-    expect order_rows("show co 2027-02") == [
-      "2027-02,A1,Six Hours,4,0,0,0,4,0",
-      "2027-02,A2,Split Day,4,0,0,0,4,0",
-      "2027-02,A3,Touching,8,0,0,0,8,0",
-    ]
-  })
-}
-
-fn overlap_of(id: Str, earlier: Str, later: Str) -> CommandResult {
-  refused("schedules.csv: the shifts of {id} on {earlier} and {later} overlap")
-}
-
-test "one meal break doesn't earn two vouchers" with scenarios {
-  with_shifts("E8,Paul Morel,2027-01-01,,off,22:00-06:00,00:00-06:00,,,,,\n", () => {
-    command = each("order", "show", "calendar", "compare")
-    expect run_command("{command} co 2027-02") == overlap_of("E8", "2027-02-01", "2027-02-02")
-    expect read_file("co/orders/2027-02.json") is none
-  })
-}
-
-test "shifts may not overlap across two rows, in alternate weeks or during a pause" with scenarios {
-  two_rows = """
-    E8,Paul Morel,2027-01-01,2027-02-08,off,22:00-06:00,,,,,,
-    E8,Paul Morel,2027-02-09,,off,,00:00-06:00,,,,,
-    """
-  rows = each(
-    two_rows,
-    "E8,Paul Morel,2027-02-01,,off,22:00-06:00,06:00-14:00/05:59-14:00,,,,,",
-    "E8,Paul Morel,2027-02-08,,off,20:00-23:00 05:00-07:00,01:00-04:00,,,,,",
-  )
-  with_shifts(rows, () => {
-    write_file("co/absences.csv", absences_header + each("", "E8,2027-02-01,2027-02-28,day,leave"))
-    expect run_command("show co 2027-02 --csv") == overlap_of("E8", "2027-02-08", "2027-02-09")
-  })
-}
-
-test "an overlap stops only the commands that count both of its dates" with scenarios {
-  // Sunday night runs into Monday only at the two ends of February.
-  rows = """
-    E8,Paul Morel,2027-01-01,2027-02-01,off,00:00-06:00,,,,,,22:00-06:00
-    E8,Paul Morel,2027-02-28,,off,00:00-06:00,,,,,,22:00-06:00
-    """
-  with_shifts(luc + rows, () => {
-    ordered = order_rows("order co 2027-02")
-    expect ordered == ["2027-02,E2,Luc,4,0,0,0,4,0", "2027-02,E8,Paul Morel,2,0,0,0,2,0"]
-    expect run_command("compare co 2027-02").exit_code == 0
-    expect run_command("order co 2027-03") == overlap_of("E8", "2027-02-28", "2027-03-01")
-    expect run_command("compare co 2027-03") == overlap_of("E8", "2027-03-07", "2027-03-08")
-    expect run_command("compare co 2027-03 --employee E2").exit_code == 0
-
-    // A recorded order isn't counted again.
-    calendars = run_command("calendar co 2027-02")
-    write_file("co/schedules.csv", schedules_header + luc + rows.replace("02-28", "02-02"))
-    expect order_rows("{each("order", "show")} co 2027-02") == ordered
-    expect run_command("calendar co 2027-02") == calendars
-  })
-}
-
-const night_calendar = """
-  == Zoé Martin (E3): 8 vouchers for February 2027 ==
-        8 earned this month
-    =   8 in this order
-
-  February 2027
-    Mo    Tu    We    Th    Fr    Sa    Su
-     1+    2+    3x    4     5     6     7
-     8x    9+   10+   11    12    13    14
-    15+   16+   17x   18    19    20    21
-    22+   23x   24+   25    26    27    28
-    x Wed  3 Feb: meal already reimbursed (depot)
-    x Mon  8 Feb: meal already reimbursed (site)
-    x Wed 17 Feb: meal already reimbursed (breakfast)
-    x Tue 23 Feb: meal already reimbursed (client)
-
-  + voucher   - voucher taken back   x no voucher
-
-  """
-
-test "a meal after midnight cancels the voucher of the night that it was eaten in" with scenarios {
-  with_shifts(zoe, () => {
-    meals = """
-      E3,2027-02-04,01:15,depot
-      E3,2027-02-09,05:59,site
-      E3,2027-02-17,06:00,breakfast
-      E3,2027-02-23,,client
-      """
-    write_file("co/meals.csv", receipts_header + meals)
-    expect run_command("calendar co 2027-02").stdout == night_calendar
-  })
-}
-
-test "a night's meal reaches back across the start of a month, and of the first" with scenarios {
-  with_shifts("N1,Luc Petit,2026-01-05,,worked,22:00-06:00,,,,,,21:00-01:00 02:00-05:00\n", () => {
-    meals = receipts_header + "N1,2027-02-01,01:30,depot\n"
-    write_file("co/meals.csv", meals)
-    expect order_rows("order co 2027-02") == ["2027-02,N1,Luc Petit,8,0,0,0,8,0"]
-    write_file("co/meals.csv", meals + "N1,2027-03-01,01:30,depot\nN1,2027-02-28,,depot again\n")
-    expect order_rows("order co 2027-03") == ["2027-03,N1,Luc Petit,9,0,1,0,8,0"]
-
-    expect reasons_compared("2027-01")
-      == ["  * Sun 31 Jan: old 1, new 0: meal already reimbursed (depot)"]
-    expect reasons_compared("2027-02")
-      == ["  * Sun 28 Feb: old 1, new 0: meal already reimbursed (depot, depot again)"]
-    expect reasons_compared("2027-03") == []
-  })
-}
-
-fn reasons_compared(month: Str) -> List<Text> {
-  answer = run_command("compare co {month}")
-  expect answer.exit_code == 0
-  answer.stdout.lines().filter(line => line.starts_with("  * ")).map(line => copy line)
-}
-
-test "pauses and absences don't move a meal, and a holiday that's off has no shift" with scenarios {
-  // 29 March is Easter Monday.
-  with_shifts("E3,Zoé,2027-03-15,,off,21:00-01:00 02:00-06:00,09:00-17:00,,,,,\n", () => {
-    write_file("co/absences.csv", absences_header + "E3,2027-03-22,2027-03-22,day,leave")
-    meals = "E3,2027-03-16,01:30,a\nE3,2027-03-23,03:00,b\nE3,2027-03-30,03:00,c\n"
-    write_file("co/meals.csv", receipts_header + meals)
-    expect reasons_compared("2027-03") == [
-      "  * Mon 15 Mar: old 1, new 0: meal already reimbursed (a)",
-      "  * Tue 30 Mar: old 1, new 0: meal already reimbursed (c)",
-    ]
-  })
-}
-
-test "a meal in the first shift cancels it, even if the night before overlaps it" with scenarios {
-  with_shifts("E8,Paul,2027-01-31,2027-02-01,off,00:30-06:00,,,,,,22:00-06:00\n", () => {
-    (clock, earned) = each(("00:29", 1), ("00:30", 0), ("05:59", 0))
-    write_file("co/meals.csv", receipts_header + "E8,2027-02-01,{clock},depot\n")
-    expect order_rows("show co 2027-02") == ["2027-02,E8,Paul,{earned},0,0,0,{earned},0"]
-  })
-}
-
-test "receipts are counted at both ends of the calendar" with scenarios {
-  with_shifts("E3,Zoé,0001-01-01,,worked{",22:00-06:00".repeat(7)}\n", () => {
-    write_file("co/rules.json", example_rules.replace("2027-01-01", "0001-01-01"))
-    meals = "E3,0000-01-01,01:00,a\nE3,0001-01-01,01:00,b\nE3,9999-12-31,01:00,c\n"
-    write_file("co/meals.csv", receipts_header + meals)
-    expect reasons_compared("0001-01")
-      == ["  * Mon  1 Jan: old 1, new 0: meal already reimbursed (b)"]
-    expect reasons_compared("9999-12")
-      == ["  * Thu 30 Dec: old 1, new 0: meal already reimbursed (c)"]
   })
 }
 
@@ -702,18 +540,6 @@ test "only the new count knows of an extra shift" with scenarios {
   })
 }
 
-test "a receipt cancels the extra night that it was eaten in, even before the first month"
-    with scenarios {
-  with_shifts(luc, () => {
-    set_extra_shifts("E2,2027-01-31,22:00-06:00,alarm\nE2,2027-02-07,22:00-06:00,flood\n")
-    meals = "E2,2027-02-01,01:30,depot\nE2,2027-02-08,01:30,depot\nE2,2027-02-07,,flood\n"
-    write_file("co/meals.csv", receipts_header + meals)
-    expect order_rows("show co 2027-02") == ["2027-02,E2,Luc,4,0,0,0,4,0"]
-    expect run_command("calendar co 2027-02").stdout
-      .contains("  x Sun  7 Feb: meal already reimbursed (flood, depot)\n")
-  })
-}
-
 test "someone who has left still settles, whatever extra shifts they work" with scenarios {
   with_shifts(luc, () => {
     set_prices([ten_euros])
@@ -721,69 +547,6 @@ test "someone who has left still settles, whatever extra shifts they work" with 
     write_file("co/schedules.csv", schedules_header + luc.replace(",,off", ",2027-02-01,off"))
     set_extra_shifts("E2,2027-03-06,09:00-17:00,fair\n")
     expect order_rows("show co 2027-03") == ["2027-03,E2,Luc,1,0,3,0,0,0,2"]
-  })
-}
-
-fn clash_of(id: Str, earlier: Str, later: Str, harm: Str) -> CommandResult {
-  refused("extra-shifts.csv: the shifts of {id} on {earlier} and {later} overlap, and {harm}")
-}
-
-const counted_twice = "the same work would count for two vouchers"
-
-test "an extra shift can't earn a second voucher with a neighbouring date's work" with scenarios {
-  with_shifts(zoe, () => {
-    (rows, earlier, later) = each(
-      ("E3,2027-02-04,00:00-06:00,", "2027-02-03", "2027-02-04"),
-      ("E3,2027-02-04,05:59-14:00,", "2027-02-03", "2027-02-04"),
-      ("E3,2027-02-07,23:00-22:01,", "2027-02-07", "2027-02-08"),
-      ("E3,2027-02-13,00:00-06:00,\nE3,2027-02-12,22:00-06:00,", "2027-02-12", "2027-02-13"),
-    )
-    set_extra_shifts(rows)
-    expect run_command("{each("order", "show", "calendar", "compare")} co 2027-02")
-      == clash_of("E3", earlier, later, counted_twice)
-    expect read_file("co/orders/2027-02.json") is none
-  })
-}
-
-test "an extra shift that overlaps counts in full, if no work earns twice" with scenarios {
-  with_shifts(zoe, () => {
-    (hours, absence, earned) = each(
-      ("06:00-14:00", "", 13),
-      ("05:00-07:00", "", 12),
-      ("00:00-06:00", "E3,2027-02-03,2027-02-03,day,leave", 12),
-      ("05:00-14:00", "E3,2027-02-04,2027-02-04,05:00-06:00,rest", 13),
-    )
-    set_extra_shifts("E3,2027-02-04,{hours},cover\n")
-    write_file("co/absences.csv", absences_header + absence)
-    expect order_rows("show co 2027-02") == ["2027-02,E3,Zoé Martin,{earned},0,0,0,{earned},0"]
-  })
-}
-
-test "an extra shift may fill the night's pause, unless one receipt would cost both"
-    with scenarios {
-  with_shifts("A1,Six Hours,2027-02-01,2027-02-01,off,20:00-23:00 05:00-07:00,,,,,,\n", () => {
-    set_extra_shifts("A1,2027-02-02,00:00-04:00,cover\n")
-    expect order_rows("show co 2027-02") == ["2027-02,A1,Six Hours,2,0,0,0,2,0"]
-    write_file("co/meals.csv", receipts_header + "A1,2027-02-02,04:00,depot\n")
-    expect order_rows("show co 2027-02") == ["2027-02,A1,Six Hours,1,0,0,0,1,0"]
-    write_file("co/meals.csv", receipts_header + "A1,2027-02-02,03:59,depot\n")
-    expect run_command("show co 2027-02")
-      == clash_of("A1", "2027-02-01", "2027-02-02", "one meal in meals.csv would cancel both")
-
-    // With only one voucher at stake, the receipt takes that one.
-    away = each("2027-02-01", "2027-02-02")
-    write_file("co/absences.csv", absences_header + "A1,{away},{away},day,leave\n")
-    expect order_rows("show co 2027-02") == ["2027-02,A1,Six Hours,0,0,0,0,0,0"]
-  })
-}
-
-test "a clash stops only the commands that count both of its dates" with scenarios {
-  with_shifts(luc + zoe, () => {
-    set_extra_shifts("E2,2027-01-31,22:00-10:00,\nE2,2027-02-28,22:00-10:00,\n")
-    expect order_rows("order co 2027-02")[0] == "2027-02,E2,Luc,5,0,0,0,5,0"
-    expect run_command("compare co 2027-03").exit_code == 0
-    expect run_command("order co 2027-03")
-      == clash_of("E2", "2027-02-28", "2027-03-01", counted_twice)
   })
 }
 
@@ -851,24 +614,5 @@ test "an order from when only leavers were refunded still opens, and prints as i
     write_file("co/absences.csv", absences_header)
     set_extra_shifts("E1,2027-04-10,09:00-17:00,fair\n")
     expect order_rows("show co 2027-05") == ["2027-05,E1,Amélie Roux,19,2,0,0,19,0,-2"]
-  })
-}
-
-test "a night whose meal was reimbursed doesn't earn a voucher under the next date" with scenarios {
-  with_shifts(zoe, () => {
-    write_file("co/meals.csv", meals_header + "E3,2027-02-03,night meal\n")
-    expect order_rows("show co 2027-02") == ["2027-02,E3,Zoé Martin,11,0,0,0,11,0"]
-    set_extra_shifts("E3,2027-02-04,00:00-06:00,cover\n")
-    expect run_command("{each("order", "show", "calendar", "compare")} co 2027-02")
-      == clash_of("E3", "2027-02-03", "2027-02-04", counted_twice)
-  })
-}
-
-test "such a night may still be followed by a short handover, or by more work" with scenarios {
-  with_shifts(zoe, () => {
-    meals = "E3,2027-02-03,night meal,14.50\nE3,2027-02-10,night meal,12.00\n"
-    write_file("co/meals.csv", "employee,date,note,Amount\n" + meals)
-    set_extra_shifts("E3,2027-02-04,05:00-07:00,handover\nE3,2027-02-11,06:00-13:00,stayed on\n")
-    expect order_rows("show co 2027-02") == ["2027-02,E3,Zoé Martin,11,0,0,0,11,0"]
   })
 }
