@@ -1,8 +1,13 @@
 // The monthly routine: drafting an order, recording it and explaining it. The command's other tests
 // are in commands/, by subject.
 import server/scenarios { CommandResult, read_file, run_command, write_file }
-import ./samples { absences_header, ana, luc, meals_header, schedules_header }
-import ./commands/helpers { february, late_absences, march, refused, with_company }
+import ./samples {
+  RulesEntry, absences_header, amelie, ana, example_entry, karim, luc, meals_header,
+  schedules_header,
+}
+import ./commands/helpers {
+  february, late_absences, march, order_rows, refused, with_company, with_shifts,
+}
 
 test "the first order is drafted" with scenarios {
   with_company(() => {
@@ -34,6 +39,93 @@ test "a recorded order stays as it was, and the next one corrects it" with scena
     expect read_file("co/orders/2027-03.json") is none
     expect run_command("order co 2027-03") == CommandResult { stdout: march }
     expect run_command("show co 2027-02") == CommandResult { stdout: february }
+  })
+}
+
+const february_with_half_days = """
+  Meal vouchers for February 2027
+
+  Employee  Name          Earned  Given back  Taken back  Carried in  Order  Carried out
+  E1        Amélie Roux       16           0           0           0     16            0
+  E2        Karim Benali      13           0           0           0     13            0
+  Total                       29           0           0           0     29            0
+
+  """
+
+const half_days_compared = """
+  Old and new counts for February 2027, before any corrections
+
+  Employee  Name         Old  New  Difference
+  E1        Amélie Roux   17   16          -1
+  Total                   17   16          -1
+
+  == Amélie Roux (E1): old count 17 (its days add up to 16.5), new count 16 ==
+  February 2027
+    Mo    Tu    We    Th    Fr    Sa    Su
+     1     2     3     4     5     6     7
+     8     9*   10*   11*   12    13    14
+    15    16    17    18    19    20    21
+    22    23    24    25    26    27    28
+    * Tue  9 Feb: old -0.5, new 0: absent (paid leave, sick leave afternoon)
+    * Wed 10 Feb: old 0.5, new 0: did not work enough before and after a meal break (sick leave afternoon)
+    * Thu 11 Feb: old 0.5, new 0: did not work enough before and after a meal break (RTT morning)
+
+  """
+
+const recovery_calendar = """
+  == Amélie Roux (E1): 12 vouchers for April 2027 ==
+       22 earned this month
+    -  10 still to recover from earlier orders
+    =  12 in this order
+
+  April 2027
+    Mo    Tu    We    Th    Fr    Sa    Su
+                       1+    2+    3     4
+     5+    6+    7+    8+    9+   10    11
+    12+   13+   14+   15+   16+   17    18
+    19+   20+   21+   22+   23+   24    25
+    26+   27+   28+   29+   30+
+
+  + voucher   - voucher taken back   x no voucher
+
+  """
+
+test "half days count at once, and a long illness is recovered over two orders" with scenarios {
+  with_shifts(amelie + karim, () => {
+    absences = absences_header + """
+      E1,2027-02-08,2027-02-09,day,paid leave
+      E1,2027-02-09,2027-02-10,afternoon,sick leave
+      E1,2027-02-11,2027-02-11,morning,RTT
+      E2,2027-02-01,2027-02-01,morning,RTT
+      E2,2027-02-02,2027-02-02,afternoon,RTT
+      """
+    write_file("co/absences.csv", absences)
+    expect run_command("order co 2027-02") == CommandResult { stdout: february_with_half_days }
+    expect run_command("compare co 2027-02 --employee E1")
+      == CommandResult { stdout: half_days_compared }
+
+    write_file("co/absences.csv", absences + "\nE1,2027-02-15,2027-03-31,day,sick leave")
+    expect order_rows("order co 2027-03")
+      == ["2027-03,E1,Amélie Roux,0,0,10,0,0,10", "2027-03,E2,Karim Benali,15,0,0,0,15,0"]
+    expect run_command("order co 2027-02") == CommandResult {
+      stdout: february_with_half_days,
+      stderr: "vouchers: 2027-02 was already ordered, so this is a copy of that order\n",
+    }
+
+    expect run_command("calendar co 2027-04 --employee E1") == CommandResult {
+      stdout: recovery_calendar,
+      stderr: "vouchers: this is a draft, and 2027-04 has not been ordered yet\n",
+    }
+
+    expect run_command("order co 2027-05") == refused("2027-04 has to be ordered before 2027-05")
+  })
+}
+
+test "new rules apply from their own date, even in the middle of a month" with scenarios {
+  with_shifts(karim, () => {
+    generous = RulesEntry { ..example_entry, from: "2027-02-17", half_days: "voucher" }
+    write_file("co/rules.json", samples.rules_file("2027-02", [example_entry, generous]))
+    expect order_rows("show co 2027-02") == ["2027-02,E2,Karim Benali,16,0,0,0,16,0"]
   })
 }
 

@@ -75,6 +75,18 @@ test "such a night may still be followed by a short handover, or by more work" w
   })
 }
 
+test "a receipt belongs to the earlier date's shift, even an extra one that earns nothing"
+    with scenarios {
+  with_shifts("E5,Nina Girard,2027-02-01,,off,,06:00-14:00,,,,,\n", () => {
+    write_file("co/absences.csv", absences_header + "E5,2027-02-01,2027-02-01,day,paid leave\n")
+    meals = "E5,2027-02-02,05:30,depot\nE5,2027-02-09,05:30,depot\n"
+    write_file("co/meals.csv", receipts_header + meals)
+    expect order_rows("show co 2027-02") == ["2027-02,E5,Nina Girard,2,0,0,0,2,0"]
+    set_extra_shifts("E5,2027-02-01,23:00-14:00,cover\n")
+    expect order_rows("show co 2027-02") == ["2027-02,E5,Nina Girard,3,0,0,0,3,0"]
+  })
+}
+
 test "a clash stops only the commands that count both of its dates" with scenarios {
   with_shifts(luc + zoe, () => {
     set_extra_shifts("E2,2027-01-31,22:00-10:00,\nE2,2027-02-28,22:00-10:00,\n")
