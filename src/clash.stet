@@ -31,7 +31,7 @@ spec fn share_work(earlier: Shift, later: Shift) -> Bool {
 }
 
 // Some minute is worked in both shifts, and both would earn a voucher but for meals.
-spec fn earn_by_same_work(earlier: Shift, later: Shift) -> Bool {
+spec fn would_earn_by_same_work(earlier: Shift, later: Shift) -> Bool {
   share_work(earlier, later) and earlier.earns_but_for_meals() and later.earns_but_for_meals()
 }
 
@@ -48,7 +48,7 @@ spec fn lose_by_same_meal(earlier: Shift, later: Shift) -> Bool {
 pub spec fn Clash.is_between(self, earlier: Shift, later: Shift) -> Bool {
   opaque
   match self {
-    :same_work => earn_by_same_work(earlier, later)
+    :same_work => would_earn_by_same_work(earlier, later)
     :same_meal => lose_by_same_meal(earlier, later)
   }
 }

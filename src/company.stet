@@ -416,9 +416,9 @@ fn judge_day(rules: Rules, records: Records, date: time.Date, day_before: Plan, 
   outcome = rules.judge(records.facts(date, day_before, plan, rules.midday))
   note = match outcome {
     :not_scheduled | :holiday => plan.holiday else ""
-    :reimbursed => records.meal_note(date, day_before, plan)
+    :reimbursed => records.note_with_meals(date, day_before, plan)
     :around_meal_break | :half_day_earned | :half_day | :absent =>
-      records.absence_note(date, plan, rules.midday)
+      records.note_with_absences(date, plan, rules.midday)
   }
 
   Day { date, outcome, note }

@@ -1,7 +1,7 @@
 // The company's rules for whether one day earns a voucher.
 import time
 import ./hours { ClockTime, Hours, day_offsets, minutes_per_day }
-import ./presence { Presence, Span, covers, minutes_in, more_absence_means_less_work, whole_day }
+import ./presence { Presence, Span, covers, minutes_in, more_absence_means_less_work, shift_window }
 
 // What a half day earns. That's any day with work that isn't on both sides of a meal break.
 pub type HalfDays = no_voucher | if_into_meal_break | voucher
@@ -38,7 +38,7 @@ spec fn works_around_a_break(rules: Rules, day: Presence) -> Bool {
   any meal in rules.meal_breaks {
     any offset in day_offsets {
       has_work(day, 0, meal.on_day(offset).start, rules.minutes_each_side)
-        and has_work(day, meal.on_day(offset).end, whole_day.end, rules.minutes_each_side)
+        and has_work(day, meal.on_day(offset).end, shift_window.end, rules.minutes_each_side)
     }
   }
 }
@@ -50,7 +50,7 @@ spec fn is_good_half_day(rules: Rules, day: Presence) -> Bool {
     }
   }
 
-  has_work(day, 0, whole_day.end, rules.half_day_minutes)
+  has_work(day, 0, shift_window.end, rules.half_day_minutes)
     and (rules.half_days == :voucher or (rules.half_days == :if_into_meal_break and is_into))
 }
 
@@ -58,7 +58,7 @@ spec fn is_good_half_day(rules: Rules, day: Presence) -> Bool {
 pub spec fn deserves_voucher(rules: Rules, facts: Facts) -> Bool {
   day = facts.presence
   not facts.is_reimbursed
-    and has_work(day, 0, whole_day.end, 1)
+    and has_work(day, 0, shift_window.end, 1)
     and (works_around_a_break(rules, day) or is_good_half_day(rules, day))
 }
 
@@ -66,7 +66,7 @@ pub spec fn deserves_voucher(rules: Rules, facts: Facts) -> Bool {
 pub spec fn is_true_reason(outcome: Outcome, rules: Rules, facts: Facts) -> Bool {
   day = facts.presence
   is_scheduled = not day.scheduled.is_empty()
-  has_worked = has_work(day, 0, whole_day.end, 1)
+  has_worked = has_work(day, 0, shift_window.end, 1)
   paid_for_own_meal = has_worked and not facts.is_reimbursed
   is_half_day = paid_for_own_meal and not works_around_a_break(rules, day)
   match outcome {
@@ -91,14 +91,14 @@ pub fn Rules.judge(self, facts: Facts) -> Outcome {
 
   // No meal is paid for twice, and no voucher is given for a day without work.
   claim if facts.is_reimbursed { not result.earns }
-  claim if result.earns { minutes_in(facts.presence, 0, whole_day.end) > 0 }
+  claim if result.earns { minutes_in(facts.presence, 0, shift_window.end) > 0 }
 
   presence = facts.presence
   if presence.scheduled.is_empty() {
     return if facts.is_holiday { :holiday } else { :not_scheduled }
   }
 
-  if presence.minutes_worked(whole_day) == 0 { return :absent }
+  if presence.minutes_worked(shift_window) == 0 { return :absent }
   if facts.is_reimbursed { return :reimbursed }
   if @is_around_meal_break(presence) { return :around_meal_break }
   if @half_day_earns(presence) { :half_day_earned } else { :half_day }
@@ -106,14 +106,15 @@ pub fn Rules.judge(self, facts: Facts) -> Outcome {
 
 fn Rules.is_around_meal_break(self, presence: Presence) -> Bool {
   @any_meal_break(meal => {
-    presence.minutes_worked(Span { start: whole_day.start, end: meal.start }) >= @minutes_each_side
-      and presence.minutes_worked(Span { start: meal.end, end: whole_day.end })
+    presence.minutes_worked(Span { start: shift_window.start, end: meal.start })
+        >= @minutes_each_side
+      and presence.minutes_worked(Span { start: meal.end, end: shift_window.end })
         >= @minutes_each_side
   })
 }
 
 fn Rules.half_day_earns(self, presence: Presence) -> Bool {
-  presence.minutes_worked(whole_day) >= @half_day_minutes and match @half_days {
+  presence.minutes_worked(shift_window) >= @half_day_minutes and match @half_days {
     :no_voucher => false
     :if_into_meal_break => @any_meal_break(meal => presence.minutes_worked(meal) > 0)
     :voucher => true

@@ -87,8 +87,9 @@ fn recorded_months(dir: Path, first_month: time.YearMonth) -> List<time.YearMont
   months
 }
 
-// An order, with the ledger as it stands after it.
-pub data Found { order: Order, ledger: Ledger, is_recorded: Bool }
+// An order, with the ledger as it stands after it. Unless an earlier run had ordered the month, it
+// was worked out from today's files.
+pub data Found { order: Order, ledger: Ledger, was_already_ordered: Bool }
 
 // Reads the month's order if it has been recorded, and otherwise drafts it from today's files.
 pub fn find_order(dir: Path, month: time.YearMonth) -> Found {
@@ -105,11 +106,11 @@ pub fn find_order(dir: Path, month: time.YearMonth) -> Found {
   }
 
   // The order is the one that the ledger drafted, or else the last that it accepted.
-  claim if succeeds and not result.is_recorded {
+  claim if succeeds and not result.was_already_ordered {
     last Ledger.order_next returned order and result.order == order
   }
 
-  claim if succeeds and result.is_recorded {
+  claim if succeeds and result.was_already_ordered {
     last Ledger.post(_, order) returned _ and result.order == order
   }
 
@@ -119,7 +120,7 @@ pub fn find_order(dir: Path, month: time.YearMonth) -> Found {
     invariant ledger.first_month == policy.first_month and ledger.months_ordered == index
 
     order = post_recorded(edit ledger, dir, recorded)
-    if recorded == month { return Found { order, ledger, is_recorded: true } }
+    if recorded == month { return Found { order, ledger, was_already_ordered: true } }
   }
 
   if month < policy.first_month {
@@ -146,7 +147,7 @@ pub fn find_order(dir: Path, month: time.YearMonth) -> Found {
     }
   }
 
-  Found { order, ledger, is_recorded: false }
+  Found { order, ledger, was_already_ordered: false }
 }
 
 fn post_recorded(edit ledger: Ledger, dir: Path, month: time.YearMonth) -> Order {
@@ -190,21 +191,21 @@ fn read_copy(dir: Path, month: time.YearMonth) -> List<u8>? {
 // Records the month's order, unless that has been done. The result says which it was.
 pub fn place_order(dir: Path, month: time.YearMonth) -> Found {
   claim before record(_, order) {
-    last find_order returned found and not found.is_recorded and found.order == order
+    last find_order returned found and not found.was_already_ordered and found.order == order
   }
 
   // What's returned is what was found, and a new order has been saved.
   claim if succeeds {
     last find_order returned found
       and found.order == result.order
-      and found.is_recorded == result.is_recorded
+      and found.was_already_ordered == result.was_already_ordered
   }
 
-  claim if succeeds and not result.is_recorded { record returned _ }
+  claim if succeeds and not result.was_already_ordered { record returned _ }
 
   _lock = io.lock("{dir}/")
   found = find_order(dir, month)
-  if found.is_recorded {
+  if found.was_already_ordered {
     // The run that saved it may have been killed before it was safely on the disk.
     io.sync("{dir}/orders")
   } else {

@@ -51,7 +51,7 @@ fn show(dir: Path, month: time.YearMonth, layout: Layout) {
 
   found = folder.find_order(dir, month)
   io.write_stdout(layout.render(found.order))
-  if not found.is_recorded { say_it_is_a_draft(month) }
+  if not found.was_already_ordered { say_it_is_a_draft(month) }
 }
 
 fn place_order(dir: Path, month: time.YearMonth, layout: Layout) {
@@ -62,7 +62,7 @@ fn place_order(dir: Path, month: time.YearMonth, layout: Layout) {
 
   found = folder.place_order(dir, month)
   io.write_stdout(layout.render(found.order))
-  if found.is_recorded {
+  if found.was_already_ordered {
     io.print_error("vouchers: {month} was already ordered, so this is a copy of that order")
   }
 }
@@ -73,7 +73,7 @@ fn show_payroll(dir: Path, month: time.YearMonth, layout: Layout) {
   found = folder.find_order(dir, month)
   order = found.order
   price = order.price else {
-    why = if found.is_recorded {
+    why = if found.was_already_ordered {
       "{month} was ordered with no price, and prices in rules.json only applies to orders to come"
     } else {
       "rules.json: prices has none for {month}"
@@ -85,7 +85,7 @@ fn show_payroll(dir: Path, month: time.YearMonth, layout: Layout) {
   io.write_stdout(
     if layout.csv { payroll.as_csv(order, price) } else { payroll.as_table(order, price) }
   )
-  if not found.is_recorded { say_it_is_a_draft(month) }
+  if not found.was_already_ordered { say_it_is_a_draft(month) }
 }
 
 fn show_calendars(dir: Path, month: time.YearMonth, selection: Selection) {
@@ -98,7 +98,7 @@ fn show_calendars(dir: Path, month: time.YearMonth, selection: Selection) {
   }
 
   io.write_stdout(lines.map(line => calendar.explain(line, month, found.ledger)).join("\n"))
-  if not found.is_recorded { say_it_is_a_draft(month) }
+  if not found.was_already_ordered { say_it_is_a_draft(month) }
 }
 
 fn compare(dir: Path, month: time.YearMonth, selection: Selection) {

@@ -7,8 +7,8 @@ pub type Minute = Int where -1440 <= it <= 3 * 1440
 // The minutes from `start` up to `end`, which isn't one of them.
 pub data Span { start: Minute, end: Minute }
 
-// Every shift lies within this.
-pub const whole_day = Span { start: 0, end: 3 * 1440 }
+// Every shift lies within this, since it ends by the second midnight.
+pub const shift_window = Span { start: 0, end: 2 * 1440 }
 
 // The spans may overlap, and be in any order.
 pub data Presence { scheduled: List<Span>, absent: List<Span> }

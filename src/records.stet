@@ -6,7 +6,7 @@ import time
 import unicode
 import ./entitlement { Facts, Rules }
 import ./hours { ClockTime, Hours, day_offsets, minutes_per_day }
-import ./presence { Presence, Span, covers, whole_day }
+import ./presence { Presence, Span, covers, shift_window }
 import ./schedules { Plan }
 
 pub type Part = day | morning | afternoon | hours(Hours)
@@ -51,7 +51,7 @@ ExtraShift is csv.Csv
 
 // Whether a row says that the employee is away at this minute of the shift that starts on `date`.
 spec fn takes(absence: Absence, date: time.Date, midday: ClockTime, minute: Int) -> Bool {
-  is_that_shift = absence.from <= date <= absence.until and 0 <= minute < whole_day.end
+  is_that_shift = absence.from <= date <= absence.until and 0 <= minute < shift_window.end
   match absence.part {
     :day => is_that_shift
     :morning => is_that_shift and minute < midday.minute
@@ -69,9 +69,9 @@ fn Absence.spans_on(self, date: time.Date, midday: ClockTime) -> List<Span> {
 
   is_that_day = @from <= date <= @until
   match @part {
-    :day => if is_that_day { [whole_day] } else { [] }
-    :morning => if is_that_day { [Span { ..whole_day, end: midday.minute }] } else { [] }
-    :afternoon => if is_that_day { [Span { ..whole_day, start: midday.minute }] } else { [] }
+    :day => if is_that_day { [shift_window] } else { [] }
+    :morning => if is_that_day { [Span { ..shift_window, end: midday.minute }] } else { [] }
+    :afternoon => if is_that_day { [Span { ..shift_window, start: midday.minute }] } else { [] }
     :hours(span) => day_offsets
       .filter(offset => @from.day_number() <= date.day_number() + offset <= @until.day_number())
       .map(offset => span.on_day(offset))
@@ -237,8 +237,8 @@ pub fn Records.facts(
   }
 }
 
-// The day's note, with the reasons for the absences that took some of its scheduled time.
-pub fn Records.absence_note(self, date: time.Date, plan: Plan, midday: ClockTime) -> Text {
+// The notes of the day's extra shifts, and the reasons for the absences that took some of its time.
+pub fn Records.note_with_absences(self, date: time.Date, plan: Plan, midday: ClockTime) -> Text {
   scheduled = Presence { scheduled: plan.hours, absent: [] }
   touching = @absences.filter(absence => {
     absence.spans_on(date, midday).any(span => scheduled.minutes_worked(span) > 0)
@@ -253,7 +253,8 @@ pub fn Records.absence_note(self, date: time.Date, plan: Plan, midday: ClockTime
   }))
 }
 
-pub fn Records.meal_note(self, date: time.Date, day_before: Plan, plan: Plan) -> Text {
+// The notes of the day's extra shifts, and of the meals that cancel it.
+pub fn Records.note_with_meals(self, date: time.Date, day_before: Plan, plan: Plan) -> Text {
   @note_on(date, @meals.filter(meal => meal.cancels(date, day_before, plan)).map(meal => meal.note))
 }
 

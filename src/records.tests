@@ -18,7 +18,7 @@ fn read(absences: Str, meals: Str = meals_header) -> Records {
 fn minutes_left(row: Str, day: time.Day, plan: Plan) -> Int {
   read(absences_header + row)
     .facts(january(day), off, plan, midday).presence
-    .minutes_worked(whole_day)
+    .minutes_worked(shift_window)
 }
 
 test "an absence covers its first and last dates, and no others" {
@@ -46,7 +46,7 @@ test "a note gives each reason once, and only if it took scheduled time" {
     E1,2027-01-05,2027-01-05,morning,RTT
     E1,2027-01-05,2027-01-05,18:00-19:00,dentist
     """
-  expect read(absences_header + rows).absence_note(january(5), office, midday)
+  expect read(absences_header + rows).note_with_absences(january(5), office, midday)
     == "sick leave, RTT morning"
 }
 
@@ -55,13 +55,13 @@ test "a French spreadsheet's meals are read" {
     read(absences_header, "\u{feff}employee;date;note\r\nE1; 2027-01-05 ;client, Lyon\r\n;;\r\n")
   expect records.facts(january(5), off, office, midday).is_reimbursed
   expect not records.facts(january(6), off, office, midday).is_reimbursed
-  expect records.meal_note(january(5), off, office) == "client, Lyon"
+  expect records.note_with_meals(january(5), off, office) == "client, Lyon"
 }
 
 test "the rows after a blank one still count, each on its own date" {
   records = read(absences_header, meals_header + "E1,2027-01-05,Lyon\n,,\n\nE1,2027-01-06,Lille\n")
-  expect records.meal_note(january(5), off, office) == "Lyon"
-  expect records.meal_note(january(6), off, office) == "Lille"
+  expect records.note_with_meals(january(5), off, office) == "Lyon"
+  expect records.note_with_meals(january(6), off, office) == "Lille"
 }
 
 test "a stray quote or a lost line ending can't hide a reimbursed meal" {

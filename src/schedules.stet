@@ -2,7 +2,7 @@
 // the port.
 import time
 import ./hours { minutes_per_day }
-import ./presence { Span, whole_day }
+import ./presence { Span, shift_window }
 
 // `until` is where their last schedule ends, which is 9999-12-31 if it has no end.
 pub data Employee { id: Text, name: Text, until: time.Date }
@@ -14,9 +14,9 @@ pub data Plan { hours: List<Span>, holiday: Text? }
 
 // The rules look at just two days of the clock, and take any hours to mean that work was due.
 pub fn Plan.is_possible(self) -> Bool {
-  // The rules and their claims count only the work within `whole_day`, so no shift may leave it.
+  // The rules and their claims count only the work within `shift_window`, so no shift may leave it.
   claim if result {
-    @hours.all(span => whole_day.start <= span.start and span.end <= whole_day.end)
+    @hours.all(span => shift_window.start <= span.start and span.end <= shift_window.end)
   }
 
   @hours.all(span => 0 <= span.start < span.end <= 48 * 60)
