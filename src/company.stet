@@ -5,8 +5,11 @@ import ./clash { Clash }
 import ./entitlement { Rules, deserves_voucher, is_true_reason }
 import ./policy { Policy }
 import ./presence { covers }
-import ./records { Records, an_excerpt_has_the_same_hours, are_filed_by_employee, is_eaten_during }
+import ./records {
+  Absence, ExtraShift, Meal, Records, an_excerpt_has_the_same_hours, is_eaten_during,
+}
 import ./schedules { Employee, Plan, Schedules }
+import ./sheet
 
 // No schedule can begin earlier.
 const first_python_date = time.Date { year: 1, month: 1, day: 1 }
@@ -25,6 +28,14 @@ pub type Company {
   // Nobody's days are judged by someone else's absence, meal or extra shift.
   claim are_filed_by_employee(@records)
 
+spec fn are_filed_by_employee(by_employee: Map<Text, Records>) -> Bool {
+  every id, records in by_employee {
+    records.absences.all(row => row.employee == id)
+      and records.meals.all(row => row.employee == id)
+      and records.extra_shifts.all(row => row.employee == id)
+  }
+}
+
 // Makes a company that has no absences, meals or extra shifts yet.
 pub fn Company.new(take policy: Policy, take schedules: Schedules) -> Company {
   employees = schedules.employees().sorted_by(employee => employee.id[..])
@@ -33,11 +44,34 @@ pub fn Company.new(take policy: Policy, take schedules: Schedules) -> Company {
   Company { policy, schedules, employees, records }
 }
 
-pub fn Company.add_absences(edit self, text: Str) { records.add_absences(edit @records, text) }
-pub fn Company.add_meals(edit self, text: Str) { records.add_meals(edit @records, text) }
+pub fn Company.add_absences(edit self, text: Str) {
+  sheet.each_row<Absence>(text, (line, employee, row) => {
+    records_for(edit @records, employee, line).absences.push(Absence { ..row, employee })
+  })
+}
+
+pub fn Company.add_meals(edit self, text: Str) {
+  sheet.each_row<Meal>(text, optional_columns: ["time"], (line, employee, row) => {
+    records_for(edit @records, employee, line).meals.push(Meal { ..row, employee })
+  })
+}
 
 pub fn Company.add_extra_shifts(edit self, text: Str) {
-  records.add_extra_shifts(edit @records, text)
+  sheet.each_row<ExtraShift>(text, (line, employee, row) => {
+    records_for(edit @records, employee, line).extra_shifts.push(ExtraShift { ..row, employee })
+  })
+}
+
+pub data UnknownEmployee { line: Int, id: Text }
+
+pub UnknownEmployee is Shown {
+  fn text(self) -> Text { "line {@line}: {@id} isn't an employee in schedules.csv" }
+}
+
+// Where a row belongs, given the id that's on its line.
+fn records_for(edit by_employee: Map<Text, Records>, id: Str, line: Int) -> edit Records
+    fails UnknownEmployee {
+  by_employee.get(id) else fail UnknownEmployee { line, id }
 }
 
 pub fn Company.records_of(self, id: Str) -> read Records {

@@ -3,7 +3,6 @@ part proofs/records
 
 import csv
 import time
-import unicode
 import ./entitlement { Facts, Rules }
 import ./hours { ClockTime, Hours, day_offsets, minutes_per_day }
 import ./presence { Presence, Span, covers, shift_window }
@@ -262,129 +261,4 @@ pub fn Records.note_with_meals(self, date: time.Date, day_before: Plan, plan: Pl
 fn Records.note_on(self, date: time.Date, others: [Text]) -> Text {
   notes = @extra_shifts.filter(row => row.date == date).map(row => row.note) + others
   Set.of(notes.filter(note => not note.is_empty())).into_list().join(", ")
-}
-
-pub data UnknownEmployee { line: Int, id: Text }
-
-pub UnknownEmployee is Shown {
-  fn text(self) -> Text { "line {@line}: {@id} isn't an employee in schedules.csv" }
-}
-
-pub spec fn are_filed_by_employee(by_employee: Map<Text, Records>) -> Bool {
-  every id, records in by_employee {
-    records.absences.all(row => row.employee == id)
-      and records.meals.all(row => row.employee == id)
-      and records.extra_shifts.all(row => row.employee == id)
-  }
-}
-
-// These three add a file's rows to a map that already has every employee.
-pub fn add_absences(edit by_employee: Map<Text, Records>, text: Str) {
-  claim every id: Text { by_employee.has(id) == (old by_employee).has(id) }
-  claim if are_filed_by_employee(old by_employee) { are_filed_by_employee(by_employee) }
-
-  each_row<Absence>(text, (line, row) => {
-    absence = Absence { ..row, employee: trim_spaces(row.employee) }
-    edit records = by_employee.get(absence.employee)
-      else fail UnknownEmployee { line, id: absence.employee }
-    records.absences.push(absence)
-  })
-}
-
-pub fn add_meals(edit by_employee: Map<Text, Records>, text: Str) {
-  claim every id: Text { by_employee.has(id) == (old by_employee).has(id) }
-  claim if are_filed_by_employee(old by_employee) { are_filed_by_employee(by_employee) }
-
-  each_row<Meal>(text, (line, row) => {
-    meal = Meal { ..row, employee: trim_spaces(row.employee) }
-    edit records = by_employee.get(meal.employee)
-      else fail UnknownEmployee { line, id: meal.employee }
-    records.meals.push(meal)
-  })
-}
-
-pub fn add_extra_shifts(edit by_employee: Map<Text, Records>, text: Str) {
-  claim every id: Text { by_employee.has(id) == (old by_employee).has(id) }
-  claim if are_filed_by_employee(old by_employee) { are_filed_by_employee(by_employee) }
-
-  each_row<ExtraShift>(text, (line, row) => {
-    shift = ExtraShift { ..row, employee: trim_spaces(row.employee) }
-    edit records = by_employee.get(shift.employee)
-      else fail UnknownEmployee { line, id: shift.employee }
-    records.extra_shifts.push(shift)
-  })
-}
-
-// Removes what Python's `strip` does in schedules.csv: Unicode's spaces, and four control
-// characters.
-fn trim_spaces(cell: Str) -> Str {
-  unicode.trim_where(cell, c => c.is_space() or c is '\u{1c}'..='\u{1f}')
-}
-
-pub data BadHeader { columns: List<Text> }
-
-pub BadHeader is Shown {
-  fn text(self) -> Text { "line 1: expected the columns {@columns.join(", ")}" }
-}
-
-pub data CapitalsInHeading { line: Int, heading: Text }
-
-pub CapitalsInHeading is Shown {
-  fn text(self) -> Text {
-    "line {@line}: the heading {@heading} has capitals, so write {@heading.lower_ascii()}"
-  }
-}
-
-pub data SwallowedRows { line: Int }
-
-pub SwallowedRows is Shown {
-  fn text(self) -> Text {
-    "line {@line}: a quoted cell seems to hold other rows, so keep it on one line"
-  }
-}
-
-// Two stray quotes are valid CSV, and make one cell of all the rows between them.
-fn check_quotes(cells: [Text], separator: csv.Separator, line: Int) {
-  if cells.any(cell => cell.has('\n') and cell.has(separator)) { fail SwallowedRows { line } }
-}
-
-const separators: [csv.Separator; 4] = [',', ';', '\t', '|']
-
-// The separator is the one that gives the header its column of employees.
-fn find_separator(text: Str) -> csv.Separator {
-  for separator in separators {
-    var reader = csv.reader(text, separator)
-    has_header = reader.next() catch _ { false }
-    if has_header and reader.row.any(name => trim_spaces(name) == "employee") { return separator }
-  }
-
-  ','  // The header is wrong, and reading it will say how.
-}
-
-const optional_columns: [Str; 1] = ["time"]
-
-fn each_row<T: csv.Csv + Owned, E>(text: Str, add: fn(Int, T) fails E) {
-  separator = find_separator(text)
-  var reader = csv.named_reader(text, separator)
-  check_quotes(reader.names, separator, 1)
-  reader.rename_columns(name => trim_spaces(name))
-
-  // An export that failed may be empty, and mustn't be taken to mean that nobody was away.
-  columns = csv.column_names<T>().filter(name => not optional_columns.has(name))
-  if not columns.all(name => reader.names.has(name)) { fail BadHeader { columns } }
-
-  // An optional column mustn't pass for an extra one, which is ignored.
-  optional = csv.column_names<T>().filter(name => optional_columns.has(name))
-  for heading in reader.names {
-    if optional.has(heading.lower_ascii()) and not optional.has(heading) {
-      fail CapitalsInHeading { line: reader.line, heading }
-    }
-  }
-
-  while reader.next() {
-    if reader.row.all(cell => cell.is_empty()) { continue }
-    check_quotes(reader.row, separator, reader.line)
-    options = csv.RecordOptions { allow_missing: optional_columns, trim_cells: true }
-    add(reader.line, reader.decode<T>(options))
-  }
 }

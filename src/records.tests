@@ -1,4 +1,6 @@
-import ./samples { absences_header, meals_header, receipts_header }
+import ./company { UnknownEmployee }
+import ./sheet { BadHeader, SwallowedRows }
+import ./samples { absences_header, ana, meals_header, receipts_header }
 
 const midday = ClockTime { minute: 780 }
 const off = Plan { hours: [], holiday: none }
@@ -8,11 +10,10 @@ const night = Plan { hours: [Span { start: 1320, end: 1800 }], holiday: none }
 fn january(day: time.Day) -> time.Date { time.Date { year: 2027, month: 1, day } }
 
 fn read(absences: Str, meals: Str = meals_header) -> Records {
-  var by_employee = Map<Text, Records>()
-  by_employee["E1"] = Records {}
-  add_absences(edit by_employee, absences)
-  add_meals(edit by_employee, meals)
-  by_employee.get("E1") else panic("it was added above")
+  var company = samples.company(ana)
+  company.add_absences(absences)
+  company.add_meals(meals)
+  company.records_of("E1")
 }
 
 fn minutes_left(row: Str, day: time.Day, plan: Plan) -> Int {
