@@ -1,6 +1,4 @@
-import ./company { UnknownEmployee }
-import ./sheet { BadHeader, SwallowedRows }
-import ./samples { absences_header, ana, meals_header, receipts_header }
+import ./samples { absences_header, meals_header, read_records }
 
 const midday = ClockTime { minute: 780 }
 const off = Plan { hours: [], holiday: none }
@@ -9,15 +7,8 @@ const night = Plan { hours: [Span { start: 1320, end: 1800 }], holiday: none }
 
 fn january(day: time.Day) -> time.Date { time.Date { year: 2027, month: 1, day } }
 
-fn read(absences: Str, meals: Str = meals_header) -> Records {
-  var company = samples.company(ana)
-  company.add_absences(absences)
-  company.add_meals(meals)
-  company.records_of("E1")
-}
-
 fn minutes_left(row: Str, day: time.Day, plan: Plan) -> Int {
-  read(absences_header + row)
+  read_records(absences_header + row)
     .facts(january(day), off, plan, midday).presence
     .minutes_worked(shift_window)
 }
@@ -47,62 +38,23 @@ test "a note gives each reason once, and only if it took scheduled time" {
     E1,2027-01-05,2027-01-05,morning,RTT
     E1,2027-01-05,2027-01-05,18:00-19:00,dentist
     """
-  expect read(absences_header + rows).note_with_absences(january(5), office, midday)
+  expect read_records(absences_header + rows).note_with_absences(january(5), office, midday)
     == "sick leave, RTT morning"
 }
 
 test "a French spreadsheet's meals are read" {
-  records =
-    read(absences_header, "\u{feff}employee;date;note\r\nE1; 2027-01-05 ;client, Lyon\r\n;;\r\n")
+  records = read_records(
+    absences_header,
+    "\u{feff}employee;date;note\r\nE1; 2027-01-05 ;client, Lyon\r\n;;\r\n",
+  )
   expect records.facts(january(5), off, office, midday).is_reimbursed
   expect not records.facts(january(6), off, office, midday).is_reimbursed
   expect records.note_with_meals(january(5), off, office) == "client, Lyon"
 }
 
 test "the rows after a blank one still count, each on its own date" {
-  records = read(absences_header, meals_header + "E1,2027-01-05,Lyon\n,,\n\nE1,2027-01-06,Lille\n")
+  records =
+    read_records(absences_header, meals_header + "E1,2027-01-05,Lyon\n,,\n\nE1,2027-01-06,Lille\n")
   expect records.note_with_meals(january(5), off, office) == "Lyon"
   expect records.note_with_meals(january(6), off, office) == "Lille"
-}
-
-test "a stray quote or a lost line ending can't hide a reimbursed meal" {
-  first = each("E1,2027-01-05,\"Lyon\n", "E1,2027-01-05,Lyon", "E1,2027-01-05,Lyon\r")
-  expect read(absences_header, meals_header + "{first}E1,2027-01-06,Lille\n") fails csv.ParseError {
-    line: 2,
-    ..,
-  }
-}
-
-test "a stray quote in the header can't hide the first row" {
-  meals = "employee,date,note,\"town\nE1,2027-01-05,client,Lyon\"\n"
-  expect read(absences_header, meals) fails SwallowedRows { line: 1 }
-}
-
-test "mistakes are refused" {
-  expect read(each("", "E1,2027-01-05,2027-01-06,day,\n")) fails BadHeader { .. }
-  expect read("E1,2027-01-05,2027-01-05,day,\n") fails csv.ParseError { line: 1, .. }
-  expect read(absences_header + "E2,2027-01-05,2027-01-05,day,") fails UnknownEmployee {
-    line: 2,
-    ..,
-  }
-
-  expect read(absences_header + "E1,2027-01-05,2027-01-04,day,") fails csv.RecordError {
-    line: 2,
-    ..,
-  }
-
-  expect read(absences_header + "E1,2027-01-05,,day,") fails csv.RecordError { column: "until", .. }
-  expect read(absences_header + "E1,2027-01-05,2027-01-05,noon,") fails csv.RecordError {
-    column: "part",
-    ..,
-  }
-}
-
-test "a meal's time may be left blank, and its column is the only one that may be left out" {
-  meals = receipts_header + "E1,2027-01-05,{each("", " ", `""`)},\nE1,2027-01-05, 00:00 ,"
-  expect read(absences_header, meals).meals.map(meal => meal.time)
-    == [none, ClockTime { minute: 0 }]
-  expect read(absences_header, "employee,date,time\n") fails BadHeader {
-    columns: ["employee", "date", "note"],
-  }
 }

@@ -3,6 +3,7 @@ import json { Json }
 import time
 import ./company { Company }
 import ./policy { Policy }
+import ./records { Records }
 import ./schedules { Schedules }
 
 pub fn month(number: time.Month) -> time.YearMonth { time.YearMonth { year: 2027, month: number } }
@@ -79,4 +80,12 @@ pub fn company(
   made.add_absences(absences_header + absences)
   made.add_meals(meals_header + meals)
   made
+}
+
+// The rows of E1 in these two files, which are given with their headers.
+pub fn read_records(absences: Str, meals: Str = meals_header) -> Records {
+  var made = company(ana)
+  made.add_absences(absences)
+  made.add_meals(meals)
+  made.records_of("E1")
 }
