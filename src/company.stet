@@ -3,11 +3,10 @@ import time
 import ./account { Day, are_all_dates, is_in_order }
 import ./clash { Clash }
 import ./entitlement { Rules, deserves_voucher, is_true_reason }
+import ./excerpts { an_excerpt_has_the_same_hours, excerpt_of }
 import ./policy { Policy }
 import ./presence { covers }
-import ./records {
-  Absence, ExtraShift, Meal, Records, an_excerpt_has_the_same_hours, is_eaten_during,
-}
+import ./records { Absence, ExtraShift, Meal, Records, is_eaten_during }
 import ./schedules { Employee, Plan, Schedules }
 import ./sheet
 
@@ -88,7 +87,8 @@ pub spec fn is_fair(
   plan: Plan,
 ) -> Bool {
   rules = policy.rules_on(day.date) else return false
-  facts = records.excerpt(time.epoch_day(day.date)).facts(day.date, day_before, plan, rules.midday)
+  facts =
+    excerpt_of(records, time.epoch_day(day.date)).facts(day.date, day_before, plan, rules.midday)
   day.outcome.earns == deserves_voucher(rules, facts) and is_true_reason(day.outcome, rules, facts)
 }
 
@@ -174,7 +174,7 @@ spec fn shift_of(
     rules,
     day_before: if at == 0 { eve } else { plans[at - 1] },
     plan: plans[at],
-    records: records.excerpt(time.epoch_day(date)),
+    records: excerpt_of(records, time.epoch_day(date)),
   }
 }
 
@@ -264,12 +264,10 @@ pub fn Company.days(self, id: Str, first: time.Date, last: time.Date) -> List<Da
   }
 
   records = @records_of(id)
-  excerpts = records.excerpts(first, dates.size)
+  by_day = excerpts.for_days(records, first, dates.size)
   eve = @plan_before(id, first)
-  plans = List.filled_by(
-    dates.size,
-    i => excerpts[i].with_extra_hours(dates[i].day_number(), scheduled[i]),
-  )
+  plans =
+    List.filled_by(dates.size, i => by_day[i].with_extra_hours(dates[i].day_number(), scheduled[i]))
   prove every i, plan in plans {
     records.is_full_plan(plan, time.epoch_day(first) + i, scheduled[i])
   } by {
@@ -278,8 +276,8 @@ pub fn Company.days(self, id: Str, first: time.Date, last: time.Date) -> List<Da
 
   prove @are_full(plans, id, first, scheduled)
 
-  days = judge_days(@policy, proof_only(records), excerpts, dates, eve, plans)
-  if @find_clash(days, id, excerpts, eve, plans) is some((at, found)) {
+  days = judge_days(@policy, proof_only(records), by_day, dates, eve, plans)
+  if @find_clash(days, id, by_day, eve, plans) is some((at, found)) {
     fail OverlappingShifts { id, earlier: dates[at - 1], later: dates[at], clash: found }
   }
 
@@ -332,13 +330,13 @@ fn Company.find_clash(
   self,
   days: [Day],
   id: Str,
-  excerpts: [Records],
+  by_day: [Records],
   eve: Plan,
   plans: [Plan],
 ) -> (Int, Clash)? {
-  require days.size == plans.size, days.size == excerpts.size
+  require days.size == plans.size, days.size == by_day.size
   proved require @records.get(id) is some(records)
-    and every i, day in days { excerpts[i] == records.excerpt(time.epoch_day(day.date)) }
+    and every i, day in days { by_day[i] == excerpt_of(records, time.epoch_day(day.date)) }
   proved require every i, day in days { time.days_between(days[0].date, day.date) == i }
   proved require plans.all(plan => plan.is_possible())
   claim if result is none { @never_clash(days, id, eve, plans) }
@@ -354,8 +352,8 @@ fn Company.find_clash(
     }
 
     if not plans[at - 1].runs_into(plans[at]) { continue }
-    earlier = @shift_at(excerpts[at - 1], days[at - 1].date, eve, plans, at - 1)
-    later = @shift_at(excerpts[at], days[at].date, eve, plans, at)
+    earlier = @shift_at(by_day[at - 1], days[at - 1].date, eve, plans, at - 1)
+    later = @shift_at(by_day[at], days[at].date, eve, plans, at)
     if clash.between(earlier, later) is some(found) { return (at, found) }
   }
 
@@ -382,7 +380,7 @@ fn Company.shift_at(
   at: Int,
 ) -> clash.Shift {
   claim every all: Records {
-    if excerpt == all.excerpt(time.epoch_day(date)) {
+    if excerpt == excerpt_of(all, time.epoch_day(date)) {
       result == shift_of(@policy, all, date, eve, plans, at)
     }
   }
@@ -400,13 +398,13 @@ fn Company.shift_at(
 fn judge_days(
   policy: Policy,
   records: ProofOnly<Records>,
-  excerpts: [Records],
+  by_day: [Records],
   dates: [time.Date],
   eve: Plan,
   plans: [Plan],
 ) -> List<Day> {
-  require dates.size == plans.size, dates.size == excerpts.size
-  proved require every i, date in dates { excerpts[i] == records.excerpt(time.epoch_day(date)) }
+  require dates.size == plans.size, dates.size == by_day.size
+  proved require every i, date in dates { by_day[i] == excerpt_of(records, time.epoch_day(date)) }
   proved require every i, date in dates { time.days_between(dates[0], date) == i }
   proved require plans.all(plan => plan.is_possible())
   claim result.size == dates.size and every i, day in result { day.date == dates[i] }
@@ -431,12 +429,12 @@ fn judge_days(
 
   // Any meal that could cancel a date is in its excerpt.
   prove every i, date in dates, meal in records.meals {
-    if 0 <= time.days_between(date, meal.date) <= 1 { excerpts[i].meals.has(meal) }
+    if 0 <= time.days_between(date, meal.date) <= 1 { by_day[i].meals.has(meal) }
   }
 
   List.filled_by(dates.size, i => {
     rules = policy.rules_on(dates[i]) else panic("the caller checked that some rules apply")
-    judge_day(rules, excerpts[i], dates[i], if i == 0 { eve } else { plans[i - 1] }, plans[i])
+    judge_day(rules, by_day[i], dates[i], if i == 0 { eve } else { plans[i - 1] }, plans[i])
   })
 }
 

@@ -63,7 +63,7 @@ spec fn takes(absence: Absence, date: time.Date, midday: ClockTime, minute: Int)
 }
 
 // The time that this absence takes from the shift that starts on `date`.
-fn Absence.spans_on(self, date: time.Date, midday: ClockTime) -> List<Span> {
+pub fn Absence.spans_on(self, date: time.Date, midday: ClockTime) -> List<Span> {
   claim every minute: Int { covers(result, minute) == takes(self, date, midday, minute) }
 
   is_that_day = @from <= date <= @until
@@ -115,75 +115,6 @@ pub data Records {
   absences: List<Absence> = [],
   meals: List<Meal> = [],
   extra_shifts: List<ExtraShift> = [],
-}
-
-// The numbers of the first and the last day whose shift a row can affect.
-data Reach { first: Int, last: Int }
-
-spec fn Reach.has(self, day_number: Int) -> Bool { @first <= day_number <= @last }
-
-fn Absence.reach(self) -> Reach {
-  Reach { first: @from.day_number() - 1, last: @until.day_number() + 1 }
-}
-
-fn Meal.reach(self) -> Reach {
-  Reach { first: @date.day_number() - 1, last: @date.day_number() }
-}
-
-fn ExtraShift.reach(self) -> Reach {
-  Reach { first: @date.day_number(), last: @date.day_number() }
-}
-
-// Just the rows that reach this day, in the same order.
-pub spec fn Records.excerpt(self, day_number: Int) -> Records {
-  opaque
-  Records {
-    absences: @absences.filter(row => row.reach().has(day_number)),
-    meals: @meals.filter(row => row.reach().has(day_number)),
-    extra_shifts: @extra_shifts.filter(row => row.reach().has(day_number)),
-  }
-}
-
-// An excerpt for each of `count` days from `first`, so that no day looks through the whole history.
-pub fn Records.excerpts(self, first: time.Date, count: Size) -> List<Records> {
-  claim result.size == count
-  claim every i, excerpt in result { excerpt == @excerpt(time.epoch_day(first) + i) }
-
-  absences = by_day(@absences, first, count, row => row.reach())
-  meals = by_day(@meals, first, count, row => row.reach())
-  extra_shifts = by_day(@extra_shifts, first, count, row => row.reach())
-  List.filled_by(count, i => Records {
-    absences: absences[i],
-    meals: meals[i],
-    extra_shifts: extra_shifts[i],
-  })
-}
-
-fn by_day<T: Copy + Owned>(
-  rows: [T],
-  first: time.Date,
-  count: Size,
-  reach_of: fn(T) -> Reach,
-) -> List<List<T>> {
-  claim result.size == count
-  claim every i, reaching in result {
-    identical(reaching, rows.filter(row => reach_of(row).has(time.epoch_day(first) + i)))
-  }
-
-  start = first.day_number()
-  var days = List.filled(count, List<T>())
-  for at, row in rows {
-    invariant every i, reaching in days {
-      identical(reaching, rows[..at].filter(done => reach_of(done).has(start + i)))
-    }
-
-    reach = reach_of(row)
-    for day in max(reach.first - start, 0)..min(reach.last - start + 1, count) {
-      days[day].push(row)
-    }
-  }
-
-  days
 }
 
 // The plan has the scheduled hours and those of the date's extra shifts, and no others. It's a

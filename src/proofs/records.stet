@@ -106,39 +106,3 @@ pub proof fn an_extra_shift_counts_once(
     again.facts(date, plans_again.0, plans_again.1, rules.midday),
   )
 }
-
-// A day's excerpt says the same of that day as all the rows do.
-pub proof fn an_excerpt_has_the_same_facts(
-  all: Records,
-  date: time.Date,
-  day_before: Plan,
-  plan: Plan,
-  midday: ClockTime,
-) {
-  spec excerpt = all.excerpt(time.epoch_day(date))
-
-  claim excerpt.facts(date, day_before, plan, midday) == all.facts(date, day_before, plan, midday)
-  claim every minute: Int {
-    is_away(excerpt, date, midday, minute) == is_away(all, date, midday, minute)
-  }
-
-  claim every meal: Meal {
-    if meal.cancels(date, day_before, plan) { excerpt.meals.has(meal) == all.meals.has(meal) }
-  }
-
-  filter_flat_map(
-    all.absences,
-    row => row.reach().has(time.epoch_day(date)),
-    row => row.spans_on(date, midday),
-  )
-}
-
-pub proof fn an_excerpt_has_the_same_hours(
-  all: Records,
-  day_number: Int,
-  plan: Plan,
-  scheduled: Plan,
-) {
-  require all.excerpt(day_number).is_full_plan(plan, day_number, scheduled)
-  claim all.is_full_plan(plan, day_number, scheduled)
-}
