@@ -1,29 +1,10 @@
 // An extra shift may overlap the shift of the day before or after. It counts in full all the same,
 // unless both would earn a voucher but for meals, and they share some work or a meal.
 import time
-import ./entitlement { Facts, Rules, deserves_voucher }
-import ./presence { covers }
-import ./records { Records, is_away }
-import ./schedules { Plan }
+import ./entitlement { Facts }
+import ./shift { Shift }
 
 pub type Clash = same_work | same_meal
-
-// One date of a count. Both plans include their extra hours, and `records` is the date's excerpt.
-pub data Shift { date: time.Date, rules: Rules, day_before: Plan, plan: Plan, records: Records }
-
-fn Shift.facts(self) -> Facts { @records.facts(@date, @day_before, @plan, @rules.midday) }
-
-spec fn Shift.is_worked(self, minute: Int) -> Bool {
-  covers(@plan.hours, minute) and not is_away(@records, @date, @rules.midday, minute)
-}
-
-spec fn Shift.earns(self) -> Bool { deserves_voucher(@rules, @facts()) }
-
-spec fn Shift.earns_but_for_meals(self) -> Bool {
-  deserves_voucher(@rules, Facts { ..@facts(), is_reimbursed: false })
-}
-
-spec fn Shift.is_cancelled(self) -> Bool { @earns_but_for_meals() and not @earns() }
 
 spec fn share_work(earlier: Shift, later: Shift) -> Bool {
   gap = time.days_between(earlier.date, later.date) * 24 * 60

@@ -2,13 +2,14 @@
 import time
 import ./account { Day, are_all_dates, is_in_order }
 import ./clash { Clash }
-import ./entitlement { Rules, deserves_voucher, is_true_reason }
+import ./entitlement { deserves_voucher, is_true_reason }
 import ./excerpts { an_excerpt_has_the_same_hours, excerpt_of }
 import ./policy { Policy }
 import ./presence { covers }
 import ./records { Absence, ExtraShift, Meal, Records, is_eaten_during }
 import ./schedules { Employee, Plan, Schedules }
 import ./sheet
+import ./shift { Shift }
 
 // No schedule can begin earlier.
 const first_python_date = time.Date { year: 1, month: 1, day: 1 }
@@ -77,36 +78,56 @@ pub fn Company.records_of(self, id: Str) -> read Records {
   @records.get(id) else panic("every employee has records")
 }
 
-// The day has the voucher and the reason that it deserves, under the rules of its own date. By
-// `an_excerpt_has_the_same_facts`, these are the facts that all of the employee's rows give.
-pub spec fn is_fair(
-  day: Day,
+// The shift that has these plans, under the rules of its own date. By
+// `an_excerpt_has_the_same_facts`, it has the facts that all of the employee's rows give.
+spec fn shift_of(
   policy: Policy,
   records: Records,
+  date: time.Date,
   day_before: Plan,
   plan: Plan,
-) -> Bool {
-  rules = policy.rules_on(day.date) else return false
-  facts =
-    excerpt_of(records, time.epoch_day(day.date)).facts(day.date, day_before, plan, rules.midday)
-  day.outcome.earns == deserves_voucher(rules, facts) and is_true_reason(day.outcome, rules, facts)
+) -> Shift? {
+  rules = try policy.rules_on(date)
+  Shift { date, rules, day_before, plan, records: excerpt_of(records, time.epoch_day(date)) }
 }
 
-// There's a fair day for each plan, and their dates run on from `first`, which comes after `eve`.
-spec fn Company.are_fair(
+// These are the employee's shifts from `first`, which comes after `eve`. There's one for each
+// scheduled plan, with the extra hours of its date.
+spec fn Company.has_shifts(
   self,
-  days: [Day],
+  shifts: [Shift],
   id: Str,
   first: time.Date,
   eve: Plan,
-  plans: [Plan],
+  scheduled: [Plan],
 ) -> Bool {
   opaque
   records = @records.get(id) else return false
-  days.size == plans.size and every i, day in days {
-    time.days_between(first, day.date) == i
-      and is_fair(day, @policy, records, if i == 0 { eve } else { plans[i - 1] }, plans[i])
+  shifts.size == scheduled.size and every i, shift in shifts {
+    day_before = if i == 0 { eve } else { shifts[i - 1].plan }
+    time.days_between(first, shift.date) == i
+      and records.is_full_plan(shift.plan, time.epoch_day(first) + i, scheduled[i])
+      and shift == shift_of(@policy, records, shift.date, day_before, shift.plan)
   }
+}
+
+// Each shift is on the date after the one before it, and has that one's plan as its `day_before`.
+spec fn are_consecutive(shifts: [Shift]) -> Bool {
+  (every i, shift in shifts { time.days_between(shifts[0].date, shift.date) == i })
+    and every i in 1..shifts.size { shifts[i].day_before == shifts[i - 1].plan }
+}
+
+// The day has the voucher and the reason that its shift deserves.
+spec fn is_fair(day: Day, shift: Shift) -> Bool {
+  facts = shift.records.facts(day.date, shift.day_before, shift.plan, shift.rules.midday)
+  day.date == shift.date
+    and day.outcome.earns == deserves_voucher(shift.rules, facts)
+    and is_true_reason(day.outcome, shift.rules, facts)
+}
+
+spec fn are_fair(days: [Day], shifts: [Shift]) -> Bool {
+  opaque
+  days.size == shifts.size and every i, day in days { is_fair(day, shifts[i]) }
 }
 
 // No shift starts before the one of the day before has ended.
@@ -126,63 +147,11 @@ spec fn share_no_minute(plans: [Plan]) -> Bool {
   }
 }
 
-// The plans are the scheduled ones, which run on from `first`, with this employee's extra shifts.
-spec fn Company.are_full(
-  self,
-  plans: [Plan],
-  id: Str,
-  first: time.Date,
-  scheduled: [Plan],
-) -> Bool {
+// No minute of work counts towards two of the shifts' vouchers, and no meal costs two of them.
+spec fn never_clash(shifts: [Shift]) -> Bool {
   opaque
-  records = @records.get(id) else return false
-  plans.size == scheduled.size and every i, plan in plans {
-    records.is_full_plan(plan, time.epoch_day(first) + i, scheduled[i])
-  }
-}
-
-// The plans at these two positions, which are for these dates, clash in this way.
-spec fn Company.has_clash(
-  self,
-  kind: Clash,
-  id: Str,
-  eve: Plan,
-  plans: [Plan],
-  i: Int,
-  earlier: time.Date,
-  j: Int,
-  later: time.Date,
-) -> Bool {
-  records = @records.get(id) else return false
-  one = shift_of(@policy, records, earlier, eve, plans, i) else return false
-  other = shift_of(@policy, records, later, eve, plans, j) else return false
-  kind.is_between(one, other)
-}
-
-spec fn shift_of(
-  policy: Policy,
-  records: Records,
-  date: time.Date,
-  eve: Plan,
-  plans: [Plan],
-  at: Int,
-) -> clash.Shift? {
-  if not (0 <= at < plans.size) { return none }
-  rules = try policy.rules_on(date)
-  clash.Shift {
-    date,
-    rules,
-    day_before: if at == 0 { eve } else { plans[at - 1] },
-    plan: plans[at],
-    records: excerpt_of(records, time.epoch_day(date)),
-  }
-}
-
-// No minute of work counts towards two of the days' vouchers, and no meal costs two of them.
-spec fn Company.never_clash(self, days: [Day], id: Str, eve: Plan, plans: [Plan]) -> Bool {
-  opaque
-  every i in 0..days.size, j in i + 1..days.size, kind: Clash {
-    not @has_clash(kind, id, eve, plans, i, days[i].date, j, days[j].date)
+  every i in 0..shifts.size, j in i + 1..shifts.size, kind: Clash {
+    not kind.is_between(shifts[i], shifts[j])
   }
 }
 
@@ -203,17 +172,21 @@ pub spec fn Company.is_count(
         and until == last
         and share_no_minute(scheduled)
         and any Company.plan_before(_, whose, date) returned eve {
-          whose == id and date == first and any plans: List<Plan> {
-            @are_full(plans, id, first, scheduled)
-              and @are_fair(days, id, first, eve, plans)
-              and @never_clash(days, id, eve, plans)
+          whose == id and date == first and any shifts: List<Shift> {
+            @has_shifts(shifts, id, first, eve, scheduled)
+              and are_fair(days, shifts)
+              and never_clash(shifts)
           }
         }
     }
 }
 
-// With a clash, it's an extra shift that overlaps. With none, it's two from schedules.csv.
-pub data OverlappingShifts { id: Text, earlier: time.Date, later: time.Date, clash: Clash? = none }
+// Why the shifts of two neighbouring dates can't both be counted.
+pub type Overlap =
+  | scheduled     // in schedules.csv, one starts before the other has ended
+  | extra(Clash)  // they clash through an extra shift
+
+pub data OverlappingShifts { id: Text, earlier: time.Date, later: time.Date, cause: Overlap }
 
 // These neighbouring dates are both being counted. Either some of the hours that Python gave for
 // the later one start before some of the earlier one's end, or with their extra shifts they do
@@ -231,14 +204,15 @@ pub spec fn OverlappingShifts.is_real(
         and from == first
         and until == last
         and 1 <= at < scheduled.size
-        and match @clash {
-          none => any night in scheduled[at - 1].hours, next in scheduled[at].hours {
+        and match @cause {
+          :scheduled => any night in scheduled[at - 1].hours, next in scheduled[at].hours {
             24 * 60 + next.start < night.end
           }
-          some(kind) => any Company.plan_before(_, whose, date) returned eve {
-            whose == @id and date == first and any plans: List<Plan> {
-              company.are_full(plans, @id, first, scheduled)
-                and company.has_clash(kind, @id, eve, plans, at - 1, @earlier, at, @later)
+          :extra(kind) => any Company.plan_before(_, whose, date) returned eve {
+            whose == @id and date == first and any shifts: List<Shift> {
+              company.has_shifts(shifts, @id, first, eve, scheduled)
+                and at < shifts.size
+                and kind.is_between(shifts[at - 1], shifts[at])
             }
           }
         }
@@ -260,30 +234,62 @@ pub fn Company.days(self, id: Str, first: time.Date, last: time.Date) -> List<Da
   dates = first.through(last)
   scheduled = @schedules.expand(id, first, last)
   if find_overlap(scheduled) is some(at) {
-    fail OverlappingShifts { id, earlier: dates[at - 1], later: dates[at] }
+    fail OverlappingShifts { id, earlier: dates[at - 1], later: dates[at], cause: :scheduled }
+  }
+
+  shifts = @shifts(id, dates, @plan_before(id, first), scheduled)
+  if find_clash(shifts) is some((at, found)) {
+    fail OverlappingShifts { id, earlier: dates[at - 1], later: dates[at], cause: :extra(found) }
+  }
+
+  judge_days(shifts, proof_only(@records_of(id)))
+}
+
+// `eve` is the plan for the day before the first of these dates.
+fn Company.shifts(
+  self,
+  id: Str,
+  dates: [time.Date],
+  eve: Plan,
+  take scheduled: List<Plan>,
+) -> List<Shift> {
+  from self
+
+  require dates.size == scheduled.size, dates.size > 0
+  proved require every i, date in dates { time.days_between(dates[0], date) == i }
+  proved require scheduled.all(plan => plan.is_possible())
+  claim @has_shifts(result, id, dates[0], eve, old scheduled)
+  claim result.size == dates.size and every i, shift in result { shift.date == dates[i] }
+  claim are_consecutive(result) and result.all(shift => shift.plan.is_possible())
+  claim every shift in result {
+    shift.records == excerpt_of(@records_of(id), time.epoch_day(shift.date))
   }
 
   records = @records_of(id)
-  by_day = excerpts.for_days(records, first, dates.size)
-  eve = @plan_before(id, first)
-  plans =
-    List.filled_by(dates.size, i => by_day[i].with_extra_hours(dates[i].day_number(), scheduled[i]))
-  prove every i, plan in plans {
-    records.is_full_plan(plan, time.epoch_day(first) + i, scheduled[i])
-  } by {
-    an_excerpt_has_the_same_hours(records, time.epoch_day(first) + i, plan, scheduled[i])
+  var by_day = excerpts.for_days(records, dates[0], dates.size)
+  var shifts = List<Shift>()
+  shifts.reserve(dates.size)
+  for at, usual in take scheduled {
+    invariant every i in at..dates.size {
+      by_day[i] == excerpt_of(records, time.epoch_day(dates[i]))
+    }
+
+    invariant @has_shifts(shifts, id, dates[0], eve, (old scheduled)[..at])
+
+    date = dates[at]
+    excerpt = replace(edit by_day[at], Records {})
+    plan = excerpt.with_extra_hours(date.day_number(), usual)
+    proof an_excerpt_has_the_same_hours(records, time.epoch_day(date), plan, (old scheduled)[at])
+    shifts.push(Shift {
+      date,
+      rules: @policy.rules_on(date) else panic("the caller checked that some rules apply"),
+      day_before: shifts.last()?.plan else eve,
+      plan,
+      records: excerpt,
+    })
   }
 
-  prove @are_full(plans, id, first, scheduled)
-
-  days = judge_days(@policy, proof_only(records), by_day, dates, eve, plans)
-  if @find_clash(days, id, by_day, eve, plans) is some((at, found)) {
-    fail OverlappingShifts { id, earlier: dates[at - 1], later: dates[at], clash: found }
-  }
-
-  prove share_no_minute(scheduled)
-  prove @are_fair(days, id, first, eve, plans)
-  days
+  shifts
 }
 
 // The plan for the day before, with its extra hours.
@@ -326,132 +332,65 @@ fn find_overlap(plans: [Plan]) -> Int? {
 }
 
 // The position of the first shift that clashes with the one of the day before, and how.
-fn Company.find_clash(
-  self,
-  days: [Day],
-  id: Str,
-  by_day: [Records],
-  eve: Plan,
-  plans: [Plan],
-) -> (Int, Clash)? {
-  require days.size == plans.size, days.size == by_day.size
-  proved require @records.get(id) is some(records)
-    and every i, day in days { by_day[i] == excerpt_of(records, time.epoch_day(day.date)) }
-  proved require every i, day in days { time.days_between(days[0].date, day.date) == i }
-  proved require plans.all(plan => plan.is_possible())
-  claim if result is none { @never_clash(days, id, eve, plans) }
+fn find_clash(shifts: [Shift]) -> (Int, Clash)? {
+  proved require are_consecutive(shifts), shifts.all(shift => shift.plan.is_possible())
+  claim if result is none { never_clash(shifts) }
   claim if result is some((at, kind)) {
-    1 <= at < days.size
-      and @has_clash(kind, id, eve, plans, at - 1, days[at - 1].date, at, days[at].date)
+    1 <= at < shifts.size and kind.is_between(shifts[at - 1], shifts[at])
   }
 
-  for at in 1..plans.size {
+  for at in 1..shifts.size {
     invariant every j in 1..at, kind: Clash {
-      not plans[j - 1].runs_into(plans[j])
-        or not @has_clash(kind, id, eve, plans, j - 1, days[j - 1].date, j, days[j].date)
+      not shifts[j - 1].plan.runs_into(shifts[j].plan)
+        or not kind.is_between(shifts[j - 1], shifts[j])
     }
 
-    if not plans[at - 1].runs_into(plans[at]) { continue }
-    earlier = @shift_at(by_day[at - 1], days[at - 1].date, eve, plans, at - 1)
-    later = @shift_at(by_day[at], days[at].date, eve, plans, at)
-    if clash.between(earlier, later) is some(found) { return (at, found) }
+    if not shifts[at - 1].plan.runs_into(shifts[at].plan) { continue }
+    if clash.between(shifts[at - 1], shifts[at]) is some(found) { return (at, found) }
   }
 
-  prove every i in 0..days.size, j in i + 1..days.size, kind: Clash {
-    not @has_clash(kind, id, eve, plans, i, days[i].date, j, days[j].date)
+  prove every i in 0..shifts.size, j in i + 1..shifts.size, kind: Clash {
+    not kind.is_between(shifts[i], shifts[j])
   } by {
-    if @records.get(id) is some(records)
-        and shift_of(@policy, records, days[i].date, eve, plans, i) is some(earlier)
-        and shift_of(@policy, records, days[j].date, eve, plans, j) is some(later)
-        and (j > i + 1 or not plans[i].runs_into(plans[j])) {
-      clash.only_overlaps_clash(earlier, later)
+    if j > i + 1 or not shifts[i].plan.runs_into(shifts[j].plan) {
+      clash.only_overlaps_clash(shifts[i], shifts[j])
     }
   }
 
   none
 }
 
-fn Company.shift_at(
-  self,
-  excerpt: Records,
-  date: time.Date,
-  eve: Plan,
-  plans: [Plan],
-  at: Int,
-) -> clash.Shift {
-  claim every all: Records {
-    if excerpt == excerpt_of(all, time.epoch_day(date)) {
-      result == shift_of(@policy, all, date, eve, plans, at)
-    }
+// `records` has all of the employee's rows, so the claims cover those that an excerpt leaves out.
+fn judge_days(shifts: [Shift], records: ProofOnly<Records>) -> List<Day> {
+  proved require are_consecutive(shifts), shifts.all(shift => shift.plan.is_possible())
+  proved require every shift in shifts {
+    shift.records == excerpt_of(records, time.epoch_day(shift.date))
   }
 
-  clash.Shift {
-    date,
-    rules: @policy.rules_on(date) else panic("the caller checked that some rules apply"),
-    day_before: if at == 0 { eve } else { plans[at - 1] },
-    plan: plans[at],
-    records: excerpt,
-  }
-}
-
-// `eve` is the plan for the date before the first. Each date is judged by its excerpt of `records`.
-fn judge_days(
-  policy: Policy,
-  records: ProofOnly<Records>,
-  by_day: [Records],
-  dates: [time.Date],
-  eve: Plan,
-  plans: [Plan],
-) -> List<Day> {
-  require dates.size == plans.size, dates.size == by_day.size
-  proved require every i, date in dates { by_day[i] == excerpt_of(records, time.epoch_day(date)) }
-  proved require every i, date in dates { time.days_between(dates[0], date) == i }
-  proved require plans.all(plan => plan.is_possible())
-  claim result.size == dates.size and every i, day in result { day.date == dates[i] }
-  claim every i, day in result {
-    is_fair(day, policy, records, if i == 0 { eve } else { plans[i - 1] }, plans[i])
-  }
+  claim result.size == shifts.size and every i, day in result { day.date == shifts[i].date }
+  claim are_fair(result, shifts)
 
   // No voucher is given for a shift in which a meal was reimbursed, or for a date that one names
   // without a time.
   claim every i, day in result, meal in records.meals {
-    if is_eaten_during(meal, day.date, plans[i]) or (meal.time is none and meal.date == day.date) {
+    if is_eaten_during(meal, day.date, shifts[i].plan)
+        or (meal.time is none and meal.date == day.date) {
       not day.outcome.earns
     }
   }
 
   // No meal cancels two of the days, unless one's shift runs into the next.
-  claim every meal in records.meals, i in 0..dates.size, j in i + 1..dates.size {
-    (j == i + 1 and plans[i].runs_into(plans[j]))
-      or not meal.cancels(dates[i], if i == 0 { eve } else { plans[i - 1] }, plans[i])
-      or not meal.cancels(dates[j], plans[j - 1], plans[j])
+  claim every meal in records.meals, i, earlier in shifts, j, later in shifts {
+    if i < j and not (j == i + 1 and earlier.plan.runs_into(later.plan)) {
+      not meal.cancels(earlier.date, earlier.day_before, earlier.plan)
+        or not meal.cancels(later.date, later.day_before, later.plan)
+    }
   }
 
   // Any meal that could cancel a date is in its excerpt.
-  prove every i, date in dates, meal in records.meals {
-    if 0 <= time.days_between(date, meal.date) <= 1 { by_day[i].meals.has(meal) }
+  prove every shift in shifts, meal in records.meals {
+    if 0 <= time.days_between(shift.date, meal.date) <= 1 { shift.records.meals.has(meal) }
   }
 
-  List.filled_by(dates.size, i => {
-    rules = policy.rules_on(dates[i]) else panic("the caller checked that some rules apply")
-    judge_day(rules, by_day[i], dates[i], if i == 0 { eve } else { plans[i - 1] }, plans[i])
-  })
-}
-
-fn judge_day(rules: Rules, records: Records, date: time.Date, day_before: Plan, plan: Plan) -> Day {
-  claim result.date == date
-  claim result.outcome == rules.judge(records.facts(date, day_before, plan, rules.midday))
-  claim if result.outcome.earns {
-    not records.meals.any(meal => meal.cancels(date, day_before, plan))
-  }
-
-  outcome = rules.judge(records.facts(date, day_before, plan, rules.midday))
-  note = match outcome {
-    :not_scheduled | :holiday => plan.holiday else ""
-    :reimbursed => records.note_with_meals(date, day_before, plan)
-    :around_meal_break | :half_day_earned | :half_day | :absent =>
-      records.note_with_absences(date, plan, rules.midday)
-  }
-
-  Day { date, outcome, note }
+  shifts.map(shift => shift.judge())
 }

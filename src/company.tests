@@ -41,16 +41,16 @@ test "every row reaches its own employee" {
 
 // Each lasts from the hour `start` to the hour `end`, pauses and all, and earns a voucher from 4
 // May.
-table Shift   | text: Str                 | start: Int | end: Int {
-  off         | "off"                     | 0          | 0
-  small_hours | "00:00-06:00"             | 0          | 6
-  morning     | "06:00-14:00"             | 6          | 14
-  evening     | "18:00-00:00"             | 18         | 24
-  split_night | "21:00-01:00 02:00-06:00" | 21         | 30
+table SampleShift | text: Str                 | start: Int | end: Int {
+  off             | "off"                     | 0          | 0
+  small_hours     | "00:00-06:00"             | 0          | 6
+  morning         | "06:00-14:00"             | 6          | 14
+  evening         | "18:00-00:00"             | 18         | 24
+  split_night     | "21:00-01:00 02:00-06:00" | 21         | 30
 }
 
 // Which of Monday 10 and Tuesday 11 May earn a voucher. The shifts are Sunday's, and theirs.
-fn vouchers_after(shifts: [Shift; 3], receipts: Str) -> List<Bool> {
+fn vouchers_after(shifts: [SampleShift; 3], receipts: Str) -> List<Bool> {
   row = "E1,Ana,2027-01-01,,off,{shifts[1].text},{shifts[2].text},,,,,{shifts[0].text}"
   var company = samples.company(row, rules_json: two_rules)
   company.add_meals(receipts_header + receipts)
@@ -58,7 +58,7 @@ fn vouchers_after(shifts: [Shift; 3], receipts: Str) -> List<Bool> {
 }
 
 test "a receipt costs the voucher of the shift that it falls in, and never two" {
-  shifts = [each(Shift.all), each(Shift.all), each(Shift.all)]
+  shifts = [each(SampleShift.all), each(SampleShift.all), each(SampleShift.all)]
   if shifts[2] != :off and 24 + shifts[2].start < shifts[1].end {
     expect vouchers_after(shifts, "") fails OverlappingShifts(_)
     return
@@ -96,5 +96,5 @@ test "a shift that a meal cancelled doesn't regain its voucher by being repeated
   if not is_cancelled { return }
 
   company.add_extra_shifts(extra_shifts_header + "E1,{repeat.extra},cover")
-  expect company.days("E1", may(10), may(11)) fails OverlappingShifts { clash: some(_), .. }
+  expect company.days("E1", may(10), may(11)) fails OverlappingShifts { cause: :extra(_), .. }
 }

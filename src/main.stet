@@ -124,10 +124,11 @@ fn say_it_is_a_draft(month: time.YearMonth) {
 
 fn describe(overlap: OverlappingShifts) -> Text {
   shifts = "the shifts of {overlap.id} on {overlap.earlier} and {overlap.later} overlap"
-  match overlap.clash {
-    none => "schedules.csv: {shifts}"
-    some(:same_work) => "extra-shifts.csv: {shifts}, and the same work would count for two vouchers"
-    some(:same_meal) => "extra-shifts.csv: {shifts}, and one meal in meals.csv would cancel both"
+  match overlap.cause {
+    :scheduled => "schedules.csv: {shifts}"
+    :extra(:same_work) =>
+      "extra-shifts.csv: {shifts}, and the same work would count for two vouchers"
+    :extra(:same_meal) => "extra-shifts.csv: {shifts}, and one meal in meals.csv would cancel both"
   }
 }
 

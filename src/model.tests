@@ -3,8 +3,7 @@
 // code. It's compared first with the ledger alone, and then with the whole command.
 import time
 import server/scenarios { CommandResult, read_file, run_command, write_file }
-import ./clash { Clash }
-import ./company { Company, OverlappingShifts }
+import ./company { Company, Overlap, OverlappingShifts }
 import ./ledger { Ledger, MissingPrice }
 import ./main
 import ./policy { Policy }
@@ -507,8 +506,13 @@ fn check_ledger(take world: World, edits: [List<Edit>]) {
     }
 
     while world.first_overlap(month_starts[index + 1]) is some((who, day, fault)) {
-      clash = Clash.from_name(fault.name)
-      overlap = OverlappingShifts { id: who.id, earlier: date(day - 1), later: date(day), clash }
+      cause: Overlap = match fault {
+        :schedules => :scheduled
+        :same_work => :extra(:same_work)
+        :same_meal => :extra(:same_meal)
+      }
+
+      overlap = OverlappingShifts { id: who.id, earlier: date(day - 1), later: date(day), cause }
       expect ledger.order_next(world.company(), month(2 + index)) fails OverlappingShifts(found)
         and found == overlap
       world.mend_overlap(who, day, fault)

@@ -130,7 +130,7 @@ pub spec fn Records.is_full_plan(self, plan: Plan, day_number: Int, scheduled: P
 }
 
 // The plan for the date with this day number, once its extra hours are added to those scheduled.
-pub fn Records.with_extra_hours(self, day_number: Int, scheduled: Plan) -> Plan {
+pub fn Records.with_extra_hours(self, day_number: Int, take scheduled: Plan) -> Plan {
   claim @is_full_plan(result, day_number, scheduled)
   claim if scheduled.is_possible() { result.is_possible() }
 
