@@ -1,10 +1,9 @@
 // One employee's vouchers, from order to order.
 import time
 import ./entitlement { Outcome }
+import ./payslip { Balance, Standing, Terms }
 import ./price { Euros, Price }
-import ./voucher {
-  Voucher, cents_settled, count_settled, refund_earliest, settle_latest, vouchers_at,
-}
+import ./voucher { Voucher, cents_settled, count_settled, vouchers_at }
 
 // The note is what the company's files say about the day, such as the reason for an absence.
 pub data Day { date: time.Date, outcome: Outcome, note: Text = "" }
@@ -27,19 +26,6 @@ pub data Settlement {
 // How many of these changes grant a day from before the order's month.
 pub fn count_given_back(changes: [Day], month: time.YearMonth) -> Int {
   changes.count(day => day.date < month.first_day() and day.outcome.earns)
-}
-
-// Which rule an employee's payslip follows.
-pub type Standing =
-  | left                            // they settle what they owe, or are refunded what they're due
-  | staying(month: time.YearMonth)  // they're refunded for the days that this month gives back
-  | off_payslip                     // a saved line that neither settles nor refunds
-
-// What an order that has a price means for one employee.
-pub data Terms {
-  price: Price,
-  first_price: Price,  // at which the vouchers from orders with no price count
-  standing: Standing,
 }
 
 pub type Account {
@@ -91,32 +77,58 @@ spec fn Account.after_payslip(self, first_price: Price, settled: Int) -> [Vouche
 // A leaver carries nothing out, and is ordered nothing while a voucher stands settled. Nobody else
 // settles, and their refund is the least of their days given back, what they would otherwise be
 // ordered, and what stands settled.
-spec fn Settlement.is_right_payslip(self, account: Account, terms: Terms?) -> Bool {
-  known = terms else return @settled == 0 and @repayment == 0
-  is_right_number = match known.standing {
+spec fn Settlement.obeys(
+  self,
+  standing: Standing,
+  account: Account,
+  month: time.YearMonth,
+) -> Bool {
+  match standing {
     :left => @carried_out == 0
       and account.settled + @settled >= 0
       and (@vouchers == 0 or account.settled + @settled == 0)
-    :staying(month) => {
+    :staying => {
       given_back = @changes.count(day => day.date < month.first_day() and day.outcome.earns)
       otherwise = max(@changes.sum(day => day.change()) - @carried_in, 0)
       @settled == -min(min(given_back, otherwise), account.settled)
     }
-    :off_payslip => return @settled == 0 and @repayment == 0
   }
-
-  is_right_number
-    and account.repaid.units + @repayment.units
-      == cents_settled(account.after_payslip(known.first_price, @settled))
 }
 
-// The settlement is what these days and terms call for, from this account.
-pub spec fn Settlement.is_due(self, account: Account, days: [Day], terms: Terms?) -> Bool {
-  @changes == days.filter(day => day.outcome.earns != account.granted.has(day.date))
-    and @carried_in == account.to_recover
+// The changes explain the numbers. Nothing is ordered while something is owed, and the repayment is
+// for just the vouchers that are settled or refunded.
+spec fn Settlement.adds_up(self, account: Account, terms: Terms?) -> Bool {
+  @carried_in == account.to_recover
     and @vouchers - @carried_out - @settled == @changes.sum(day => day.change()) - @carried_in
     and (@vouchers == 0 or @carried_out == 0)
-    and @is_right_payslip(account, terms)
+    and match terms {
+      some(known) => account.repaid.units + @repayment.units
+        == cents_settled(account.after_payslip(known.first_price, @settled))
+      none => @settled == 0 and @repayment == 0
+    }
+}
+
+// The settlement is what a new order calls for, given these days and this account.
+pub spec fn Settlement.is_due(
+  self,
+  account: Account,
+  days: [Day],
+  standing: Standing,
+  terms: Terms?,
+) -> Bool {
+  @changes == days.filter(day => day.outcome.earns != account.granted.has(day.date))
+    and @adds_up(account, terms)
+    and if terms is some(known) { @obeys(standing, account, known.month) }
+}
+
+// The settlement may stand in a saved order. Each of its days is a real change, it adds up, and it
+// obeys one of the two rules if it settles or refunds anything.
+pub spec fn Settlement.follows(self, account: Account, terms: Terms?) -> Bool {
+  @changes.all(day => day.outcome.earns != account.granted.has(day.date))
+    and @adds_up(account, terms)
+    and if terms is some(known) and @settled != 0 {
+      @obeys(:left, account, known.month) or @obeys(:staying, account, known.month)
+    }
 }
 
 // The account has moved by this settlement, and by nothing else.
@@ -136,76 +148,104 @@ pub spec fn Settlement.leads(self, from: Account, to: Account, terms: Terms?) ->
     }
 }
 
-// Brings the account into line with what's now known about these days. An order with no price has
-// no terms.
-pub fn Account.settle(edit self, days: [Day], terms: Terms? = none) -> Settlement {
+// Brings the account into line with what's now known about these days, for a new order. An order
+// with no price has no terms.
+pub fn Account.settle(edit self, days: [Day], standing: Standing, terms: Terms?) -> Settlement {
   require is_in_order(days)
+  claim result.is_due(old self, days, standing, terms), result.leads(old self, self, terms)
 
-  // Each of these days now has a voucher if it earns one, and no other day is touched.
+  // Each of these days now has a voucher if it earns one.
   claim every day in days { @granted.has(day.date) == day.outcome.earns }
-  claim every date: time.Date {
-    days.any(day => day.date == date) or @granted.has(date) == (old @granted).has(date)
+
+  // Once it's saved, it will be accepted.
+  claim is_in_order(result.changes), result.follows(old self, terms)
+
+  changes = days.filter(day => @is_change(day))
+  prove every day in days {
+    changes.any(change => change.date == day.date) == @is_change(day)
   }
 
-  // The changes are exactly the days that differ, and they explain the number.
-  claim result.changes == days.filter(day => day.outcome.earns != (old @granted).has(day.date))
-  claim is_in_order(result.changes)
-  claim result.vouchers - result.carried_out - result.settled
-    == result.changes.sum(day => day.change()) - result.carried_in
+  settled = terms.map(known => @balance(changes, known.month).to_settle(standing)) else 0
+  @apply(changes, settled, terms)
+}
 
-  // Nothing is ordered while something is owed, and nothing is carried that could be recovered now.
-  claim result.vouchers == 0 or result.carried_out == 0
-  claim result.carried_in == old @to_recover and result.carried_out == @to_recover
-  claim @ordered == old @ordered + result.vouchers
+// Repeats a saved settlement, and says whether it follows. If it doesn't, drop the account.
+pub fn Account.replay(edit self, saved: Settlement, terms: Terms?) -> Bool {
+  require is_in_order(saved.changes)
+  claim result == saved.follows(old self, terms)
+  claim if result { saved.leads(old self, self, terms) }
 
-  // The same, in the words that the ledger's claims use.
-  claim result.is_due(old self, days, terms), result.leads(old self, self, terms)
-
-  var changes = List<Day>()
-  for at, day in days {
-    invariant every done in days[..at] { @granted.has(done.date) == done.outcome.earns }
-    invariant every date: time.Date {
-      days[..at].any(done => done.date == date) or @granted.has(date) == (old @granted).has(date)
-    }
-
-    invariant changes
-      == days[..at].filter(done => done.outcome.earns != (old @granted).has(done.date))
-    invariant is_in_order(changes)
-    invariant @granted.size == (old @granted).size + changes.sum(done => done.change())
-
-    prove every done in days[..at] { done.date < day.date }
-    is_changed = if day.outcome.earns {
-      @granted.add(day.date)
-    } else {
-      @granted.swap_remove(day.date)
-    }
-
-    if is_changed { changes.push(day) }
+  if not saved.changes.all(day => @is_change(day)) { return false }
+  is_allowed = match terms {
+    some(known) => @balance(saved.changes, known.month).allows(saved.settled)
+    none => saved.settled == 0
   }
+
+  is_allowed and @apply(saved.changes, saved.settled, terms) == saved
+}
+
+// The day earns a voucher that it doesn't have, or has one that it doesn't earn.
+fn Account.is_change(self, day: Day) -> Bool { day.outcome.earns != @granted.has(day.date) }
+
+fn Account.balance(self, changes: [Day], month: time.YearMonth) -> Balance {
+  Balance {
+    due: changes.sum(day => day.change()) - @to_recover,
+    given_back: count_given_back(changes, month),
+    refundable: @settled,
+  }
+}
+
+// Makes these changes, settles this many vouchers, and orders or carries out the rest.
+fn Account.apply(edit self, take changes: List<Day>, settled: Int, terms: Terms?) -> Settlement {
+  proved require is_in_order(changes), changes.all(day => @is_change(day))
+
+  // Nobody is refunded more than stands settled, or settles more than they owe.
+  proved require -@settled <= settled <= max(@to_recover - changes.sum(day => day.change()), 0)
+  proved require terms is not none or settled == 0
+  claim result.changes == old changes and result.settled == settled
+  claim result.adds_up(old self, terms), result.leads(old self, self, terms)
 
   carried_in = @to_recover
-  due = @granted.size - @ordered + @settled
-
-  settled = match terms?.standing {
-    some(:left) => max(-due, -@settled)
-    some(:staying(month)) => -min(min(count_given_back(changes, month), max(due, 0)), @settled)
-    some(:off_payslip) | none => 0
-  }
-
-  balance = due + settled
-  vouchers = max(balance, 0)
+  rest = regrant(edit @granted, changes) - carried_in + settled
+  vouchers = max(rest, 0)
 
   var repayment: Euros = 0
   if terms is some(known) {
     voucher.add(edit @priced, known.first_price, @ordered - @priced.size)
-    if settled > 0 { repayment = settle_latest(edit @priced, settled) }
-    if settled < 0 { repayment = -refund_earliest(edit @priced, -settled) }
+    repayment = payslip.charge(edit @priced, settled)
     voucher.add(edit @priced, known.price, vouchers)
   }
 
   @ordered += vouchers
-  @to_recover = max(-balance, 0)
+  @to_recover = max(-rest, 0)
   @settled += settled
   @repaid += repayment
   Settlement { changes, carried_in, vouchers, carried_out: @to_recover, settled, repayment }
+}
+
+// Grants or takes back each of these days, and returns the number of vouchers that's gained.
+fn regrant(edit granted: Set<time.Date>, changes: [Day]) -> Int {
+  proved require is_in_order(changes),
+    changes.all(day => day.outcome.earns != granted.has(day.date))
+  claim every day in changes { granted.has(day.date) == day.outcome.earns }
+  claim every date: time.Date {
+    changes.any(day => day.date == date) or granted.has(date) == (old granted).has(date)
+  }
+
+  claim result == changes.sum(day => day.change()) and granted.size == (old granted).size + result
+
+  size_before = granted.size
+  for at, day in changes {
+    invariant every done in changes[..at] { granted.has(done.date) == done.outcome.earns }
+    invariant every date: time.Date {
+      changes[..at].any(done => done.date == date) or granted.has(date) == (old granted).has(date)
+    }
+
+    invariant granted.size == size_before + changes[..at].sum(done => done.change())
+
+    prove every done in changes[..at] { done.date < day.date }
+    _ = if day.outcome.earns { granted.add(day.date) } else { granted.swap_remove(day.date) }
+  }
+
+  granted.size - size_before
 }

@@ -7,7 +7,7 @@ fn days(pattern: Str) -> List<Day> {
 }
 
 fn Account.order(edit self, pattern: Str) -> (Int, Int) {
-  settlement = @settle(days(pattern))
+  settlement = @settle(days(pattern), :staying, terms: none)
   (settlement.vouchers, settlement.carried_out)
 }
 
@@ -37,7 +37,7 @@ test "an absence that's withdrawn gives the voucher back" {
 test "days that offset each other are both listed" {
   var account = Account.new()
   _ = account.order("x.x")
-  settlement = account.settle(days(".xx"))
+  settlement = account.settle(days(".xx"), :staying, terms: none)
   expect settlement.vouchers == 0 and settlement.changes == days(".x")
 }
 
@@ -50,10 +50,15 @@ fn Account.order_at(
   pattern: Str,
   month: time.Month = 1,
 ) -> (Int, Int, Euros) {
-  standing: Standing = if has_left { :left } else { :staying(time.YearMonth { year: 2027, month }) }
+  standing: Standing = if has_left { :left } else { :staying }
   price = Price { value: share * 2, employer: share }
-  terms = Terms { price, first_price: Price { value: 2, employer: 1 }, standing }
-  settlement = @settle(days(pattern), terms)
+  terms = Terms {
+    month: time.YearMonth { year: 2027, month },
+    price,
+    first_price: Price { value: 2, employer: 1 },
+  }
+
+  settlement = @settle(days(pattern), standing, terms)
   (settlement.vouchers, settlement.settled, settlement.repayment)
 }
 

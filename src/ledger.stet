@@ -5,10 +5,9 @@ part proofs/ledger
 
 import json { Json }
 import time
-import ./account {
-  Account, Day, Settlement, Standing, Terms, are_all_dates, count_given_back, is_in_order,
-}
+import ./account { Account, Day, Settlement, are_all_dates, count_given_back, is_in_order }
 import ./company { Company, OverlappingShifts }
+import ./payslip { Standing, Terms }
 import ./price { Price }
 import ./schedules { Employee }
 
@@ -38,15 +37,6 @@ pub fn Line.earned(self, month: time.YearMonth) -> List<Day> {
   @settlement.changes.filter(day => day.date >= month.first_day())
 }
 
-// Today's schedules can't say who had left when an order was saved, so its own line has to. Only
-// a leaver settles, or is refunded more than their days given back. A line with no refund needs
-// none, since older versions refunded only leavers.
-fn Line.standing(self, month: time.YearMonth) -> Standing {
-  if @settlement.settled == 0 { return :off_payslip }
-  given_back = count_given_back(@settlement.changes, month)
-  if -given_back <= @settlement.settled < 0 { :staying(month) } else { :left }
-}
-
 fn Line.is_idle(self) -> Bool {
   @settlement.changes.is_empty() and @settlement.carried_in == 0 and @missed.is_empty()
 }
@@ -74,14 +64,14 @@ pub fn Ledger.is_next(self, month: time.YearMonth) -> Bool {
 
 spec fn Ledger.account(self, id: Str) -> Account { @accounts.get(id) else Account.new() }
 
-// The terms for one employee in the next order, if it has this price.
-fn Ledger.terms(self, price: Price?, standing: Standing) -> Terms? {
+// The terms of the next order, if it has this price.
+fn Ledger.terms(self, month: time.YearMonth, price: Price?) -> Terms? {
   claim result?.price == price
   claim if result is some(terms) {
-    terms.standing == standing and terms.first_price == (@first_price else terms.price)
+    terms.month == month and terms.first_price == (@first_price else terms.price)
   }
 
-  price.map(known => Terms { price: known, first_price: @first_price else known, standing })
+  price.map(known => Terms { month, price: known, first_price: @first_price else known })
 }
 
 // What an order last said when it gave this day no voucher.
@@ -101,10 +91,11 @@ spec fn Line.is_due(
   account: Account,
   days: [Day],
   month: time.YearMonth,
+  standing: Standing,
   terms: Terms?,
 ) -> Bool {
   opaque
-  @settlement.is_due(account, days, terms)
+  @settlement.is_due(account, days, standing, terms)
     and @missed == days.filter(day => {
       day.date >= month.first_day() and not day.outcome.earns and day.outcome != :not_scheduled
     })
@@ -124,7 +115,7 @@ spec fn has_nothing_to_tell(account: Account, days: [Day], month: time.YearMonth
 }
 
 spec fn standing_of(employee: Employee, month: time.YearMonth) -> Standing {
-  if employee.until < month.first_day() { :left } else { :staying(month) }
+  if employee.until < month.first_day() { :left } else { :staying }
 }
 
 // The employee has the line that their days call for, or else there's nothing to tell them.
@@ -137,11 +128,12 @@ spec fn are_right_for(
   price: Price?,
 ) -> Bool {
   account = ledger.account(employee.id)
-  terms = ledger.terms(price, standing_of(employee, month))
+  terms = ledger.terms(month, price)
   is_idle = has_nothing_to_tell(account, days, month)
   (is_idle or lines.any(line => line.employee == employee.id)) and every line in lines {
     if line.employee == employee.id {
-      line.name == employee.name and line.is_due(account, days, month, terms)
+      line.name == employee.name
+        and line.is_due(account, days, month, standing_of(employee, month), terms)
     }
   }
 }
@@ -247,7 +239,8 @@ fn Ledger.draft_line(
     @account(employee.id),
     days,
     month,
-    @terms(price, standing_of(employee, month)),
+    standing_of(employee, month),
+    @terms(month, price),
   )
   claim price is none or result.refunds_first(@account(employee.id), month)
   claim if result.is_idle() { has_nothing_to_tell(@account(employee.id), days, month) }
@@ -260,12 +253,11 @@ fn Ledger.draft_line(
     day.date >= month.first_day() and not day.outcome.earns and day.outcome != :not_scheduled
   })
 
-  standing: Standing = if employee.has_left_before(month) { :left } else { :staying(month) }
-  settlement = account.settle(days, @terms(price, standing))
+  standing: Standing = if employee.has_left_before(month) { :left } else { :staying }
+  settlement = account.settle(days, standing, @terms(month, price))
   line = Line { employee: employee.id, name: employee.name, settlement, missed }
-  proof if @terms(price, standing) is some(terms) {
-    refunds_come_before_vouchers(line, @account(employee.id), days, month, terms)
-    a_line_explains_its_payslip(line, @account(employee.id), days, month, terms)
+  proof if @terms(month, price) is some(terms) {
+    refunds_come_before_vouchers(line, @account(employee.id), days, standing, terms)
   }
 
   line
@@ -279,16 +271,11 @@ spec fn Line.follows(self, ledger: Ledger, month: time.YearMonth, price: Price?)
   is_in_order(changes)
     and changes.all(day => ledger.first_month <= day.date.year_month() <= month)
     and @missed.all(day => day.date.year_month() == month)
-    and @settlement.is_due(
-      ledger.account(@employee),
-      changes,
-      ledger.terms(price, @standing(month)),
-    )
+    and @settlement.follows(ledger.account(@employee), ledger.terms(month, price))
 }
 
 spec fn Line.leads(self, from: Ledger, to: Ledger, month: time.YearMonth, price: Price?) -> Bool {
-  terms = from.terms(price, @standing(month))
-  @settlement.leads(from.account(@employee), to.account(@employee), terms)
+  @settlement.leads(from.account(@employee), to.account(@employee), from.terms(month, price))
 }
 
 spec fn Order.lists(self, id: Str) -> Bool { @lines.any(line => line.employee == id) }
@@ -352,8 +339,8 @@ pub fn Ledger.post(edit self, order: Order) {
   @months_ordered += 1
 }
 
-// Settling a line's own changes has to give that same line. It doesn't if the line grants a day
-// that already has a voucher, takes back one that has none, or has a wrong number.
+// Returns false if the line grants a day that already has a voucher, takes back one that has none,
+// or has a wrong date or number.
 fn Ledger.post_line(edit self, line: Line, month: time.YearMonth, price: Price?) -> Bool {
   require @is_next(month)
   claim result == line.follows(old self, month, price)
@@ -371,8 +358,8 @@ fn Ledger.post_line(edit self, line: Line, month: time.YearMonth, price: Price?)
     @refusals[(copy line.employee, day.date)] = day
   }
 
-  terms = @terms(price, line.standing(month))
-  @accounts.get_or_insert(line.employee, Account.new()).settle(changes, terms) == line.settlement
+  terms = @terms(month, price)
+  @accounts.get_or_insert(line.employee, Account.new()).replay(line.settlement, terms)
 }
 
 // Drafts the next order, and posts it.

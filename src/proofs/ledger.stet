@@ -19,8 +19,9 @@ proof fn posting_squares_an_account(
   // The recount covers every day that had a voucher, so none is left over from before.
   prove every date in was.granted { days.any(day => day.date == date) }
   if order.lines.first_where(line => line.employee == employee.id) is some(line) {
-    terms = before.terms(order.price, standing_of(employee, order.month))
-    settling_squares_an_account(line.settlement, was, now, days, terms)
+    standing = standing_of(employee, order.month)
+    terms = before.terms(order.month, order.price)
+    settling_squares_an_account(line.settlement, was, now, days, standing, terms)
   } else {
     one_voucher_for_each_day(now, days)
   }
@@ -31,11 +32,12 @@ proof fn settling_squares_an_account(
   was: Account,
   now: Account,
   days: [Day],
+  standing: Standing,
   terms: Terms?,
 ) {
   require days.all_distinct(day => day.date)
   require every date in was.granted { days.any(day => day.date == date) }
-  require settlement.is_due(was, days, terms), settlement.leads(was, now, terms)
+  require settlement.is_due(was, days, standing, terms), settlement.leads(was, now, terms)
   claim now.is_square_with(days)
 
   one_voucher_for_each_day(now, days)
@@ -57,31 +59,14 @@ proof fn refunds_come_before_vouchers(
   line: Line,
   was: Account,
   days: [Day],
-  month: time.YearMonth,
+  standing: Standing,
   terms: Terms,
 ) {
-  require terms.standing == :left or terms.standing == :staying(month)
-  require line.settlement.is_due(was, days, terms)
-  claim line.refunds_first(was, month)
+  require line.settlement.is_due(was, days, standing, terms)
+  claim line.refunds_first(was, terms.month)
 
   // Only the days that are given back can raise an order above its own month's.
   changes = line.settlement.changes
   prove changes.sum(day => day.change())
-    <= count_given_back(changes, month) + line.earned(month).size
-}
-
-// What a line says of its employee's standing calls for the same payslip as their real standing.
-proof fn a_line_explains_its_payslip(
-  line: Line,
-  was: Account,
-  days: [Day],
-  month: time.YearMonth,
-  terms: Terms,
-) {
-  require terms.standing == :left or terms.standing == :staying(month)
-  require line.settlement.is_due(was, days, terms)
-  claim line.settlement.is_due(was, line.settlement.changes, Terms {
-    ..terms,
-    standing: line.standing(month),
-  })
+    <= count_given_back(changes, terms.month) + line.earned(terms.month).size
 }
