@@ -2,9 +2,9 @@
 import printf
 import time
 import zone
-import ./account { Day, Settlement }
+import ./account { Day }
 import ./ledger { Ledger, Line }
-import ./report { month_name }
+import ./report { Tally, month_name }
 
 // A day that's marked on the calendar, and explained below it unless the reason is empty.
 pub data Mark { date: time.Date, sign: Str, reason: Text = "" }
@@ -69,7 +69,8 @@ fn correction_mark(day: Day, employee: Str, ledger: Ledger) -> Mark {
 }
 
 fn arithmetic(line: Line, month: time.YearMonth) -> Text {
-  [earned, given_back, taken_back, carried_in, vouchers, carried_out] = report.numbers(line, month)
+  Tally { earned, given_back, taken_back, carried_in, vouchers, carried_out, settled } =
+    Tally(line, month)
   var text = term(" ", earned, "earned this month")
   if given_back > 0 {
     text.add(term("+", given_back, "given back for earlier months"))
@@ -87,7 +88,7 @@ fn arithmetic(line: Line, month: time.YearMonth) -> Text {
     text.add(term("+", carried_out, "left to recover from later orders"))
   }
 
-  Settlement { settled, repayment, .. } = line.settlement
+  repayment = line.settlement.repayment
   if settled > 0 {
     text.add(term("+", settled, "settled on the payslip ({repayment} €)"))
   }

@@ -8,7 +8,7 @@ import ./report { Row }
 import ./schedules { Employee, Fraction, TimeOff }
 
 pub fn compare(company: Company, employees: [Employee], month: time.YearMonth) -> Text {
-  var rows = List<Row>(), calendars = ""
+  var rows = List<Row>(), calendars = "", old_total = 0, new_total = 0
   for employee in employees {
     days = company.days(employee.id, month.first_day(), month.last_day())
     if days.all(day => day.outcome == :not_scheduled) { continue }
@@ -16,8 +16,14 @@ pub fn compare(company: Company, employees: [Employee], month: time.YearMonth) -
     time_off = company.records_of(employee.id).absences.filter_map(each => part_in(month, each))
     before = company.schedules.old_count(employee.id, time_off, month.year, month.month)
     after = days.count(day => day.outcome.earns)
-    numbers: List<Int> = [before.vouchers, after, after - before.vouchers]
-    rows.push(Row { employee: employee.id, name: employee.name, numbers })
+    rows.push(Row {
+      employee: employee.id,
+      name: employee.name,
+      cells: cells(before.vouchers, after),
+    })
+
+    old_total += before.vouchers
+    new_total += after
 
     marks = differences(before.days, days)
     if marks.is_empty() { continue }
@@ -28,8 +34,12 @@ pub fn compare(company: Company, employees: [Employee], month: time.YearMonth) -
   }
 
   title = "Old and new counts for {report.month_name(month)}, before any corrections"
-  "{title}\n\n{report.table_with_totals(["Old", "New", "Difference"], rows)}{calendars}"
+  "{title}\n\n{report.format_table(headings, rows, cells(old_total, new_total))}{calendars}"
 }
+
+const headings = ["Old", "New", "Difference"]
+
+fn cells(before: Int, after: Int) -> List<Text> { ["{before}", "{after}", "{after - before}"] }
 
 fn part_in(month: time.YearMonth, absence: Absence) -> TimeOff? {
   first = max(absence.from, month.first_day())

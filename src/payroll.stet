@@ -2,7 +2,7 @@
 import ./account { Settlement }
 import ./ledger { Order }
 import ./price { Euros, Price }
-import ./report { TextRow }
+import ./report { Row }
 
 // What an order comes to, for one employee or for all of them.
 data Charge {
@@ -51,12 +51,12 @@ fn Charge.cells(self) -> List<Text> {
   ]
 }
 
-fn rows(order: Order, price: Price) -> List<TextRow> {
+fn rows(order: Order, price: Price) -> List<Row> {
   order.lines.filter_map(line => {
     Settlement { vouchers, settled, repayment, .. } = line.settlement
     if vouchers == 0 and settled == 0 { return none }
     cells = Charge(price, vouchers, settled, repayment).cells()
-    TextRow { employee: line.employee, name: line.name, cells }
+    Row { employee: line.employee, name: line.name, cells }
   })
 }
 

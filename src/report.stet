@@ -2,21 +2,55 @@
 import csv
 import time
 import unicode
+import ./account { count_given_back }
 import ./ledger { Line, Order }
 
-// Earned + given back - taken back - carried in = order - carried out - settled.
-const headings = ["Earned", "Given back", "Taken back", "Carried in", "Order", "Carried out"]
+// A line's numbers, where earned + given_back - taken_back - carried_in = vouchers - carried_out -
+// settled.
+pub data Tally {
+  earned: Int,
+  given_back: Int,
+  taken_back: Int,
+  carried_in: Int,
+  vouchers: Int,
+  carried_out: Int,
+  settled: Int,
+}
 
-pub fn numbers(line: Line, month: time.YearMonth) -> [Int; 6] {
-  corrections = line.corrections(month)
-  [
-    line.earned(month).size,
-    corrections.count(day => day.outcome.earns),
-    corrections.count(day => not day.outcome.earns),
-    line.settlement.carried_in,
-    line.settlement.vouchers,
-    line.settlement.carried_out,
-  ]
+pub fn Tally.new(line: Line, month: time.YearMonth) -> Tally {
+  settlement = line.settlement
+  Tally {
+    earned: line.earned(month).size,
+    given_back: count_given_back(settlement.changes, month),
+    taken_back: line.corrections(month).count(day => not day.outcome.earns),
+    carried_in: settlement.carried_in,
+    vouchers: settlement.vouchers,
+    carried_out: settlement.carried_out,
+    settled: settlement.settled,
+  }
+}
+
+// The columns of an order, from left to right.
+table Column  | heading: Str {
+  earned      | "Earned"
+  given_back  | "Given back"
+  taken_back  | "Taken back"
+  carried_in  | "Carried in"
+  vouchers    | "Order"
+  carried_out | "Carried out"
+  settled     | "Settled"
+}
+
+fn Tally.get(self, column: Column) -> Int {
+  match column {
+    :earned => @earned
+    :given_back => @given_back
+    :taken_back => @taken_back
+    :carried_in => @carried_in
+    :vouchers => @vouchers
+    :carried_out => @carried_out
+    :settled => @settled
+  }
 }
 
 pub fn month_name(month: time.YearMonth) -> Text {
@@ -24,20 +58,9 @@ pub fn month_name(month: time.YearMonth) -> Text {
 }
 
 // A row of a table of employees.
-pub data Row { employee: Text, name: Text, numbers: List<Int> }
+pub data Row { employee: Text, name: Text, cells: List<Text> }
 
-pub data TextRow { employee: Text, name: Text, cells: List<Text> }
-
-fn Row.as_text(self) -> TextRow {
-  TextRow { employee: @employee, name: @name, cells: @numbers.map(number => "{number}") }
-}
-
-pub fn table_with_totals(number_headings: [Str], rows: [Row]) -> Text {
-  totals = List.filled_by(number_headings.size, column => "{rows.sum(row => row.numbers[column])}")
-  format_table(number_headings, rows.map(row => row.as_text()), totals)
-}
-
-pub fn format_table(number_headings: [Str], rows: [TextRow], totals: [Text]) -> Text {
+pub fn format_table(number_headings: [Str], rows: [Row], totals: [Text]) -> Text {
   var cells: List<List<Text>> = [["Employee", "Name"]]
   for heading in number_headings { cells[0].push(heading) }
   for row in rows { cells.push([row.employee, row.name] + row.cells) }
@@ -49,7 +72,7 @@ pub fn format_table(number_headings: [Str], rows: [TextRow], totals: [Text]) -> 
 }
 
 // There's no row of totals, which an import could take for an employee.
-pub fn format_csv(month: time.YearMonth, number_headings: [Str], rows: [TextRow]) -> Text {
+pub fn format_csv(month: time.YearMonth, number_headings: [Str], rows: [Row]) -> Text {
   var writer = csv.Writer.for_programs(',', line_ending: :lf)
   columns = number_headings.map(heading => heading.lower_ascii().replace(" ", "_"))
   writer.write_row(["month", "employee", "name"] + columns)
@@ -60,23 +83,31 @@ pub fn format_csv(month: time.YearMonth, number_headings: [Str], rows: [TextRow]
   writer.take_text()
 }
 
-fn headings_of(order: Order) -> List<Str> {
-  if order.price is none { copy headings[..] } else { headings[..] + ["Settled"] }
+// An order with no price can't settle anything.
+fn columns_of(order: Order) -> List<Column> {
+  Column.all.filter(column => column != :settled or order.price is not none)
 }
 
-fn rows(order: Order) -> List<Row> {
-  order.lines.map(line => {
-    var shown = copy numbers(line, order.month)[..]
-    if order.price is not none { shown.push(line.settlement.settled) }
-    Row { employee: line.employee, name: line.name, numbers: shown }
+fn tallies_of(order: Order) -> List<Tally> { order.lines.map(line => Tally(line, order.month)) }
+
+fn rows(order: Order, tallies: [Tally], columns: [Column]) -> List<Row> {
+  List.filled_by(tallies.size, i => Row {
+    employee: order.lines[i].employee,
+    name: order.lines[i].name,
+    cells: columns.map(column => "{tallies[i].get(column)}"),
   })
 }
 
 pub fn as_table(order: Order) -> Text {
+  (columns, tallies) = (columns_of(order), tallies_of(order))
+  headings = columns.map(column => column.heading)
+  totals = columns.map(column => "{tallies.sum(tally => tally.get(column))}")
   title = "Meal vouchers for {month_name(order.month)}"
-  "{title}\n\n{table_with_totals(headings_of(order), rows(order))}"
+  "{title}\n\n{format_table(headings, rows(order, tallies, columns), totals)}"
 }
 
 pub fn as_csv(order: Order) -> Text {
-  format_csv(order.month, headings_of(order), rows(order).map(row => row.as_text()))
+  columns = columns_of(order)
+  headings = columns.map(column => column.heading)
+  format_csv(order.month, headings, rows(order, tallies_of(order), columns))
 }
