@@ -9,5 +9,6 @@
       "half_days": "if_into_meal_break",
       "half_day_minutes": 180
     }
-  ]
+  ],
+  "prices": [{"from": "2027-02", "value": "10.00", "employer": "6.00"}]
 }

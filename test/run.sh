@@ -17,5 +17,13 @@ expect_text out '^Total +45 '
 cmp out february
 echo 'E1,2027-02-08,2027-02-10,day,sick leave' >> company/absences.csv
 "$PROGRAM" order company 2027-03 > out
-expect_text out '^E1 +Amélie Roux +22 +0 +3 +0 +19 +0$'
+expect_text out '^E1 +Amélie Roux +22 +0 +3 +0 +19 +0 +0$'
 "$PROGRAM" show company 2027-02 | cmp - february
+
+# A link that leads out of the company's folder is refused.
+mv company/meals.csv .
+ln -s ../meals.csv company/meals.csv
+status=0
+"$PROGRAM" show company 2027-04 2> refusal || status=$?
+test "$status" = 1
+expect_text refusal 'meals.csv": access is denied$'

@@ -7,7 +7,6 @@ import csv
 import json
 import os
 import random
-import shutil
 import subprocess
 from collections import Counter
 from datetime import date, timedelta
@@ -28,7 +27,10 @@ def append(name, rows):
         csv.writer(file).writerows(rows)
 
 
-shutil.copy(Path(__file__).parent.parent / "example/rules.json", ".")
+# The year is ordered with no prices.
+rules = json.loads((Path(__file__).parent.parent / "example/rules.json").read_text())
+del rules["prices"]
+Path("rules.json").write_text(json.dumps(rules))
 append("schedules.csv", ["employee name from until holidays mon tue wed thu fri sat sun".split()])
 append("schedules.csv", [[e, e, "2020-01-01", "", "worked", *["09:00-17:00"] * 5, "", ""] for e in EMPLOYEES])
 append("absences.csv", [["employee", "from", "until", "part", "reason"]])
@@ -72,7 +74,6 @@ assert "\nTotal " in run("compare", ".", MONTHS[-1])
 
 # Prices come in, and it turns out that everyone left after their first day, and only came
 # back for those Saturdays.
-rules = json.loads(Path("rules.json").read_text())
 rules["prices"] = [{"from": "2028-02", "value": "99.99", "employer": "59.99"}]
 Path("rules.json").write_text(json.dumps(rules))
 Path("schedules.csv").write_text(Path("schedules.csv").read_text().replace("2020-01-01,,", "2020-01-01,2027-02-01,"))
