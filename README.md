@@ -128,7 +128,8 @@ written as 2027-02-08, and a range includes both ends.
 
 Take care of these four things:
 - **Keep old rows.** Every order recounts all the days since the first month, and none before it, so
-  deleting an absence gives its vouchers back.
+  deleting an absence gives its vouchers back. Anyone who was ever ordered a voucher has to stay in
+  schedules.csv.
 - **Never give a leaver's id to someone else,** since their debt passes with it.
 - **Keep both orders/ and order-copies/,** where `order` saves each month twice.
 - **Keep the files inside the folder.** A link that leads out of it is refused.
