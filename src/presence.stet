@@ -38,8 +38,9 @@ pub fn Presence.minutes_worked(self, within_span: Span) -> Int {
 
   var total = 0, at = within_span.start
   while at < within_span.end {
-    // The total so far is the minute-by-minute count up to `at`.
     invariant within_span.start <= at <= max(within_span.start, within_span.end)
+
+    // The total so far is the minute-by-minute count up to `at`.
     invariant total == minutes_in(self, within_span.start, at)
 
     next = next_edge(@absent, at, next_edge(@scheduled, at, within_span.end))
