@@ -171,7 +171,7 @@ pub fn Account.settle(edit self, days: [Day], standing: Standing, terms: Terms?)
 
 // Repeats a saved settlement, and says whether it follows. If it doesn't, drop the account.
 pub fn Account.replay(edit self, saved: Settlement, terms: Terms?) -> Bool {
-  require is_in_order(saved.changes)
+  proved require is_in_order(saved.changes)
   claim result == saved.follows(old self, terms)
   claim if result { saved.leads(old self, self, terms) }
 

@@ -43,14 +43,20 @@ pub fn for_days(all: Records, first: time.Date, count: Size) -> List<Records> {
   claim result.size == count
   claim every i, excerpt in result { excerpt == excerpt_of(all, time.epoch_day(first) + i) }
 
-  absences = by_day(all.absences, first, count, row => reach_of_absence(row))
-  meals = by_day(all.meals, first, count, row => reach_of_meal(row))
-  extra_shifts = by_day(all.extra_shifts, first, count, row => reach_of_extra_shift(row))
-  List.filled_by(count, i => Records {
-    absences: absences[i],
-    meals: meals[i],
-    extra_shifts: extra_shifts[i],
-  })
+  var absences = by_day(all.absences, first, count, row => reach_of_absence(row))
+  var meals = by_day(all.meals, first, count, row => reach_of_meal(row))
+  var extra_shifts = by_day(all.extra_shifts, first, count, row => reach_of_extra_shift(row))
+  var dealt = List<Records>()
+  dealt.reserve(count)
+  for i in 0..count {
+    dealt.push(Records {
+      absences: replace(edit absences[i], []),
+      meals: replace(edit meals[i], []),
+      extra_shifts: replace(edit extra_shifts[i], []),
+    })
+  }
+
+  dealt
 }
 
 fn by_day<T: Copy + Owned>(

@@ -354,9 +354,11 @@ fn Ledger.post_line(edit self, line: Line, month: time.YearMonth, price: Price?)
   if not changes.all(day => @first_month <= day.date.year_month() <= month) { return false }
   if not line.missed.all(day => day.date.year_month() == month) { return false }
 
-  for day in changes.filter(day => not day.outcome.earns) + line.missed {
-    @refusals[(copy line.employee, day.date)] = day
+  for day in changes {
+    if not day.outcome.earns { @refusals[(copy line.employee, day.date)] = day }
   }
+
+  for day in line.missed { @refusals[(copy line.employee, day.date)] = day }
 
   terms = @terms(month, price)
   @accounts.get_or_insert(line.employee, Account.new()).replay(line.settlement, terms)

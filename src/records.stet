@@ -169,6 +169,8 @@ pub fn Records.facts(
 
 // The notes of the day's extra shifts, and the reasons for the absences that took some of its time.
 pub fn Records.note_with_absences(self, date: time.Date, plan: Plan, midday: ClockTime) -> Text {
+  if @absences.is_empty() and @extra_shifts.is_empty() { return "" }  // as on most days
+
   scheduled = Presence { scheduled: plan.hours, absent: [] }
   touching = @absences.filter(absence => {
     absence.spans_on(date, midday).any(span => scheduled.minutes_worked(span) > 0)

@@ -18,13 +18,13 @@ pub fn each_row<T: csv.Csv + Owned, E>(
   reader.rename_columns(name => trim_spaces(name))
   check_header(reader, csv.column_names<T>(), optional_columns)
 
+  employee_at = reader.names.find(employee_column) else panic("every kind of row has an employee")
   options = csv.RecordOptions { allow_missing: optional_columns, trim_cells: true }
   while reader.next() {
     if reader.row.all(cell => cell.is_empty()) { continue }
     check_quotes(reader.row, separator, reader.line)
     row = reader.decode<T>(options)
-    id = reader.get(employee_column) else panic("every kind of row has an employee")
-    add(reader.line, trim_spaces(id), row)
+    add(reader.line, trim_spaces(reader.row[employee_at]), row)
   }
 }
 
